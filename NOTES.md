@@ -1,0 +1,18 @@
+# Notes
+
+## Open questions
+SPEC.md leaves these open. Each has the answer that the library gives today.
+
+- **Which date counts for an overnight connection?** The day on which the inbound flight arrives, in the airport's local time.
+- **What does a cancellation do?** It names one exception and switches it off wherever the cancellation's own conditions match, whatever the importance of their fields. The next best entry then governs. It never forbids a connection. A default or another cancellation can't be canceled.
+- **Does a narrower range beat a wider one?** No. Only which fields an entry names counts, so flights 100-199 and flights 150-159 tie. Cancel the wide entry for 150-159 to make room for the narrow one.
+- **Is a tie refused if a more important entry hides it?** Yes, since it would come to light as soon as that entry was withdrawn.
+
+## Rules that must always hold
+1. No passenger is sold a connection that's too short. With a terminal or another detail unknown, it's approved only if it works for every possibility.
+2. Exactly the minimum time is enough.
+3. Of the entries that match, the one that names the more important field governs, in whatever order the entries were listed.
+4. A canceled exception never governs where it's canceled, and still applies everywhere else.
+5. The bounds are honest: no possibility is outside them, and each is the time of a real possibility.
+6. Entries that tie and disagree about some connection are refused at loading.
+7. A misspelled airport or terminal is an error, and never gets the default time.

@@ -1,0 +1,3 @@
+# Enough Time to Connect
+
+A library of airports' minimum connection times, for a booking site that's written in Go.
