@@ -1,0 +1,29 @@
+// Small regions for the core's tests, in a world that has few enough points to try them all.
+
+import ./regions { Area, Point, Region, Span }
+
+pub type Coordinate = Int where 0 <= it <= 3
+
+// A rectangle on the first and last axes, by two opposite corners.
+pub data Sketch { x: (Coordinate, Coordinate), y: (Coordinate, Coordinate) }
+
+pub fn rectangle(x: (Int, Int), y: (Int, Int)) -> Region {
+  var spans = [Span { first: 0, last: 0 }; regions.axis_count]
+  spans[0] = Span { first: min(x.0, x.1), last: max(x.0, x.1) }
+  spans[6] = Span { first: min(y.0, y.1), last: max(y.0, y.1) }
+  Region { spans }
+}
+
+pub fn drawn(sketch: Sketch) -> Region {
+  rectangle((sketch.x.0, sketch.x.1), (sketch.y.0, sketch.y.1))
+}
+
+pub fn all_points() -> List<Point> { List.filled_by(16, i => [i / 4, 0, 0, 0, 0, 0, i % 4]) }
+
+pub fn is_inside(point: Point, region: Region) -> Bool {
+  [0, 6].all(axis => region.spans[axis].first <= point[axis] <= region.spans[axis].last)
+}
+
+pub fn is_covered(point: Point, area: Area) -> Bool {
+  is_inside(point, area.region) and not area.holes.any(hole => is_inside(point, hole))
+}

@@ -1,0 +1,97 @@
+// Sets of connections, as geometry. Each of a connection's seven details is numbered along an axis,
+// so a fully known connection is a point. An entry's conditions are a box, and so is a connection
+// that has details missing.
+
+import arrays
+
+pub const axis_count = 7
+
+pub type Axis = Int where 0 <= it < axis_count
+pub type Point = [Int; axis_count]
+
+// Both ends are included.
+pub data Span { first: Int, last: Int } where first <= last
+
+pub data Region { spans: [Span; axis_count] }
+
+pub spec fn Region.has(self, point: Point) -> Bool {
+  every axis in 0..axis_count { @spans[axis].first <= point[axis] <= @spans[axis].last }
+}
+
+pub fn Region.corner(self) -> Point {
+  claim @has(result)
+
+  arrays.map(@spans, span => span.first)
+}
+
+pub fn Region.overlaps(self, other: Region) -> Bool {
+  claim every point: Point {
+    if @has(point) and other.has(point) { result }
+  }
+
+  for axis, span in @spans {
+    if span.last < other.spans[axis].first or other.spans[axis].last < span.first { return false }
+  }
+
+  true
+}
+
+pub fn Region.contains(self, other: Region) -> Bool {
+  claim every point: Point {
+    if result and other.has(point) { @has(point) }
+  }
+
+  for axis, span in @spans {
+    if other.spans[axis].first < span.first or span.last < other.spans[axis].last { return false }
+  }
+
+  true
+}
+
+pub fn Region.intersection(self, other: Region) -> Region? {
+  claim every point: Point {
+    (@has(point) and other.has(point)) == (result is some(both) and both.has(point))
+  }
+
+  if not @overlaps(other) { return none }
+
+  var both = self
+  for axis, span in other.spans {
+    both.spans[axis] = Span {
+      first: max(span.first, @spans[axis].first),
+      last: min(span.last, @spans[axis].last),
+    }
+  }
+
+  both
+}
+
+// Returns the part that's before `edge` on the axis, and the rest.
+pub fn Region.split(self, axis: Axis, edge: Int) -> (Region, Region) {
+  require @spans[axis].first < edge <= @spans[axis].last
+  claim every point: Point { @has(point) == (result.0.has(point) or result.1.has(point)) }
+
+  var before = self, rest = self
+  before.spans[axis].last = edge - 1
+  rest.spans[axis].first = edge
+  (before, rest)
+}
+
+// A region with holes in it, as an exception is once its cancellations are taken out.
+pub data Area { region: Region, holes: List<Region> = [] }
+
+pub spec fn Area.has(self, point: Point) -> Bool {
+  @region.has(point) and every hole in @holes { not hole.has(point) }
+}
+
+// Returns the part of this area that's inside `bounds`, with just the holes that touch it. Returns
+// none if the area misses `bounds`, or a single hole takes up all that they share.
+pub fn Area.within(self, bounds: Region) -> Area? {
+  claim every point: Point {
+    (@has(point) and bounds.has(point)) == (result is some(part) and part.has(point))
+  }
+
+  region = try @region.intersection(bounds)
+  if @holes.any(hole => hole.contains(region)) { return none }
+  Area { region, holes: @holes.filter(hole => hole.overlaps(region)) }
+}
