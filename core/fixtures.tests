@@ -27,3 +27,10 @@ pub fn is_inside(point: Point, region: Region) -> Bool {
 pub fn is_covered(point: Point, area: Area) -> Bool {
   is_inside(point, area.region) and not area.holes.any(hole => is_inside(point, hole))
 }
+
+pub data AreaSketch { outline: Sketch, holes: List<Sketch> }
+
+// More than two holes would seldom leave anything of the area.
+pub fn drawn_area(sketch: AreaSketch) -> Area {
+  Area { region: drawn(sketch.outline), holes: sketch.holes.first_items(2).map(drawn) }
+}

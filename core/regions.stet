@@ -12,6 +12,8 @@ pub type Point = [Int; axis_count]
 // Both ends are included.
 pub data Span { first: Int, last: Int } where first <= last
 
+pub fn Span.contains(self, other: Span) -> Bool { @first <= other.first and other.last <= @last }
+
 pub data Region { spans: [Span; axis_count] }
 
 pub spec fn Region.has(self, point: Point) -> Bool {
@@ -42,7 +44,7 @@ pub fn Region.contains(self, other: Region) -> Bool {
   }
 
   for axis, span in @spans {
-    if other.spans[axis].first < span.first or span.last < other.spans[axis].last { return false }
+    if not span.contains(other.spans[axis]) { return false }
   }
 
   true

@@ -1,0 +1,71 @@
+// Searches a region for a point that none of some areas covers. Both of the library's hard
+// questions come down to this: whether an entry can govern, and whether two entries really tie.
+
+import ./regions { Area, Axis, Point, Region, Span }
+
+// Each level halves the number of edges on one axis, so the recursion stays shallow.
+pub fn find_gap(region: Region, covers: [Area]) -> Point? {
+  claim if result is some(gap) {
+    region.has(gap) and every cover in covers { not cover.has(gap) }
+  }
+
+  claim if result is none {
+    every point: Point {
+      if region.has(point) {
+        any cover in covers { cover.has(point) }
+      }
+    }
+  }
+
+  nearby = covers.filter_map(cover => cover.within(region))
+  if nearby.any(cover => cover.holes.is_empty() and cover.region.contains(region)) { return none }
+  if nearby.is_empty() { return region.corner() }
+
+  axis = axis_to_split(region, nearby)
+  (before, rest) = region.split(axis, median_edge(region, nearby, axis))
+  find_gap(before, nearby) else find_gap(rest, nearby)
+}
+
+// Any axis with an edge would give the right answer. Working toward the largest cover means that a
+// few broad entries settle the matter before the region is cut up around many narrow ones.
+fn axis_to_split(region: Region, covers: [Area]) -> Axis {
+  largest = covers.max_by(cover => volume(cover.region)) else panic("there's a cover")
+  for axis in 0..regions.axis_count {
+    if largest.region.spans[axis] != region.spans[axis] { return axis }
+  }
+
+  for axis in 0..regions.axis_count {
+    span = region.spans[axis]
+    if largest.holes.any(hole => not hole.spans[axis].contains(span)) { return axis }
+  }
+
+  panic("a cover that doesn't fill the region has an edge inside it")
+}
+
+fn volume(region: Region) -> F64 {
+  var product = 1.0
+  for span in region.spans { product *= F64(span.last - span.first + 1) }
+  product
+}
+
+fn median_edge(region: Region, covers: [Area], axis: Axis) -> Int {
+  var found = edges(region, covers, axis)
+  found.sort_by_int(edge => edge)
+  found[found.size / 2]
+}
+
+// Returns the places inside the region where a cover or a hole begins, or has just ended.
+fn edges(region: Region, covers: [Area], axis: Axis) -> List<Int> {
+  var found = List<Int>()
+  for cover in covers {
+    add_edges(edit found, region.spans[axis], cover.region.spans[axis])
+    for hole in cover.holes { add_edges(edit found, region.spans[axis], hole.spans[axis]) }
+  }
+
+  found
+}
+
+fn add_edges(edit found: List<Int>, bounds: Span, span: Span) {
+  if bounds.first < span.first { found.push(span.first) }
+  if span.last < bounds.last { found.push(span.last + 1) }
+}
