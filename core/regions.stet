@@ -20,6 +20,18 @@ pub spec fn Region.has(self, point: Point) -> Bool {
   every axis in 0..axis_count { @spans[axis].first <= point[axis] <= @spans[axis].last }
 }
 
+pub spec fn Region.meets(self, other: Region) -> Bool {
+  every axis in 0..axis_count {
+    other.spans[axis].first <= @spans[axis].last and @spans[axis].first <= other.spans[axis].last
+  }
+}
+
+pub spec fn Region.encloses(self, other: Region) -> Bool {
+  every axis in 0..axis_count {
+    @spans[axis].first <= other.spans[axis].first and other.spans[axis].last <= @spans[axis].last
+  }
+}
+
 pub fn Region.corner(self) -> Point {
   claim @has(result)
 
@@ -27,9 +39,7 @@ pub fn Region.corner(self) -> Point {
 }
 
 pub fn Region.overlaps(self, other: Region) -> Bool {
-  claim every point: Point {
-    if @has(point) and other.has(point) { result }
-  }
+  claim result == @meets(other)
 
   for axis, span in @spans {
     if span.last < other.spans[axis].first or other.spans[axis].last < span.first { return false }
@@ -39,9 +49,7 @@ pub fn Region.overlaps(self, other: Region) -> Bool {
 }
 
 pub fn Region.contains(self, other: Region) -> Bool {
-  claim every point: Point {
-    if result and other.has(point) { @has(point) }
-  }
+  claim result == @encloses(other)
 
   for axis, span in @spans {
     if not span.contains(other.spans[axis]) { return false }
@@ -66,6 +74,21 @@ pub fn Region.intersection(self, other: Region) -> Region? {
   }
 
   both
+}
+
+// Returns the smallest region that contains both.
+pub fn Region.hull(self, other: Region) -> Region {
+  claim result.encloses(self) and result.encloses(other)
+
+  var hull = self
+  for axis, span in other.spans {
+    hull.spans[axis] = Span {
+      first: min(span.first, @spans[axis].first),
+      last: max(span.last, @spans[axis].last),
+    }
+  }
+
+  hull
 }
 
 // Returns the part that's before `edge` on the axis, and the rest.

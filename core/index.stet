@@ -1,0 +1,72 @@
+// Finds the regions that overlap a query without looking at most of the others.
+//
+// The regions are sorted so that similar ones are neighbors, and laid out as a binomial tree in one
+// list. Each node begins a run of nodes and holds a hull around them all, so a search skips the
+// whole run if it misses the hull.
+
+import arrays
+import ./regions { Region }
+
+type Node { position: Size, hull: Region, run_end: Size }
+
+pub type Index { pub readonly items: List<Region>, nodes: List<Node> }
+  claim every node in @nodes { node.position < @items.size }
+  claim every position in 0..@items.size {
+    any node in @nodes { node.position == position }
+  }
+  claim every at, node in @nodes {
+    at < node.run_end <= @nodes.size
+      and every inner in at..node.run_end { node.hull.encloses(@items[@nodes[inner].position]) }
+  }
+
+pub fn Index.new(take items: List<Region>) -> Index {
+  claim result.items == items
+
+  var order = List<Size>.filled_by(items.size, position => position)
+  order.sort_by(position => arrays.map(items[position].spans, span => (span.first, span.last)))
+  nodes = List.filled_by(order.size, at => node_at(items, order, at))
+  Index { items, nodes }
+}
+
+fn node_at(items: [Region], order: [Size], at: Size) -> Node {
+  proved require at < order.size and every position in order { position < items.size }
+  claim result.position == order[at] and at < result.run_end <= order.size
+  claim every inner in at..result.run_end { result.hull.encloses(items[order[inner]]) }
+
+  // A run's length is the largest power of two that divides its start, so runs nest in each other.
+  run_end = min(at + max(1, at & -at), order.size)
+  var hull = items[order[at]]
+  for next in at..run_end {
+    invariant every inner in at..next { hull.encloses(items[order[inner]]) }
+
+    hull = hull.hull(items[order[next]])
+  }
+
+  Node { position: order[at], hull, run_end }
+}
+
+// Returns the positions of the items that overlap `query`, in no particular order.
+pub fn Index.overlapping(self, query: Region) -> List<Size> {
+  claim every position in result { position < @items.size }
+  claim every position, item in @items {
+    if item.meets(query) { result.has(position) }
+  }
+
+  var found = List<Size>(), at = 0
+  while at < @nodes.size {
+    invariant 0 <= at <= @nodes.size and every position in found { position < @items.size }
+    invariant every done in 0..at {
+      if @items[@nodes[done].position].meets(query) { found.has(@nodes[done].position) }
+    }
+
+    node = @nodes[at]
+    if node.hull.overlaps(query) {
+      if @items[node.position].overlaps(query) { found.push(node.position) }
+      at += 1
+    } else {
+      at = node.run_end
+    }
+  }
+
+  found
+}
