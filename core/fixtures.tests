@@ -1,6 +1,7 @@
 // Small regions for the core's tests, in a world that has few enough points to try them all.
 
 import ./regions { Area, Point, Region, Span }
+import ./rules { Rule }
 
 pub type Coordinate = Int where 0 <= it <= 3
 
@@ -33,4 +34,15 @@ pub data AreaSketch { outline: Sketch, holes: List<Sketch> }
 // More than two holes would seldom leave anything of the area.
 pub fn drawn_area(sketch: AreaSketch) -> Area {
   Area { region: drawn(sketch.outline), holes: sketch.holes.first_items(2).map(drawn) }
+}
+
+pub data RuleSketch { minutes: Coordinate, rank: Coordinate, area: AreaSketch }
+
+pub fn drawn_rules(sketches: [RuleSketch]) -> List<Rule> {
+  List.filled_by(sketches.size, at => Rule {
+    id: "{at}",
+    minutes: sketches[at].minutes,
+    rank: sketches[at].rank,
+    area: drawn_area(sketches[at].area),
+  })
 }

@@ -1,5 +1,5 @@
 import ./fixtures {
-  AreaSketch, Coordinate, Sketch, all_points, drawn, drawn_area, is_covered, is_inside, rectangle,
+  RuleSketch, Sketch, all_points, drawn, drawn_rules, is_covered, is_inside, rectangle,
 }
 
 fn strip(id: Str, minutes: Int, rank: Int, x: (Int, Int)) -> Rule {
@@ -20,17 +20,6 @@ test "a rule that others hide between them isn't a possibility" {
   expect set.extreme_ids(rectangle((0, 2), (0, 3))) == ("west", "east")
   expect set.extreme_ids(rectangle((0, 3), (0, 3))) == ("west", "base")
   expect set.extreme_ids(rectangle((0, 1), (0, 3))) == ("west", "west")
-}
-
-data RuleSketch { minutes: Coordinate, rank: Coordinate, area: AreaSketch }
-
-fn drawn_rules(sketches: [RuleSketch]) -> List<Rule> {
-  List.filled_by(sketches.size, at => Rule {
-    id: "{at}",
-    minutes: sketches[at].minutes,
-    rank: sketches[at].rank,
-    area: drawn_area(sketches[at].area),
-  })
 }
 
 test "the extremes are those of trying every point" (sketches: [RuleSketch], query: Sketch) {

@@ -1,0 +1,80 @@
+// Finds rules that the order of importance can't choose between, and that disagree.
+
+import ./gaps
+import ./index { Index }
+import ./regions { Area, Point }
+import ./rules { Rule }
+
+pub data Tie { first: Rule, second: Rule, point: Point }
+
+pub spec fn conflict(a: Rule, b: Rule, point: Point) -> Bool {
+  a.rank == b.rank and a.minutes != b.minutes and a.area.has(point) and b.area.has(point)
+}
+
+pub spec fn never_conflict(a: Rule, b: Rule) -> Bool {
+  every point: Point { not conflict(a, b, point) }
+}
+
+pub fn find_tie(rules: [Rule]) -> Tie? {
+  claim if result is some(tie) {
+    rules.has(tie.first) and rules.has(tie.second) and conflict(tie.first, tie.second, tie.point)
+  }
+
+  claim if result is none {
+    every a in rules {
+      every b in rules { never_conflict(a, b) }
+    }
+  }
+
+  // Each rank gets an index of its own, since a broad rule may overlap most of the other ranks.
+  ranks = Set.of(rules.map(rule => rule.rank)).keys()
+  for at, rank in ranks {
+    invariant every a in rules {
+      every b in rules {
+        if ranks[..at].has(a.rank) { never_conflict(a, b) }
+      }
+    }
+
+    if find_tie_among(rules.filter(rule => rule.rank == rank)) is some(tie) { return tie }
+  }
+
+  none
+}
+
+fn find_tie_among(peers: [Rule]) -> Tie? {
+  claim if result is some(tie) {
+    peers.has(tie.first) and peers.has(tie.second) and conflict(tie.first, tie.second, tie.point)
+  }
+
+  claim if result is none {
+    every a in peers {
+      every b in peers { never_conflict(a, b) }
+    }
+  }
+
+  index = Index.new(peers.map(rule => rule.area.region))
+  for at, first in peers {
+    invariant every a in peers[..at] {
+      every b in peers { never_conflict(a, b) }
+    }
+
+    nearby = index.overlapping(first.area.region)
+    for done, position in nearby {
+      invariant every tried in nearby[..done] { never_conflict(first, peers[tried]) }
+
+      second = peers[position]
+      if conflict_point(first, second) is some(point) { return Tie { first, second, point } }
+    }
+  }
+
+  none
+}
+
+// Two rules may overlap freely where either of them is canceled.
+fn conflict_point(a: Rule, b: Rule) -> Point? {
+  claim if result is some(point) { conflict(a, b, point) } else { never_conflict(a, b) }
+
+  if a.rank != b.rank or a.minutes == b.minutes { return none }
+  both = try a.area.region.intersection(b.area.region)
+  gaps.find_gap(both, (a.area.holes + b.area.holes).map(hole => Area { region: hole }))
+}
