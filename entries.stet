@@ -1,0 +1,67 @@
+// What the library is given: airports, and the entries that set their minimum connection times.
+
+import time { Date }
+
+// A carrier's, an airport's or a terminal's code. Other spellings are refused, since a carrier that
+// was written as "qx" would silently miss all the exceptions for QX.
+pub type Code = Text where is_code(it), "has to be capital letters and digits"
+
+fn is_code(text: Str) -> Bool {
+  not text.is_empty() and text.bytes.all(byte => byte is 'A'..='Z' | '0'..='9')
+}
+
+pub const max_flight_number = 9999
+
+pub type FlightNumber = Int where 1 <= it <= max_flight_number, "has to be from 1 to 9999"
+pub type Minutes = Int where it >= 0, "can't be negative"
+
+// Ranges include both of their ends.
+pub data FlightRange { first: FlightNumber, last: FlightNumber } where first <= last
+pub data DateRange { first: Date, last: Date } where first.day_number() <= last.day_number()
+
+pub const all_flights = FlightRange { first: 1, last: max_flight_number }
+
+pub const all_dates = DateRange {
+  first: Date { year: 0, month: 1, day: 1 },
+  last: Date { year: 9999, month: 12, day: 31 },
+}
+
+// A condition that's none matches anything.
+pub data FlightConditions {
+  carrier: Code? = none,
+  terminal: Code? = none,
+  numbers: FlightRange? = none,
+}
+
+pub data Conditions {
+  inbound: FlightConditions = FlightConditions {},
+  outbound: FlightConditions = FlightConditions {},
+  dates: DateRange? = none,
+}
+
+// A detail of a connection that an entry can put a condition on.
+pub type Field =
+  | inbound_carrier
+  | outbound_carrier
+  | inbound_terminal
+  | outbound_terminal
+  | inbound_flight
+  | outbound_flight
+  | date
+
+pub fn Conditions.names(self, field: Field) -> Bool {
+  match field {
+    :inbound_carrier => @inbound.carrier is not none
+    :outbound_carrier => @outbound.carrier is not none
+    :inbound_terminal => @inbound.terminal is not none
+    :outbound_terminal => @outbound.terminal is not none
+    :inbound_flight => @inbound.numbers is not none
+    :outbound_flight => @outbound.numbers is not none
+    :date => @dates is not none
+  }
+}
+
+// An entry that has no conditions is its airport's default, and any other is an exception.
+pub data Entry { id: Text, airport: Code, minutes: Minutes, conditions: Conditions = Conditions {} }
+
+pub data Airport { code: Code, terminals: List<Code> }
