@@ -61,6 +61,8 @@ pub fn Conditions.names(self, field: Field) -> Bool {
   }
 }
 
+pub fn Conditions.is_empty(self) -> Bool { not Field.all.any(field => @names(field)) }
+
 // An entry that has no conditions is its airport's default, and any other is an exception.
 pub data Entry { id: Text, airport: Code, minutes: Minutes, conditions: Conditions = Conditions {} }
 

@@ -1,0 +1,28 @@
+// Why a book was refused, or a question about a connection couldn't be answered.
+
+pub type LoadError =
+  | bad_importance
+  | repeated_airport(airport: Text)
+  | no_terminals(airport: Text)
+  | no_default(airport: Text)
+  | blank_id(airport: Text)
+  | repeated_id(entry: Text)
+  | unlisted_airport(entry: Text, airport: Text)
+  | unlisted_terminal(entry: Text, terminal: Text)
+
+pub LoadError is Shown {
+  fn text(self) -> Text {
+    match self {
+      :bad_importance => "the order of importance has to list each of the seven fields once"
+      :repeated_airport(airport) => "airport {airport} is listed twice"
+      :no_terminals(airport) => "airport {airport} has no terminals"
+      :no_default(airport) =>
+        "airport {airport} has no default, which is an entry with no conditions"
+      :blank_id(airport) => "an entry for {airport} has no id"
+      :repeated_id(entry) => "two entries have the id {entry}"
+      :unlisted_airport(entry, airport) => "entry {entry} is for {airport}, which isn't listed"
+      :unlisted_terminal(entry, terminal) =>
+        "entry {entry} names terminal {terminal}, which its airport doesn't have"
+    }
+  }
+}

@@ -1,0 +1,34 @@
+// A small airport, and short ways to write its entries.
+
+import time { Date }
+import ./entries {
+  Airport, Code, Conditions, DateRange, Entry, FlightConditions, FlightNumber, FlightRange, Minutes,
+}
+
+pub const zza = Airport { code: "ZZA", terminals: ["1", "2", "3"] }
+
+pub fn default_of(minutes: Minutes) -> Entry { exception("default", minutes, Conditions {}) }
+
+pub fn exception(id: Str, minutes: Minutes, conditions: Conditions) -> Entry {
+  Entry { id, airport: "ZZA", minutes, conditions }
+}
+
+pub fn from_carrier(carrier: Code) -> Conditions {
+  Conditions { inbound: FlightConditions { carrier } }
+}
+
+pub fn from_terminal(terminal: Code) -> Conditions {
+  Conditions { inbound: FlightConditions { terminal } }
+}
+
+pub fn from_flights(first: FlightNumber, last: FlightNumber) -> Conditions {
+  Conditions { inbound: FlightConditions { numbers: FlightRange { first, last } } }
+}
+
+pub fn march(day: Int) -> Date {
+  Date.of(2027, 3, day) else panic("that's not a day in March")
+}
+
+pub fn in_march(first: Int, last: Int) -> Conditions {
+  Conditions { dates: DateRange { first: march(first), last: march(last) } }
+}
