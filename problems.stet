@@ -26,3 +26,16 @@ pub LoadError is Shown {
     }
   }
 }
+
+pub type LookupError =
+  | unknown_airport(airport: Text)
+  | unknown_terminal(airport: Text, terminal: Text)
+
+pub LookupError is Shown {
+  fn text(self) -> Text {
+    match self {
+      :unknown_airport(airport) => "there's no airport {airport}"
+      :unknown_terminal(airport, terminal) => "{airport} has no terminal {terminal}"
+    }
+  }
+}

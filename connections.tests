@@ -1,0 +1,75 @@
+import ./samples {
+  default_of, exception, from_carrier, from_flights, from_terminal, in_march, march, zza,
+}
+
+fn book_of(all: [Entry]) -> Book { Book.new(Field.all, [zza], all) }
+
+fn arriving(flight: Flight) -> Connection { Connection { airport: "ZZA", inbound: flight } }
+
+fn exactly(entry: Str, minutes: Int) -> Requirement { :exact(Ruling { entry, minutes }) }
+
+fn ranging(shortest: (Str, Int), longest: (Str, Int)) -> Requirement {
+  :between(
+    Ruling { entry: shortest.0, minutes: shortest.1 },
+    Ruling { entry: longest.0, minutes: longest.1 },
+  )
+}
+
+test "an exception governs its carrier, and the default governs the others" {
+  book = book_of([default_of(60), exception("qx", 40, from_carrier("QX"))])
+  expect book.requirement(arriving(Flight { carrier: "QX" })) == exactly("qx", 40)
+  expect book.requirement(arriving(Flight { carrier: "ZB" })) == exactly("default", 60)
+  expect book.requirement(arriving(Flight {})) == ranging(("qx", 40), ("default", 60))
+}
+
+test "the declared order decides between matching entries" {
+  all = [
+    default_of(60),
+    exception("qx", 40, from_carrier("QX")),
+    exception("t2", 75, from_terminal("2")),
+  ]
+  both = arriving(Flight { carrier: "QX", terminal: "2" })
+  expect Book.new(Field.all, [zza], all).requirement(both) == exactly("qx", 40)
+  expect Book.new(Field.all.reversed(), [zza], all).requirement(both) == exactly("t2", 75)
+  expect Book.new([:date], [zza], all) fails :bad_importance
+}
+
+test "ranges include both ends" {
+  book = book_of([
+    default_of(60),
+    exception("flights", 30, from_flights(100, 199)),
+    exception("fair", 90, in_march(10, 12)),
+  ])
+  for (number, minutes) in [(99, 60), (100, 30), (199, 30), (200, 60)] {
+    connection = Connection { ..arriving(Flight { number }), date: march(1) }
+    expect book.requirement(connection) is :exact(found) and found.minutes == minutes
+  }
+
+  for (day, minutes) in [(9, 60), (10, 90), (12, 90), (13, 60)] {
+    connection = Connection { ..arriving(Flight { number: 1 }), date: march(day) }
+    expect book.requirement(connection) is :exact(found) and found.minutes == minutes
+  }
+}
+
+test "the default isn't a possibility if every terminal has an exception" {
+  repeats = Airport { code: "ZZA", terminals: ["1", "2", "1"] }
+  all = [
+    default_of(120),
+    exception("t1", 30, from_terminal("1")),
+    exception("t2", 50, from_terminal("2")),
+  ]
+  unknown = arriving(Flight {})
+  expect Book.new(Field.all, [repeats], all).requirement(unknown) == ranging(("t1", 30), ("t2", 50))
+  expect book_of(all).requirement(unknown) == ranging(("t1", 30), ("default", 120))
+}
+
+test "no single entry is named if another with the same time could govern" {
+  book = book_of([default_of(60), exception("t1", 60, from_terminal("1"))])
+  expect book.requirement(arriving(Flight {})) == ranging(("t1", 60), ("default", 60))
+}
+
+test "an unknown airport or terminal doesn't get the default" {
+  book = book_of([default_of(60)])
+  expect book.requirement(Connection { airport: "ZZB" }) fails :unknown_airport("ZZB")
+  expect book.requirement(arriving(Flight { terminal: "4" })) fails :unknown_terminal("ZZA", "4")
+}
