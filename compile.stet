@@ -2,12 +2,16 @@
 
 import ./core/regions { Area, Region }
 import ./core/rules { Rule, RuleSet }
-import ./entries { Airport, Code, Entry }
+import ./core/ties { Tie }
+import ./entries { Airport, Code, Entry, Field }
 import ./importance { Importance }
 import ./numbering { Numbering }
 import ./problems { LoadError }
 
-pub data CompiledAirport { numbering: Numbering, set: RuleSet }
+pub type CompiledAirport { pub readonly numbering: Numbering, pub readonly set: RuleSet }
+  claim every a in @set.rules {
+    every b in @set.rules { ties.never_conflict(a, b) }
+  }
 
 pub fn compile(
   importance: Importance,
@@ -40,19 +44,57 @@ pub fn compile(
 fn compile_airport(importance: Importance, airport: Airport, local: [Entry]) -> CompiledAirport
     fails LoadError {
   if airport.terminals.is_empty() { fail :no_terminals(airport.code) }
-  if not local.any(entry => entry.conditions.is_empty()) { fail :no_default(airport.code) }
+  if not local.any(entry => entry.is_default()) { fail :no_default(airport.code) }
 
   numbering = Numbering.new(airport.terminals, local.map(entry => entry.conditions))
-  rules = local.map(entry => Rule {
-    id: entry.id,
-    minutes: entry.minutes,
-    rank: importance.rank(entry.conditions),
-    area: Area { region: region_of(entry, numbering) },
-  })
+  holes = cancellations(local, numbering)
+  var rules = List<Rule>()
+  for entry in local {
+    :requires(minutes) = entry.effect else continue
+    area = Area { region: region_of(entry, numbering), holes: holes.get(entry.id) else [] }
+    rules.push(Rule { id: entry.id, minutes, rank: importance.rank(entry.conditions), area })
+  }
 
-  CompiledAirport { numbering, set: RuleSet.new(rules) }
+  set = RuleSet.new(rules)
+  if ties.find_tie(set.rules) is some(tie) {
+    fail :tie(tie.first.id, tie.second.id, example(tie, numbering))
+  }
+
+  CompiledAirport { numbering, set }
+}
+
+// Returns the regions where each exception is canceled, by its id.
+fn cancellations(local: [Entry], numbering: Numbering) -> Map<Text, List<Region>> fails LoadError {
+  var exceptions = Map<Text, Region>(), holes = Map<Text, List<Region>>()
+  for entry in local {
+    if entry.is_exception() { exceptions[entry.id] = region_of(entry, numbering) }
+  }
+
+  for entry in local {
+    :cancels(target) = entry.effect else continue
+    canceled = exceptions.get(target) else fail :not_an_exception(entry.id, target)
+
+    // One that misses its target has a typo, which would leave a withdrawn time in force.
+    hole = region_of(entry, numbering).intersection(canceled)
+      else fail :cancels_nothing(entry.id, target)
+    holes.get_or_insert(target, []).push(hole)
+  }
+
+  holes
 }
 
 fn region_of(entry: Entry, numbering: Numbering) -> Region fails LoadError {
   numbering.region(entry.conditions) catch e { fail :unlisted_terminal(entry.id, e.terminal) }
+}
+
+// Describes a connection that a tie is about, by the fields that its entries or their cancellations
+// narrow down.
+fn example(tie: Tie, numbering: Numbering) -> Text {
+  whole = numbering.whole()
+  parts =
+    [tie.first.area.region, tie.second.area.region] + tie.first.area.holes + tie.second.area.holes
+  details = Field.all
+    .filter(field => parts.any(part => part.spans[Int(field)] != whole.spans[Int(field)]))
+    .map(field => "{field.name} {numbering.value(field, tie.point[Int(field)])}")
+  if details.is_empty() { "every connection" } else { details.join(", ") }
 }

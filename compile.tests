@@ -1,5 +1,7 @@
-import ./entries { Field }
-import ./samples { default_of, exception, from_carrier, from_terminal, zza }
+import ./entries { Conditions, Field }
+import ./samples {
+  cancellation, default_of, exception, from_carrier, from_flights, from_terminal, in_march, zza,
+}
 
 fn load(all: [Entry], airports: [Airport] = [zza]) {
   _ = compile(Importance.of(Field.all) else panic("each field is there"), airports, all)
@@ -23,4 +25,90 @@ test "an entry's airport and terminals have to be listed" {
     "t",
     "4",
   )
+}
+
+test "only an exception at the same airport can be canceled" {
+  base: List<Entry> = [
+    default_of(60),
+    exception("qx", 30, from_carrier("QX")),
+    cancellation("off", "qx", from_terminal("1")),
+  ]
+  load(base)
+
+  target = each("default", "off", "stop", "missing")
+  expect load(base + [cancellation("stop", target, Conditions {})]) fails :not_an_exception(
+    "stop",
+    target,
+  )
+
+  zzb = Airport { code: "ZZB", terminals: ["1"] }
+  elsewhere = [
+    Entry { id: "zzb", airport: "ZZB", effect: :requires(45) },
+    Entry { id: "stop", airport: "ZZB", effect: :cancels("qx") },
+  ]
+  expect load(base + elsewhere, [zza, zzb]) fails :not_an_exception("stop", "qx")
+}
+
+test "a cancellation that can't match its target is refused" {
+  all = [
+    default_of(60),
+    exception("qx", 30, from_carrier("QX")),
+    cancellation("off", "qx", from_carrier("XQ")),
+  ]
+  expect load(all) fails :cancels_nothing("off", "qx")
+}
+
+test "a conflicting tie is refused, with a connection that shows it" {
+  expect load([default_of(60), exception("other", 50, Conditions {})]) fails :tie(
+    "default",
+    "other",
+    "every connection",
+  )
+
+  dates = [
+    default_of(60),
+    exception("a", 30, in_march(1, 10)),
+    exception("b", 40, in_march(10, 20)),
+  ]
+  expect load(dates) fails :tie("a", "b", "date 2027-03-10")
+}
+
+test "entries that agree, or that never meet, aren't a conflict" {
+  load([default_of(60), exception("a", 30, in_march(1, 10)), exception("b", 30, in_march(10, 20))])
+  load([default_of(60), exception("a", 30, in_march(1, 9)), exception("b", 40, in_march(10, 20))])
+}
+
+test "a narrow range ties with a wide one, unless cancellations make room for it" {
+  both: List<Entry> = [
+    default_of(60),
+    exception("narrow", 30, from_flights(150, 159)),
+    exception("wide", 40, from_flights(100, 199)),
+  ]
+  expect load(both) fails :tie("narrow", "wide", "inbound_flight 150")
+  load(both + [cancellation("room", "wide", from_flights(150, 159))])
+
+  most = both + [
+    cancellation("t1", "wide", from_terminal("1")),
+    cancellation("t2", "narrow", from_terminal("2")),
+  ]
+  expect load(most) fails :tie("narrow", "wide", "inbound_terminal 3, inbound_flight 150")
+  load(most + [cancellation("t3", "wide", from_terminal("3"))])
+
+  one_carrier = both + [cancellation("qx", "wide", from_carrier("QX"))]
+  expect load(one_carrier) fails :tie(
+    "narrow",
+    "wide",
+    "inbound_carrier (one that no entry names), inbound_flight 150",
+  )
+}
+
+test "a tie is refused even if a more important entry hides it" {
+  everything = exception("top", 50, from_flights(1, 9999))
+  all = [
+    default_of(60),
+    everything,
+    exception("a", 30, in_march(1, 1)),
+    exception("b", 40, in_march(1, 1)),
+  ]
+  expect load(all) fails :tie("a", "b", "date 2027-03-01")
 }

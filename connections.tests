@@ -1,5 +1,6 @@
 import ./samples {
-  default_of, exception, from_carrier, from_flights, from_terminal, in_march, march, zza,
+  cancellation, default_of, exception, from_carrier, from_flights, from_terminal, in_march, march,
+  zza,
 }
 
 fn book_of(all: [Entry]) -> Book { Book.new(Field.all, [zza], all) }
@@ -72,4 +73,28 @@ test "an unknown airport or terminal doesn't get the default" {
   book = book_of([default_of(60)])
   expect book.requirement(Connection { airport: "ZZB" }) fails :unknown_airport("ZZB")
   expect book.requirement(arriving(Flight { terminal: "4" })) fails :unknown_terminal("ZZA", "4")
+}
+
+test "where an exception is canceled, the next best entry governs" {
+  book = book_of([
+    default_of(60),
+    exception("t2", 75, from_terminal("2")),
+    exception("qx", 40, from_carrier("QX")),
+    cancellation("charters", "qx", from_flights(9000, 9999)),
+  ])
+
+  charter = Flight { carrier: "QX", number: 9000 }
+  expect book.requirement(arriving(Flight { ..charter, terminal: "2" })) == exactly("t2", 75)
+  expect book.requirement(arriving(Flight { ..charter, terminal: "1" })) == exactly("default", 60)
+  expect book.requirement(arriving(Flight { ..charter, number: 8999 })) == exactly("qx", 40)
+  expect book.requirement(arriving(Flight { carrier: "QX" })) == ranging(("qx", 40), ("t2", 75))
+}
+
+test "a cancellation with no conditions withdraws its exception" {
+  book = book_of([
+    default_of(60),
+    exception("qx", 40, from_carrier("QX")),
+    cancellation("withdrawn", "qx", Conditions {}),
+  ])
+  expect book.requirement(arriving(Flight {})) == exactly("default", 60)
 }

@@ -63,7 +63,15 @@ pub fn Conditions.names(self, field: Field) -> Bool {
 
 pub fn Conditions.is_empty(self) -> Bool { not Field.all.any(field => @names(field)) }
 
-// An entry that has no conditions is its airport's default, and any other is an exception.
-pub data Entry { id: Text, airport: Code, minutes: Minutes, conditions: Conditions = Conditions {} }
+pub type Effect =
+  | requires(Minutes)
+  // Switches off the exception with this id, wherever this entry's conditions match.
+  | cancels(Text)
+
+pub data Entry { id: Text, airport: Code, effect: Effect, conditions: Conditions = Conditions {} }
+
+pub fn Entry.is_default(self) -> Bool { @effect is :requires(_) and @conditions.is_empty() }
+
+pub fn Entry.is_exception(self) -> Bool { @effect is :requires(_) and not @conditions.is_empty() }
 
 pub data Airport { code: Code, terminals: List<Code> }

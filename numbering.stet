@@ -1,8 +1,9 @@
 // Numbers one airport's carriers and terminals, so that conditions become regions. The axes are in
 // the order of Field's cases.
 
+import time { Date }
 import ./core/regions { Region, Span }
-import ./entries { Code, Conditions, DateRange, FlightRange, all_dates, all_flights }
+import ./entries { Code, Conditions, DateRange, Field, FlightRange, all_dates, all_flights }
 
 // Carriers that no entry names all get the same answers, so they share the number after the last.
 pub type Numbering { terminals: List<Code>, carriers: Map<Code, Size> }
@@ -38,6 +39,27 @@ pub fn Numbering.region(self, conditions: Conditions) -> Region fails UnknownTer
       flight_span(conditions.outbound.numbers else all_flights),
       date_span(conditions.dates else all_dates),
     ],
+  }
+}
+
+// Returns the region of all the airport's connections.
+pub fn Numbering.whole(self) -> Region {
+  @region(Conditions {}) catch _ { panic("no terminal was named") }
+}
+
+// Returns what a number on a field's axis stands for.
+pub fn Numbering.value(self, field: Field, number: Int) -> Text {
+  match field {
+    :inbound_carrier | :outbound_carrier => {
+      for code, given in @carriers {
+        if given == number { return code }
+      }
+
+      "(one that no entry names)"
+    }
+    :inbound_terminal | :outbound_terminal => @terminals[number]
+    :inbound_flight | :outbound_flight => "{number}"
+    :date => "{Date.from_day_number(number)}"
   }
 }
 

@@ -9,6 +9,9 @@ pub type LoadError =
   | repeated_id(entry: Text)
   | unlisted_airport(entry: Text, airport: Text)
   | unlisted_terminal(entry: Text, terminal: Text)
+  | not_an_exception(entry: Text, target: Text)
+  | cancels_nothing(entry: Text, target: Text)
+  | tie(first: Text, second: Text, example: Text)
 
 pub LoadError is Shown {
   fn text(self) -> Text {
@@ -23,6 +26,12 @@ pub LoadError is Shown {
       :unlisted_airport(entry, airport) => "entry {entry} is for {airport}, which isn't listed"
       :unlisted_terminal(entry, terminal) =>
         "entry {entry} names terminal {terminal}, which its airport doesn't have"
+      :not_an_exception(entry, target) =>
+        "entry {entry} cancels {target}, which isn't an exception at the same airport"
+      :cancels_nothing(entry, target) =>
+        "entry {entry} cancels {target}, but no connection matches both"
+      :tie(first, second, example) =>
+        "entries {first} and {second} are equally important, and disagree about {example}"
     }
   }
 }

@@ -10,7 +10,11 @@ pub const zza = Airport { code: "ZZA", terminals: ["1", "2", "3"] }
 pub fn default_of(minutes: Minutes) -> Entry { exception("default", minutes, Conditions {}) }
 
 pub fn exception(id: Str, minutes: Minutes, conditions: Conditions) -> Entry {
-  Entry { id, airport: "ZZA", minutes, conditions }
+  Entry { id, airport: "ZZA", effect: :requires(minutes), conditions }
+}
+
+pub fn cancellation(id: Str, target: Str, conditions: Conditions) -> Entry {
+  Entry { id, airport: "ZZA", effect: :cancels(target), conditions }
 }
 
 pub fn from_carrier(carrier: Code) -> Conditions {
