@@ -10,6 +10,8 @@ import ./entries {
 import ./importance { Importance }
 import ./problems { LoadError, LookupError }
 
+const micros_per_minute = 60_000_000
+
 // A detail that's none isn't known yet.
 pub data Flight { carrier: Code? = none, number: FlightNumber? = none, terminal: Code? = none }
 
@@ -30,6 +32,30 @@ pub type Requirement =
   // Several entries could govern. These two do for some choice of the missing details.
   | between(shortest: Ruling, longest: Ruling)
 
+pub fn Requirement.shortest(self) -> read Ruling {
+  match self {
+    :exact(only) => only
+    :between(shortest, _) => shortest
+  }
+}
+
+pub fn Requirement.longest(self) -> read Ruling {
+  match self {
+    :exact(only) => only
+    :between(_, longest) => longest
+  }
+}
+
+// Only an approved connection may be sold.
+pub type Verdict =
+  // There isn't enough time, whatever any missing details turn out to be.
+  | too_short
+  // There's enough time for some choices of the missing details, and not for others.
+  | depends
+  | approved
+
+pub data Decision { verdict: Verdict, requirement: Requirement }
+
 // A book never changes once it's loaded, so any number of threads can read it at once.
 pub type Book { airports: Map<Code, CompiledAirport> }
 
@@ -47,6 +73,31 @@ export fn Book.requirement(self, connection: Connection) -> Requirement fails Lo
   if found.shortest == found.longest { return :exact(shortest) }
   :between(shortest, ruling(airport.set.rules[found.longest]))
 }
+
+// The layover runs from the inbound flight's arrival to the outbound flight's departure.
+export fn Book.check(self, connection: Connection, layover: Duration) -> Decision
+    fails LookupError {
+  claim if succeeds {
+    @requirement(connection) == result.requirement
+      and (result.verdict == :approved) == lasts(layover, result.requirement.longest().minutes)
+      and (result.verdict == :too_short)
+        == not lasts(layover, result.requirement.shortest().minutes)
+  }
+
+  requirement = @requirement(connection)
+  whole_minutes = layover.micros().floor_div(micros_per_minute)
+  verdict: Verdict = if whole_minutes >= requirement.longest().minutes {
+    :approved
+  } else if whole_minutes >= requirement.shortest().minutes {
+    :depends
+  } else {
+    :too_short
+  }
+
+  Decision { verdict, requirement }
+}
+
+spec fn lasts(layover: Duration, minutes: Int) -> Bool { layover.micros() >= minutes * 60_000_000 }
 
 // Returns all that the connection could be, once its missing details are filled in.
 fn possibilities(airport: CompiledAirport, connection: Connection) -> Region fails LookupError {

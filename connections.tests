@@ -98,3 +98,27 @@ test "a cancellation with no conditions withdraws its exception" {
   ])
   expect book.requirement(arriving(Flight {})) == exactly("default", 60)
 }
+
+test "exactly the minimum time is enough" {
+  book = book_of([default_of(60)])
+  expect book.check(arriving(Flight {}), 60m).verdict == :approved
+  expect book.check(arriving(Flight {}), 60m - 1us).verdict == :too_short
+}
+
+test "a flight that has already left is never approved" {
+  book = book_of([default_of(0)])
+  expect book.check(arriving(Flight {}), 0m).verdict == :approved
+  expect book.check(arriving(Flight {}), 0m - 1us).verdict == :too_short
+}
+
+test "no layover is long enough for an enormous minimum" {
+  book = book_of([default_of(Int.max_value())])
+  expect book.check(arriving(Flight {}), Duration.from_ms(Int.max_value())).verdict == :too_short
+}
+
+test "with a terminal unknown, approval needs time for the worst one" {
+  book = book_of([default_of(45), exception("t3", 90, from_terminal("3"))])
+  verdicts = [44m, 45m, 89m, 90m].map(layover => book.check(arriving(Flight {}), layover).verdict)
+  expect verdicts == [:too_short, :depends, :depends, :approved]
+  expect book.check(arriving(Flight { terminal: "1" }), 45m).verdict == :approved
+}
