@@ -1,0 +1,208 @@
+// Compares the library with a slow model that tries every connection in a small world. The model is
+// written from SPEC.md and NOTES.md, and calls none of the library's functions.
+
+import random
+import time { Date }
+import ./connections { Book, Connection, Flight, Requirement }
+import ./entries {
+  Airport, Code, Conditions, DateRange, Entry, Field, FlightConditions, FlightNumber, FlightRange,
+}
+import ./samples { cancellation, default_of, exception, march }
+
+// Entries never name CC, and treat every flight number and date after the second alike.
+const carriers: List<Code> = ["AA", "BB", "CC"]
+const terminals: List<Code> = ["1", "2"]
+const numbers: List<FlightNumber> = [1, 2, 9999]
+const dates: List<Date> = [march(1), march(2), march(31)]
+
+fn flight_matches(conditions: FlightConditions, flight: Flight) -> Bool {
+  number = flight.number else panic("the flight is fully known")
+  (conditions.carrier is none or conditions.carrier == flight.carrier)
+    and (conditions.terminal is none or conditions.terminal == flight.terminal)
+    and (conditions.numbers.map(range => range.first <= number <= range.last) else true)
+}
+
+fn matches(entry: Entry, connection: Connection) -> Bool {
+  date = connection.date else panic("the connection is fully known")
+  flight_matches(entry.conditions.inbound, connection.inbound)
+    and flight_matches(entry.conditions.outbound, connection.outbound)
+    and (entry.conditions.dates.map(range => range.first <= date <= range.last) else true)
+}
+
+// `named` says whether the entry has a condition on each field, with the most important first.
+data Applicable { id: Text, minutes: Int, named: List<Bool> }
+
+fn in_force(order: [Field], all: [Entry], connection: Connection) -> List<Applicable> {
+  var found = List<Applicable>()
+  for entry in all {
+    :requires(minutes) = entry.effect else continue
+    if not matches(entry, connection) { continue }
+    if all.any(other => other.effect == :cancels(entry.id) and matches(other, connection)) {
+      continue
+    }
+
+    Conditions { inbound, outbound, dates: period } = entry.conditions
+    named = order.map(field => match field {
+      :inbound_carrier => inbound.carrier is not none
+      :outbound_carrier => outbound.carrier is not none
+      :inbound_terminal => inbound.terminal is not none
+      :outbound_terminal => outbound.terminal is not none
+      :inbound_flight => inbound.numbers is not none
+      :outbound_flight => outbound.numbers is not none
+      :date => period is not none
+    })
+
+    found.push(Applicable { id: entry.id, minutes, named })
+  }
+
+  found
+}
+
+fn governing(order: [Field], all: [Entry], connection: Connection) -> (Text, Int) {
+  by_id = in_force(order, all, connection).sorted_by(each => each.id[..])
+  winner = by_id.first_where(each => by_id.all(other => other.named <= each.named))
+    else panic("there's a default")
+  (winner.id, winner.minutes)
+}
+
+fn flight_completions(flight: Flight) -> List<Flight> {
+  var found = List<Flight>()
+  for carrier in carriers.filter(each => flight.carrier is none or flight.carrier == each) {
+    for number in numbers.filter(each => flight.number is none or flight.number == each) {
+      for terminal in terminals.filter(each => flight.terminal is none or flight.terminal == each) {
+        found.push(Flight { carrier, number, terminal })
+      }
+    }
+  }
+
+  found
+}
+
+fn completions(connection: Connection) -> List<Connection> {
+  var found = List<Connection>()
+  for inbound in flight_completions(connection.inbound) {
+    for outbound in flight_completions(connection.outbound) {
+      for date in dates.filter(each => connection.date is none or connection.date == each) {
+        found.push(Connection { airport: "ZZA", inbound, outbound, date })
+      }
+    }
+  }
+
+  found
+}
+
+// Whether loading should fail: a cancellation misses its target, or entries tie and disagree.
+fn is_faulty(order: [Field], all: [Entry]) -> Bool {
+  world = completions(Connection { airport: "ZZA" })
+  for entry in all {
+    target = all.first_where(other => entry.effect == :cancels(other.id)) else continue
+    if not world.any(each => matches(entry, each) and matches(target, each)) { return true }
+  }
+
+  world.any(connection => {
+    found = in_force(order, all, connection)
+    found.any(a => found.any(b => a.named == b.named and a.minutes != b.minutes))
+  })
+}
+
+fn maybe<T: Copy + Owned>(edit rng: random.Rng, percent: Int, choices: [T]) -> T? {
+  if rng.below(100) >= percent { return none }
+  choices[rng.below(choices.size)]
+}
+
+fn draw_conditions(edit rng: random.Rng) -> Conditions {
+  spans = [(0, 0), (0, 1), (1, 1), (1, 2), (0, 2)]
+  ranges = spans.map(((first, last)) => FlightRange { first: numbers[first], last: numbers[last] })
+
+  // The third date stands for all the others, so only a range with no ends can include it.
+  periods: List<DateRange> = spans[..3].map(((first, last)) => DateRange {
+    first: dates[first],
+    last: dates[last],
+  }) + [entries.all_dates]
+
+  sides = List.filled_by(2, _ => FlightConditions {
+    carrier: maybe(edit rng, 20, carriers[..2]),
+    terminal: maybe(edit rng, 30, terminals),
+    numbers: maybe(edit rng, 20, ranges),
+  })
+
+  Conditions { inbound: sides[0], outbound: sides[1], dates: maybe(edit rng, 20, periods) }
+}
+
+fn draw_entries(edit rng: random.Rng) -> List<Entry> {
+  var all: List<Entry> = [default_of(10 * rng.below(6))]
+  for at in 0..rng.below(14) {
+    conditions = draw_conditions(edit rng)
+    all.push(exception("e{at}", 10 * rng.below(6), conditions))
+    while conditions != Conditions {} and rng.below(4) == 0 {
+      all.push(cancellation("c{all.size}", "e{at}", draw_conditions(edit rng)))
+    }
+  }
+
+  all
+}
+
+fn draw_connection(edit rng: random.Rng) -> Connection {
+  known = [30, 70, 100][rng.below(3)]
+  flights = List.filled_by(2, _ => Flight {
+    carrier: maybe(edit rng, known, carriers),
+    number: maybe(edit rng, known, numbers),
+    terminal: maybe(edit rng, known, terminals),
+  })
+
+  Connection {
+    airport: "ZZA",
+    inbound: flights[0],
+    outbound: flights[1],
+    date: maybe(edit rng, known, dates),
+  }
+}
+
+fn expect_agreement(book: Book, order: [Field], all: [Entry], connection: Connection) {
+  possible = Set.of(completions(connection).map(each => governing(order, all, each))).keys()
+  answer = book.requirement(connection)
+  (shortest, longest) = match answer {
+    :exact(only) => (only, only)
+    :between(low, high) => (low, high)
+  }
+
+  expect (answer is :exact(_)) == (possible.size == 1)
+  expect possible.has((shortest.entry, shortest.minutes))
+    and possible.has((longest.entry, longest.minutes))
+  expect possible.all(((_, minutes)) => shortest.minutes <= minutes <= longest.minutes)
+
+  for layover in -10..=60 by 10 {
+    verdict = book.check(connection, 1m * layover).verdict
+    expect (verdict == :approved) == possible.all(((_, minutes)) => minutes <= layover)
+    expect (verdict == :too_short) == possible.all(((_, minutes)) => minutes > layover)
+  }
+}
+
+test "random books agree with the model, in whatever order their entries are listed" {
+  set_time_limit(120s)
+  airports = [Airport { code: "ZZA", terminals }]
+  var rng = random.new(1), loaded = 0, refused = 0
+  for _ in 0..1500 {
+    var order = copy Field.all[..], all = draw_entries(edit rng)
+    rng.shuffle(edit order)
+    book = Book.new(order, airports, all) catch e {
+      expect e is :tie(_, _, _) | :cancels_nothing(_, _)
+      expect is_faulty(order, all)
+      refused += 1
+      continue
+    }
+
+    expect not is_faulty(order, all)
+    loaded += 1
+    rng.shuffle(edit all)
+    shuffled = Book.new(order, airports, all)
+    for _ in 0..12 {
+      connection = draw_connection(edit rng)
+      expect_agreement(book, order, all, connection)
+      expect shuffled.requirement(connection) == book.requirement(connection)
+    }
+  }
+
+  // The comparison would show little if the books that are drawn were nearly all of one kind.
+  expect loaded >= 400 and refused >= 400
+}
