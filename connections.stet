@@ -9,6 +9,7 @@ import ./entries {
 }
 import ./importance { Importance }
 import ./problems { LoadError, LookupError }
+import ./tables
 
 const micros_per_minute = 60_000_000
 
@@ -63,6 +64,11 @@ pub type Book { airports: Map<Code, CompiledAirport> }
 pub fn Book.new(order: [Field], airports: [Airport], all: [Entry]) -> Book fails LoadError {
   importance = Importance.of(order) else fail :bad_importance
   Book { airports: compile.compile(importance, airports, all) }
+}
+
+// Like `new`, but reads the airports and the entries from CSV.
+export fn Book.load(order: [Field], airports_csv: Str, entries_csv: Str) -> Book fails LoadError {
+  Book.new(order, tables.read_airports(airports_csv), tables.read_entries(entries_csv))
 }
 
 export fn Book.requirement(self, connection: Connection) -> Requirement fails LookupError {

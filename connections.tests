@@ -122,3 +122,12 @@ test "with a terminal unknown, approval needs time for the worst one" {
   expect verdicts == [:too_short, :depends, :depends, :approved]
   expect book.check(arriving(Flight { terminal: "1" }), 45m).verdict == :approved
 }
+
+test "a book can be loaded from CSV" {
+  book = Book.load(
+    Field.all,
+    "airport,terminals\nZZA,1 2",
+    "id,airport,minutes,inbound_terminal\nbase,ZZA,45,\nfar,ZZA,70,2",
+  )
+  expect book.requirement(arriving(Flight {})) == ranging(("base", 45), ("far", 70))
+}

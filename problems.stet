@@ -2,6 +2,7 @@
 
 pub type LoadError =
   | bad_importance
+  | bad_table(table: Text, line: Int, reason: Text)
   | repeated_airport(airport: Text)
   | no_terminals(airport: Text)
   | no_default(airport: Text)
@@ -17,6 +18,7 @@ pub LoadError is Shown {
   fn text(self) -> Text {
     match self {
       :bad_importance => "the order of importance has to list each of the seven fields once"
+      :bad_table(name, line, reason) => "{name}, line {line}: {reason}"
       :repeated_airport(airport) => "airport {airport} is listed twice"
       :no_terminals(airport) => "airport {airport} has no terminals"
       :no_default(airport) =>

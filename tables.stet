@@ -1,0 +1,133 @@
+// Reads airports and entries from CSV. README.md describes the columns.
+
+import csv
+import time { Date }
+import ./entries {
+  Airport, Code, Conditions, DateRange, Effect, Entry, FlightConditions, FlightNumber, FlightRange,
+  Minutes, all_dates,
+}
+import ./problems { LoadError }
+
+data AirportRow { airport: Code, terminals: Text }
+AirportRow is csv.Csv
+
+data EntryRow {
+  id: Text,
+  airport: Code,
+  minutes: Minutes?,
+  cancels: Text?,
+  inbound_carrier: Code?,
+  outbound_carrier: Code?,
+  inbound_terminal: Code?,
+  outbound_terminal: Code?,
+  inbound_flight: Text?,
+  outbound_flight: Text?,
+  first_date: Date?,
+  last_date: Date?,
+}
+
+EntryRow is csv.Csv
+
+// What's wrong with a row, before its table and line are added.
+data BadRow { reason: Text }
+
+pub fn read_airports(text: Str) -> List<Airport> fails LoadError {
+  read_table<AirportRow, Airport>("airports", text, [], airport_of)
+}
+
+pub fn read_entries(text: Str) -> List<Entry> fails LoadError {
+  optional = csv.column_names<EntryRow>().filter(name => name != "id" and name != "airport")
+  read_table<EntryRow, Entry>("entries", text, optional.map(name => name[..]), entry_of)
+}
+
+fn read_table<Row: csv.Csv + Owned, Item: Owned>(
+  name: Str,
+  text: Str,
+  optional: [Str],
+  convert: fn(Row) -> Item fails BadRow,
+) -> List<Item> fails LoadError {
+  var reader = csv.named_reader(text, ',') catch e {
+    fail :bad_table(name, e.line, e.kind.message().text())
+  }
+
+  // Skipping a column that isn't understood would drop a condition, and so widen its entries.
+  known = csv.column_names<Row>()
+  if reader.names.first_where(column => column != "note" and not known.has(column))
+      is some(column) {
+    fail :bad_table(name, reader.line, "unknown column \"{column}\"")
+  }
+
+  options = csv.RecordOptions { allow_missing: optional, trim_cells: true }
+  var items = List<Item>()
+  while (reader.next() catch e { fail :bad_table(name, e.line, e.kind.message().text()) }) {
+    row = reader.decode<Row>(options) catch e {
+      fail :bad_table(name, e.line, "{e.column} {e.message}")
+    }
+
+    items.push(convert(row) catch e { fail :bad_table(name, reader.line, e.reason) })
+  }
+
+  items
+}
+
+fn airport_of(row: AirportRow) -> Airport fails BadRow {
+  var terminals = List<Code>()
+  for word in row.terminals.words() {
+    terminals.push(Code.of(word) else fail BadRow {
+      reason: "terminals has to be codes of capital letters and digits, with spaces between them",
+    })
+  }
+
+  Airport { code: row.airport, terminals }
+}
+
+fn entry_of(row: EntryRow) -> Entry fails BadRow {
+  effect: Effect = match (row.minutes, row.cancels) {
+    (some(minutes), none) => :requires(minutes)
+    (none, some(target)) => :cancels(target)
+    else => fail BadRow { reason: "an entry has either minutes or cancels, and not both" }
+  }
+
+  conditions = Conditions {
+    inbound: FlightConditions {
+      carrier: row.inbound_carrier,
+      terminal: row.inbound_terminal,
+      numbers: flight_range("inbound_flight", row.inbound_flight),
+    },
+    outbound: FlightConditions {
+      carrier: row.outbound_carrier,
+      terminal: row.outbound_terminal,
+      numbers: flight_range("outbound_flight", row.outbound_flight),
+    },
+    dates: date_range(row.first_date, row.last_date),
+  }
+
+  Entry { id: row.id, airport: row.airport, effect, conditions }
+}
+
+// Reads a cell such as "100-199" or "150".
+fn flight_range(column: Str, cell: Text?) -> FlightRange? fails BadRow {
+  text = try cell
+  (start, end) = text.cut('-')
+  if flight_number(start) is some(first)
+      and flight_number(end else start) is some(last)
+      and first <= last {
+    return FlightRange { first, last }
+  }
+
+  fail BadRow { reason: "{column} has to be a number from 1 to 9999, or a range such as 100-199" }
+}
+
+fn flight_number(text: Str) -> FlightNumber? { FlightNumber.of(try text.trim().to_int()) }
+
+fn date_range(start: Date?, end: Date?) -> DateRange? fails BadRow {
+  if start is none and end is none { return none }
+
+  first = start else all_dates.first
+  last = end else all_dates.last
+  if last.day_number() < first.day_number() {
+    fail BadRow { reason: "last_date is before first_date" }
+  }
+
+  DateRange { first, last }
+}

@@ -1,0 +1,85 @@
+import ./samples { cancellation, default_of, exception, from_flights, march, zza }
+
+fn refusal(text: Str) -> Text {
+  _ = read_entries(text) catch e { return "{e}" }
+  "accepted"
+}
+
+test "each column goes to its own condition" {
+  text = """
+    id,airport,minutes,cancels,inbound_carrier,outbound_carrier,inbound_terminal,outbound_terminal,inbound_flight,outbound_flight,first_date,last_date,note
+    full,ZZA,35,,QX,ZB,1,2,100-199,7,2027-03-01,2027-03-09,"a note, with a comma"
+    default, ZZA, 60, , , , , , , , , ,
+    off,ZZA,,full,,,,,0150,,,,
+    """
+  conditions = Conditions {
+    inbound: FlightConditions {
+      carrier: "QX",
+      terminal: "1",
+      numbers: FlightRange { first: 100, last: 199 },
+    },
+    outbound: FlightConditions {
+      carrier: "ZB",
+      terminal: "2",
+      numbers: FlightRange { first: 7, last: 7 },
+    },
+    dates: DateRange { first: march(1), last: march(9) },
+  }
+
+  expect read_entries(text) == [
+    exception("full", 35, conditions),
+    default_of(60),
+    cancellation("off", "full", from_flights(150, 150)),
+  ]
+}
+
+test "a range of dates may be open at either end" {
+  found = read_entries(
+    "id,airport,minutes,first_date,last_date\na,ZZA,5,2027-03-02,\nb,ZZA,5,,2027-03-02"
+  )
+  expect found[0].conditions.dates == DateRange { first: march(2), last: all_dates.last }
+  expect found[1].conditions.dates == DateRange { first: all_dates.first, last: march(2) }
+}
+
+test "an airport's terminals have spaces between them" {
+  expect read_airports("airport,terminals\r\nZZA,1 2  3\r\n") == [zza]
+  expect read_airports("airport,terminals\nZZA,1;2") fails :bad_table("airports", 2, _)
+}
+
+test "a column that isn't understood is refused" {
+  expect refusal("id,airport,minutes,aircraft\na,ZZA,5,A320")
+    == "entries, line 1: unknown column \"aircraft\""
+}
+
+test "a bad row is refused, with its line and column" {
+  expect refusal("id,airport,minutes\na,ZZA,5\nb,ZZA,-5")
+    == "entries, line 3: minutes can't be negative"
+  expect refusal("id,airport,minutes,inbound_carrier\na,ZZA,5,qx")
+    == "entries, line 2: inbound_carrier has to be capital letters and digits"
+  expect refusal("id,airport,minutes,first_date,last_date\na,ZZA,5,2027-03-02,2027-03-01")
+    == "entries, line 2: last_date is before first_date"
+  expect read_entries("id,airport,minutes,first_date\na,ZZA,5,2027-02-29") fails :bad_table(
+    "entries",
+    2,
+    _,
+  )
+  expect read_entries("id,airport,minutes\na,ZZA") fails :bad_table("entries", 2, _)
+  expect read_entries("id,minutes\na,5") fails :bad_table("entries", 2, _)
+}
+
+test "an entry has either minutes or a target" {
+  cells = each(",", "5,b")
+  expect refusal("id,airport,minutes,cancels\na,ZZA,{cells}")
+    == "entries, line 2: an entry has either minutes or cancels, and not both"
+}
+
+test "a bad range of flights is refused" {
+  cell = each("0", "10000", "200-100", "100-", "-100", "1-2-3", "QX100")
+  expect refusal("id,airport,minutes,outbound_flight\na,ZZA,5,{cell}")
+    == "entries, line 2: outbound_flight has to be a number from 1 to 9999, or a range such as 100-199"
+}
+
+test "no cell causes a panic" (cell: Text) {
+  column = each(csv.column_names<EntryRow>()[3..])
+  _ = refusal("id,airport,minutes,{column}\na,ZZA,5,{cell}")
+}
