@@ -67,7 +67,7 @@ pub fn Book.new(order: [Field], airports: [Airport], all: [Entry]) -> Book fails
 }
 
 // Like `new`, but reads the airports and the entries from CSV.
-export fn Book.load(order: [Field], airports_csv: Str, entries_csv: Str) -> Book fails LoadError {
+export fn Book.load(order: [Field], airports_csv: [u8], entries_csv: [u8]) -> Book fails LoadError {
   Book.new(order, tables.read_airports(airports_csv), tables.read_entries(entries_csv))
 }
 

@@ -50,3 +50,8 @@ pub LookupError is Shown {
     }
   }
 }
+
+// C sees a failure's cases but not its text, so these give it that.
+export fn LoadError.message(self) -> Text { "{self}" }
+
+export fn LookupError.message(self) -> Text { "{self}" }

@@ -31,21 +31,27 @@ EntryRow is csv.Csv
 // What's wrong with a row, before its table and line are added.
 data BadRow { reason: Text }
 
-pub fn read_airports(text: Str) -> List<Airport> fails LoadError {
-  read_table<AirportRow, Airport>("airports", text, [], airport_of)
+pub fn read_airports(file: [u8]) -> List<Airport> fails LoadError {
+  read_table<AirportRow, Airport>("airports", file, [], airport_of)
 }
 
-pub fn read_entries(text: Str) -> List<Entry> fails LoadError {
+pub fn read_entries(file: [u8]) -> List<Entry> fails LoadError {
   optional = csv.column_names<EntryRow>().filter(name => name != "id" and name != "airport")
-  read_table<EntryRow, Entry>("entries", text, optional.map(name => name[..]), entry_of)
+  read_table<EntryRow, Entry>("entries", file, optional.map(name => name[..]), entry_of)
 }
 
 fn read_table<Row: csv.Csv + Owned, Item: Owned>(
   name: Str,
-  text: Str,
+  file: [u8],
   optional: [Str],
   convert: fn(Row) -> Item fails BadRow,
 ) -> List<Item> fails LoadError {
+  text = file.utf8() else {
+    good_lines = file.split('\n').list().find_where(line => line.utf8() is none)
+      else panic("the fault is on some line")
+    fail :bad_table(name, good_lines + 1, "the text isn't UTF-8")
+  }
+
   var reader = csv.named_reader(text, ',') catch e {
     fail :bad_table(name, e.line, e.kind.message().text())
   }

@@ -83,3 +83,8 @@ test "no cell causes a panic" (cell: Text) {
   column = each(csv.column_names<EntryRow>()[3..])
   _ = refusal("id,airport,minutes,{column}\na,ZZA,5,{cell}")
 }
+
+test "a table in another encoding is refused, with the line" {
+  latin1 = concat(["id,airport,minutes,note\na,ZZA,5,caf", [0xe9]])
+  expect read_entries(latin1) fails :bad_table("entries", 2, "the text isn't UTF-8")
+}

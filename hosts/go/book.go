@@ -1,0 +1,174 @@
+package connections
+
+// #cgo CFLAGS: -I${SRCDIR}/lib
+// #cgo LDFLAGS: ${SRCDIR}/lib/libconnections.a
+// #include <stdlib.h>
+// #include <connections.h>
+import "C"
+
+import (
+	_ "embed"
+	"fmt"
+	"runtime"
+	"sync"
+	"time"
+	"unsafe"
+)
+
+// Go's build cache ignores an archive in LDFLAGS, but it notices one that's embedded.
+//
+//go:embed lib/libconnections.a
+var _ string
+
+const (
+	InboundCarrier   Field = C.connections_Field_inbound_carrier
+	OutboundCarrier  Field = C.connections_Field_outbound_carrier
+	InboundTerminal  Field = C.connections_Field_inbound_terminal
+	OutboundTerminal Field = C.connections_Field_outbound_terminal
+	InboundFlight    Field = C.connections_Field_inbound_flight
+	OutboundFlight   Field = C.connections_Field_outbound_flight
+	ArrivalDate      Field = C.connections_Field_date
+)
+
+const (
+	// TooShort is the zero Verdict, so the Decision beside an error approves nothing.
+	TooShort Verdict = C.connections_Verdict_too_short
+	// Depends means that there's enough time for only some choices of the missing details.
+	Depends  Verdict = C.connections_Verdict_depends
+	Approved Verdict = C.connections_Verdict_approved
+)
+
+// A Book holds the minimum connection times of many airports. Any number of goroutines may use it at
+// once. Its memory is outside Go's heap, so Close it when it's no longer needed.
+type Book struct {
+	mutex  sync.RWMutex // keeps Close from freeing what a call is reading
+	memory *arena[C.connections_BookOrLoadError]
+}
+
+// Load compiles a book from two CSV tables. importance lists every Field, most important first.
+func Load(importance []Field, airportsCSV, entriesCSV []byte) (*Book, error) {
+	memory := newArena[C.connections_BookOrLoadError]()
+	order := C.connections_FieldSlice{
+		data: (*C.connections_Field)(unsafe.SliceData(importance)),
+		size: C.size_t(len(importance)),
+	}
+	err := attempt(func() C.connections_TryStatus {
+		return C.connections_try_Book_load(&memory.heap, order, toBytes(airportsCSV), toBytes(entriesCSV), &memory.result)
+	})
+	if err == nil && memory.result.kind != C.connections_BookOrLoadError_ok {
+		err = loadError(&memory.heap, (*C.connections_LoadError)(unsafe.Pointer(&memory.result.anon0)))
+	}
+	if err != nil {
+		memory.free()
+		return nil, err
+	}
+	return &Book{memory: memory}, nil
+}
+
+// toBytes has to be in the file that calls Book_load, or cgo finds two definitions of its type.
+func toBytes(file []byte) C.connections_Bytes {
+	return C.connections_Bytes{data: (*C.uint8_t)(unsafe.SliceData(file)), size: C.size_t(len(file))}
+}
+
+// Close waits for the calls that are running, and frees the book. Later calls give ErrClosed.
+func (b *Book) Close() {
+	b.mutex.Lock()
+	defer b.mutex.Unlock()
+	if b.memory != nil {
+		b.memory.free()
+		b.memory = nil
+	}
+}
+
+// Requirement returns the time that a connection needs, or its bounds if details are missing.
+func (b *Book) Requirement(connection Connection) (Requirement, error) {
+	decision, err := b.Check(connection, 0)
+	return decision.Requirement, err
+}
+
+// Check says whether a layover is long enough, for every choice of the connection's missing details.
+func (b *Book) Check(connection Connection, layover time.Duration) (Decision, error) {
+	b.mutex.RLock()
+	defer b.mutex.RUnlock()
+	if b.memory == nil {
+		return Decision{}, ErrClosed
+	}
+
+	// Each call has its own heap, so one that stops can't take the book with it.
+	call := newArena[C.connections_DecisionOrLookupError]()
+	defer call.free()
+	var pinner runtime.Pinner
+	defer pinner.Unpin()
+
+	book := (*C.connections_Book)(unsafe.Pointer(&b.memory.result.anon0))
+	question := toConnection(&pinner, connection)
+	err := attempt(func() C.connections_TryStatus {
+		return C.connections_try_Book_check(&call.heap, book, &question, toDuration(layover), &call.result)
+	})
+	if err != nil {
+		return Decision{}, err
+	}
+
+	answer := unsafe.Pointer(&call.result.anon0)
+	if call.result.kind != C.connections_DecisionOrLookupError_ok {
+		return Decision{}, lookupError(&call.heap, (*C.connections_LookupError)(answer))
+	}
+	return fromDecision((*C.connections_Decision)(answer)), nil
+}
+
+// An arena holds a call's result, and the heap that owns all that the result points to. It's in C's
+// memory, because the library keeps pointers to the heap.
+type arena[Result any] struct {
+	heap   C.connections_Heap
+	result Result
+}
+
+func newArena[Result any]() *arena[Result] {
+	// cgo's malloc never returns nil.
+	a := (*arena[Result])(C.malloc(C.size_t(unsafe.Sizeof(arena[Result]{}))))
+	clear(unsafe.Slice((*byte)(unsafe.Pointer(a)), unsafe.Sizeof(*a)))
+	return a
+}
+
+func (a *arena[Result]) free() {
+	C.connections_free_heap(&a.heap)
+	C.free(unsafe.Pointer(a))
+}
+
+// attempt stays on one thread, since that's where the library leaves its reason for stopping.
+func attempt(call func() C.connections_TryStatus) error {
+	runtime.LockOSThread()
+	defer runtime.UnlockOSThread()
+	if call() != C.connections_RETURNED {
+		return fmt.Errorf("%w: %s", ErrStopped, C.GoString(C.connections_stopped()))
+	}
+	return nil
+}
+
+func loadError(heap *C.connections_Heap, failure *C.connections_LoadError) error {
+	kind := ErrBadData
+	if failure.kind == C.connections_LoadError_tie {
+		kind = ErrConflictingTie
+	}
+	return explain(kind, func(message *C.connections_Text) C.connections_TryStatus {
+		return C.connections_try_LoadError_message(heap, failure, message)
+	})
+}
+
+func lookupError(heap *C.connections_Heap, failure *C.connections_LookupError) error {
+	kind := ErrUnknownTerminal
+	if failure.kind == C.connections_LookupError_unknown_airport {
+		kind = ErrUnknownAirport
+	}
+	return explain(kind, func(message *C.connections_Text) C.connections_TryStatus {
+		return C.connections_try_LookupError_message(heap, failure, message)
+	})
+}
+
+func explain(kind error, write func(*C.connections_Text) C.connections_TryStatus) error {
+	var message C.connections_Text
+	if err := attempt(func() C.connections_TryStatus { return write(&message) }); err != nil {
+		return err
+	}
+	return fmt.Errorf("%w: %s", kind, fromText(message))
+}

@@ -1,0 +1,89 @@
+// Package connections says how long a passenger needs to change flights at an airport.
+//
+// The rules are in a library written in Stet, and this package only carries values to and from it.
+package connections
+
+import (
+	"errors"
+	"time"
+)
+
+// A Field is a detail of a connection that an entry can put a condition on.
+type Field uint8
+
+// A Flight holds what's known about one flight. A zero value means "not known yet".
+type Flight struct {
+	Carrier  string
+	Number   int
+	Terminal string // at the connecting airport
+}
+
+// A Date is a day on the calendar. The zero Date means "not known yet".
+type Date struct {
+	Year  int
+	Month time.Month
+	Day   int
+}
+
+// DateOf returns the date of t in its own location, which should be the airport's.
+func DateOf(t time.Time) Date {
+	year, month, day := t.Date()
+	return Date{year, month, day}
+}
+
+// A Connection is a change from one flight to another.
+type Connection struct {
+	Airport  string
+	Inbound  Flight
+	Outbound Flight
+	Date     Date // when the inbound flight arrives, in the airport's local time
+}
+
+// A Ruling is an entry's id, and the minutes that it requires.
+type Ruling struct {
+	Entry   string
+	Minutes int64
+}
+
+// A Requirement holds the shortest and longest times that a connection could need. Each is the real
+// answer for some choice of the missing details.
+type Requirement struct {
+	Shortest, Longest Ruling
+
+	// Exact is true if only one entry can govern, as it always is when no detail is missing.
+	// Shortest and Longest are then the same.
+	Exact bool
+}
+
+// A Verdict says whether a layover is long enough. Only an Approved connection may be sold.
+type Verdict uint8
+
+func (v Verdict) String() string {
+	switch v {
+	case Approved:
+		return "approved"
+	case Depends:
+		return "depends"
+	default:
+		return "too short"
+	}
+}
+
+// A Decision is a verdict, and the requirement that it rests on.
+type Decision struct {
+	Verdict Verdict
+	Requirement
+}
+
+// Each error from this package wraps one of these, for errors.Is.
+var (
+	ErrBadData         = errors.New("bad data")
+	ErrConflictingTie  = errors.New("conflicting tie")
+	ErrUnknownAirport  = errors.New("unknown airport")
+	ErrUnknownTerminal = errors.New("unknown terminal")
+	ErrClosed          = errors.New("the book is closed")
+
+	// ErrStopped means that the library refused a malformed argument, such as a lower-case code or
+	// February 30, or that it couldn't finish the call. The book can still be used.
+	ErrStopped = errors.New("call stopped")
+)
