@@ -18,7 +18,7 @@ pub fn find_gap(region: Region, covers: [Area]) -> Point? {
   }
 
   nearby = covers.filter_map(cover => cover.within(region))
-  if nearby.any(cover => cover.holes.is_empty() and cover.region.contains(region)) { return none }
+  if nearby.any(cover => cover.fills(region)) { return none }
   if nearby.is_empty() { return region.corner() }
 
   axis = axis_to_split(region, nearby)

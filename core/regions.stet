@@ -109,6 +109,15 @@ pub spec fn Area.has(self, point: Point) -> Bool {
   @region.has(point) and every hole in @holes { not hole.has(point) }
 }
 
+// Whether every point of `bounds` is in this area.
+pub fn Area.fills(self, bounds: Region) -> Bool {
+  claim every point: Point {
+    if result and bounds.has(point) { @has(point) }
+  }
+
+  @region.contains(bounds) and not @holes.any(hole => hole.overlaps(bounds))
+}
+
 // Returns the part of this area that's inside `bounds`, with just the holes that touch it. Returns
 // none if the area misses `bounds`, or a single hole takes up all that they share.
 pub fn Area.within(self, bounds: Region) -> Area? {

@@ -60,6 +60,18 @@ fn RuleSet.rivals(self, at: Size, region: Region) -> List<Area> {
   @index.overlapping(region).filter(rival => rival < at).map(rival => @rules[rival].area)
 }
 
+// Returns the positions of the rules that overlap the region, up to the first that fills it.
+fn RuleSet.candidates(self, region: Region) -> List<Size> {
+  claim every at in result { at < @rules.size }
+  claim every at in 0..@rules.size {
+    if @governs_some_of(at, region) { result.has(at) }
+  }
+
+  nearby = @index.overlapping(region)
+  last = nearby.filter(at => @rules[at].area.fills(region)).min() else return nearby
+  nearby.filter(at => at <= last)
+}
+
 // The positions of two rules. They're the same only if no other rule can govern.
 pub data Extremes { shortest: Size, longest: Size }
 
@@ -78,11 +90,8 @@ pub fn RuleSet.extremes(self, region: Region) -> Extremes? {
     }
   }
 
-  var candidates = @index.overlapping(region)
+  var candidates = @candidates(region)
   candidates.sort_by(at => (@rules[at].minutes, at))
-  prove every at in 0..@rules.size {
-    if @governs_some_of(at, region) { candidates.has(at) }
-  }
 
   // Searching from each end usually stops long before every candidate has been tried.
   first = try candidates.find_where(at => @can_govern(at, region))

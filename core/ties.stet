@@ -75,6 +75,7 @@ fn conflict_point(a: Rule, b: Rule) -> Point? {
   claim if result is some(point) { conflict(a, b, point) } else { never_conflict(a, b) }
 
   if a.rank != b.rank or a.minutes == b.minutes { return none }
-  both = try a.area.region.intersection(b.area.region)
-  gaps.find_gap(both, (a.area.holes + b.area.holes).map(hole => Area { region: hole }))
+  a_part = try a.area.within(b.area.region)
+  b_part = try b.area.within(a.area.region)
+  gaps.find_gap(a_part.region, (a_part.holes + b_part.holes).map(hole => Area { region: hole }))
 }
