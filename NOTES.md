@@ -16,3 +16,14 @@ SPEC.md leaves these open. Each has the answer that the library gives today.
 5. The bounds are honest: no possibility is outside them, and each is the time of a real possibility.
 6. Entries that tie and disagree about some connection are refused at loading.
 7. A misspelled airport or terminal is an error, and never gets the default time.
+
+## Other rules
+- A carrier that no entry names is fine, and gets the entries that name no carrier. There's no list of carriers to catch a misspelled one.
+- A missing carrier may be any carrier, a missing flight number any from 1 to 9999, and a missing date any day.
+- A range of flights with no carrier applies to every carrier's flights.
+- If tied entries agree on the minutes, the one whose id sorts first is reported.
+- An answer is exact only if a single entry can govern. If several can and they have the same minutes, it has equal bounds and isn't exact.
+- A cancellation is refused if no connection could match both it and its target.
+- A layover is never rounded up, and one that's negative is too short.
+- An unknown CSV column is refused, since skipping it would drop a condition. Spaces around a cell are ignored.
+- Loading stops at the first fault that it finds.
