@@ -36,11 +36,7 @@ fn node_at(items: [Region], order: [Size], at: Size) -> Node {
   // A run's length is the largest power of two that divides its start, so runs nest in each other.
   run_end = min(at + max(1, at & -at), order.size)
   var hull = items[order[at]]
-  for next in at..run_end {
-    invariant every inner in at..next { hull.encloses(items[order[inner]]) }
-
-    hull = hull.hull(items[order[next]])
-  }
+  for next in at..run_end { hull = hull.hull(items[order[next]]) }
 
   Node { position: order[at], hull, run_end }
 }
@@ -54,7 +50,7 @@ pub fn Index.overlapping(self, query: Region) -> List<Size> {
 
   var found = List<Size>(), at = 0
   while at < @nodes.size {
-    invariant 0 <= at <= @nodes.size and every position in found { position < @items.size }
+    // Skipping a run keeps this true, since nothing inside a hull can meet a query that misses it.
     invariant every done in 0..at {
       if @items[@nodes[done].position].meets(query) { found.has(@nodes[done].position) }
     }

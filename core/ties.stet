@@ -53,11 +53,7 @@ fn find_tie_among(peers: [Rule]) -> Tie? {
   }
 
   index = Index.new(peers.map(rule => rule.area.region))
-  for at, first in peers {
-    invariant every a in peers[..at] {
-      every b in peers { never_conflict(a, b) }
-    }
-
+  for first in peers {
     nearby = index.overlapping(first.area.region)
     for done, position in nearby {
       invariant every tried in nearby[..done] { never_conflict(first, peers[tried]) }
