@@ -3,7 +3,7 @@
 A library of airports' minimum connection times, for a booking site that's written in Go. It compiles defaults, exceptions and cancellations into a book. Given two flights, it returns the minutes required and the entry that governs. If details are missing, it returns the shortest and longest possibilities, and approves a layover only if it's enough for all of them.
 
 ## Build it and try it
-You need Stet, Go 1.22 or later, and a C compiler.
+You need Stet, Go and a C compiler.
 
     stet release connections.stet --lib c -o hosts/go/lib
     go run -C hosts/go ./booking
@@ -98,7 +98,7 @@ Loading turns entries into ranked sets of connections, with holes where they're 
 - A loaded book has no conflicting tie, and each tie that's reported is real.
 
 ## What's only tested
-- Turning entries and flights into those sets, which includes putting each cancellation on its target, and refusing unknown airports and terminals. 1,500 random books are compared with a model that tries every connection.
+- Turning entries and flights into those sets, and the entry that was found into an answer. That includes seeing which fields an entry names, putting each cancellation on its target, and refusing unknown airports and terminals. 1,500 random books are compared with a model that tries every connection.
 - Reading the CSV, and the Go package, including its use by several goroutines at once.
 - That a call finishes without a panic. If one did panic, Go would get `ErrStopped`, and no approval.
 

@@ -4,7 +4,6 @@
 // list. Each node begins a run of nodes and holds a hull around them all, so a search skips the
 // whole run if it misses the hull.
 
-import arrays
 import ./regions { Region }
 
 type Node { position: Size, hull: Region, run_end: Size }
@@ -23,9 +22,15 @@ pub fn Index.new(take items: List<Region>) -> Index {
   claim result.items == items
 
   var order = List<Size>.filled_by(items.size, position => position)
-  order.sort_by(position => arrays.map(items[position].spans, span => (span.first, span.last)))
+  order.sort_by(position => sort_key(items[position]))
   nodes = List.filled_by(order.size, at => node_at(items, order, at))
   Index { items, nodes }
+}
+
+fn sort_key(region: Region) -> [(Int, Int); regions.axis_count] {
+  var key = [(0, 0); regions.axis_count]
+  for axis, span in region.spans { key[axis] = (span.first, span.last) }
+  key
 }
 
 fn node_at(items: [Region], order: [Size], at: Size) -> Node {

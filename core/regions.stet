@@ -2,8 +2,6 @@
 // so a fully known connection is a point. An entry's conditions are a box, and so is a connection
 // that has details missing.
 
-import arrays
-
 pub const axis_count = 7
 
 pub type Axis = Int where 0 <= it < axis_count
@@ -35,7 +33,9 @@ pub spec fn Region.encloses(self, other: Region) -> Bool {
 pub fn Region.corner(self) -> Point {
   claim @has(result)
 
-  arrays.map(@spans, span => span.first)
+  var corner: Point = [0; axis_count]
+  for axis, span in @spans { corner[axis] = span.first }
+  corner
 }
 
 pub fn Region.overlaps(self, other: Region) -> Bool {
