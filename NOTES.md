@@ -25,5 +25,5 @@ SPEC.md leaves these open. Each has the answer that the library gives today.
 - An answer is exact only if a single entry can govern. If several can and they have the same minutes, it has equal bounds and isn't exact.
 - A cancellation is refused if no connection could match both it and its target.
 - A layover is never rounded up, and one that's negative is too short.
-- An unknown CSV column is refused, since skipping it would drop a condition. Spaces around a cell are ignored.
+- An unknown or repeated CSV column is refused, since skipping it would drop a condition. Spaces around a cell's text are ignored, in the header too. As in any strict CSV, nothing may stand outside a cell's quotes.
 - Loading stops at the first fault that it finds.

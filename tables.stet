@@ -8,6 +8,10 @@ import ./entries {
 }
 import ./problems { LoadError }
 
+// This is what `trim_cells` removes. A name that needed more trimming wouldn't be read as its
+// column.
+const padding = ascii_set(" \t")
+
 data AirportRow { airport: Code, terminals: Text }
 AirportRow is csv.Csv
 
@@ -56,11 +60,8 @@ fn read_table<Row: csv.Csv + Owned, Item: Owned>(
     fail :bad_table(name, e.line, e.kind.message().text())
   }
 
-  // Skipping a column that isn't understood would drop a condition, and so widen its entries.
-  known = csv.column_names<Row>()
-  if reader.names.first_where(column => column != "note" and not known.has(column))
-      is some(column) {
-    fail :bad_table(name, reader.line, "unknown column \"{column}\"")
+  if header_fault(reader.names, csv.column_names<Row>()) is some(reason) {
+    fail :bad_table(name, reader.line, reason)
   }
 
   options = csv.RecordOptions { allow_missing: optional, trim_cells: true }
@@ -74,6 +75,20 @@ fn read_table<Row: csv.Csv + Owned, Item: Owned>(
   }
 
   items
+}
+
+// Skipping a column that's repeated or isn't understood would drop a condition, and so widen its
+// entries. The CSV reader misses a repeat that differs only in the spaces around it.
+fn header_fault(header: [Text], known: [Text]) -> Text? {
+  var seen = Set<Text>()
+  for cell in header {
+    column = cell.trim_chars(padding)
+    if column != "note" and not known.has(column) { return "unknown column \"{column}\"" }
+    if seen.has(column) { return "two columns have the same name" }
+    seen.add(column)
+  }
+
+  none
 }
 
 fn airport_of(row: AirportRow) -> Airport fails BadRow {

@@ -51,6 +51,19 @@ test "a column that isn't understood is refused" {
     == "entries, line 1: unknown column \"aircraft\""
 }
 
+test "spaces around a column's name are ignored" {
+  expect read_entries("id, airport ,minutes,\tinbound_flight\na,ZZA,5,7")
+    == [exception("a", 5, from_flights(7, 7))]
+}
+
+test "a column isn't skipped for being repeated, or oddly padded" {
+  repeat = each("inbound_flight", " inbound_flight")
+  expect refusal("id,airport,minutes,inbound_flight,{repeat}\na,ZZA,5,,7")
+    == "entries, line 1: two columns have the same name"
+  expect refusal("id,airport,minutes,\"inbound_flight\n\"\na,ZZA,5,7")
+    == "entries, line 1: unknown column \"inbound_flight\n\""
+}
+
 test "a bad row is refused, with its line and column" {
   expect refusal("id,airport,minutes\na,ZZA,5\nb,ZZA,-5")
     == "entries, line 3: minutes can't be negative"
