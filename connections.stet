@@ -34,6 +34,8 @@ pub type Requirement =
   | between(shortest: Ruling, longest: Ruling)
 
 pub fn Requirement.shortest(self) -> read Ruling {
+  claim self == :exact(result) or (self is :between(first, _) and result == first)
+
   match self {
     :exact(only) => only
     :between(shortest, _) => shortest
@@ -41,6 +43,8 @@ pub fn Requirement.shortest(self) -> read Ruling {
 }
 
 pub fn Requirement.longest(self) -> read Ruling {
+  claim self == :exact(result) or (self is :between(_, second) and result == second)
+
   match self {
     :exact(only) => only
     :between(_, longest) => longest
@@ -85,9 +89,7 @@ export fn Book.check(self, connection: Connection, layover: Duration) -> Decisio
     fails LookupError {
   claim if succeeds {
     @requirement(connection) == result.requirement
-      and (result.verdict == :approved) == lasts(layover, result.requirement.longest().minutes)
-      and (result.verdict == :too_short)
-        == not lasts(layover, result.requirement.shortest().minutes)
+      and result.verdict == fair_verdict(result.requirement, layover)
   }
 
   requirement = @requirement(connection)
@@ -101,6 +103,16 @@ export fn Book.check(self, connection: Connection, layover: Duration) -> Decisio
   }
 
   Decision { verdict, requirement }
+}
+
+// This takes the requirement apart for itself, so that it shares no helper with `check`.
+spec fn fair_verdict(requirement: Requirement, layover: Duration) -> Verdict {
+  match requirement {
+    :exact(only) if lasts(layover, only.minutes) => :approved
+    :between(_, longest) if lasts(layover, longest.minutes) => :approved
+    :between(shortest, _) if lasts(layover, shortest.minutes) => :depends
+    else => :too_short
+  }
 }
 
 spec fn lasts(layover: Duration, minutes: Int) -> Bool { layover.micros() >= minutes * 60_000_000 }
