@@ -1,0 +1,173 @@
+package connections
+
+// Draws the books and questions for model_test.go, and writes the books as CSV.
+
+import (
+	"fmt"
+	"math/rand"
+	"slices"
+	"strings"
+)
+
+// Airports share terminals' names, and some codes are prefixes of others or look like numbers.
+var (
+	modelAirports  = []string{"ZZA", "ZZB", "ZZ", "007"}
+	modelTerminals = []string{"1", "10", "01", "2", "N"}
+)
+
+const firstDate, lastDate = 101, 99991231
+
+func pick[T any](rng *rand.Rand, all []T) T { return all[rng.Intn(len(all))] }
+
+func maybe[T any](rng *rand.Rand, percent int, value T) (orZero T) {
+	if rng.Intn(100) < percent {
+		return value
+	}
+	return orZero
+}
+
+func shuffled[T any](rng *rand.Rand, all []T) []T {
+	all = slices.Clone(all)
+	rng.Shuffle(len(all), func(i, j int) { all[i], all[j] = all[j], all[i] })
+	return all
+}
+
+func drawModel(rng *rand.Rand) *model {
+	low := pick(rng, []int{1, 99, 5000})
+	high := pick(rng, []int{low + 1, 9998})
+	m := &model{
+		order:        shuffled(rng, order),
+		numberBlocks: []span{{1, low}, {low + 1, high}, {high + 1, 9999}},
+		dateBlocks: pick(rng, [][]span{
+			{{firstDate, 20271231}, {20280101, 20280229}, {20280301, lastDate}},
+			{{firstDate, 20270303}, {20270304, 20270304}, {20270305, lastDate}},
+			{{firstDate, 19691231}, {19700101, 99991230}, {lastDate, lastDate}},
+		}),
+	}
+	for _, code := range shuffled(rng, modelAirports)[:1+rng.Intn(3)] {
+		airport := modelAirport{code: code}
+		for range 1 + rng.Intn(4) {
+			airport.terminals = append(airport.terminals, pick(rng, modelTerminals))
+		}
+		m.airports = append(m.airports, airport)
+		m.entries = append(m.entries, &modelEntry{id: code + " default", airport: code, minutes: 15 * rng.Int63n(5)})
+		for range rng.Intn(8) {
+			exception := m.addEntry(rng, airport)
+			for slices.ContainsFunc(order, exception.names) && rng.Intn(4) == 0 {
+				m.addEntry(rng, airport).cancels = exception.id
+			}
+		}
+	}
+	return m
+}
+
+func (m *model) addEntry(rng *rand.Rand, airport modelAirport) *modelEntry {
+	drawRange := func(blocks []span) span {
+		a, b := pick(rng, blocks), pick(rng, blocks)
+		return maybe(rng, 30, span{min(a.first, b.first), max(a.last, b.last)})
+	}
+	drawSide := func() modelFlight {
+		return modelFlight{
+			maybe(rng, 30, pick(rng, modelCarriers[:2])), maybe(rng, 30, pick(rng, airport.terminals)), drawRange(m.numberBlocks),
+		}
+	}
+	entry := &modelEntry{
+		id:      fmt.Sprint(pick(rng, []string{"e", "E", "é", "a,b ", `6" `, "0"}), len(m.entries)),
+		airport: airport.code, minutes: 15 * rng.Int63n(5),
+		inbound: drawSide(), outbound: drawSide(), dates: drawRange(m.dateBlocks),
+	}
+	m.entries = append(m.entries, entry)
+	return entry
+}
+
+// drawQuestion uses the ends of the blocks, and now and then an airport or a terminal that may not be listed.
+func (m *model) drawQuestion(rng *rand.Rand) Connection {
+	airport := pick(rng, m.airports)
+	switch rng.Intn(10) {
+	case 0:
+		airport.code = pick(rng, modelAirports)
+	case 1:
+		airport.terminals = modelTerminals
+	}
+	known := pick(rng, []int{30, 70, 100})
+	drawEnd := func(blocks []span) int {
+		block := pick(rng, blocks)
+		return pick(rng, []int{block.first, block.last})
+	}
+	drawSide := func() Flight {
+		return Flight{
+			maybe(rng, known, pick(rng, modelCarriers)), maybe(rng, known, drawEnd(m.numberBlocks)),
+			maybe(rng, known, pick(rng, airport.terminals)),
+		}
+	}
+	return Connection{airport.code, drawSide(), drawSide(), maybe(rng, known, dateOfNumber(drawEnd(m.dateBlocks)))}
+}
+
+func (m *model) tables(rng *rand.Rand) (airportsCSV, entriesCSV string) {
+	airportRows := [][]string{{"airport", "terminals", "note"}}
+	for _, airport := range m.airports {
+		airportRows = append(airportRows, []string{airport.code, strings.Join(airport.terminals, " "), maybe(rng, 30, "a, b")})
+	}
+	entryRows := [][]string{{
+		"id", "airport", "minutes", "cancels", "inbound_carrier", "outbound_carrier", "inbound_terminal",
+		"outbound_terminal", "inbound_flight", "outbound_flight", "first_date", "last_date", "note",
+	}}
+	for _, e := range shuffled(rng, m.entries) {
+		minutes := ""
+		if e.cancels == "" {
+			minutes = fmt.Sprint(e.minutes)
+		}
+		first, last := dateCells(e.dates)
+		entryRows = append(entryRows, []string{
+			e.id, e.airport, minutes, e.cancels, e.inbound.carrier, e.outbound.carrier, e.inbound.terminal,
+			e.outbound.terminal, flightCell(e.inbound.numbers), flightCell(e.outbound.numbers), first, last,
+			maybe(rng, 10, "two\nlines"),
+		})
+	}
+	return writeCSV(rng, airportRows), writeCSV(rng, entryRows)
+}
+
+func flightCell(numbers span) string {
+	switch {
+	case numbers == span{}:
+		return ""
+	case numbers.first == numbers.last:
+		return fmt.Sprint(numbers.first)
+	}
+	return fmt.Sprintf("%d-%d", numbers.first, numbers.last)
+}
+
+// dateCells leaves at most one end of a range open, since two empty cells would name no date.
+func dateCells(dates span) (first, last string) {
+	cell := func(n int) string { return fmt.Sprintf("%04d-%02d-%02d", n/10000, n/100%100, n%100) }
+	switch {
+	case dates == span{}:
+		return "", ""
+	case dates.first == firstDate:
+		return "", cell(dates.last)
+	case dates.last == lastDate:
+		return cell(dates.first), ""
+	}
+	return cell(dates.first), cell(dates.last)
+}
+
+// writeCSV puts the columns in any order, may leave out unused ones, and varies the quotes, spaces and line ends.
+func writeCSV(rng *rand.Rand, rows [][]string) string {
+	columns := slices.DeleteFunc(rng.Perm(len(rows[0])), func(column int) bool {
+		return rng.Intn(2) == 0 && !slices.ContainsFunc(rows[1:], func(row []string) bool { return row[column] != "" })
+	})
+	var lines []string
+	for _, row := range rows {
+		var cells []string
+		for _, column := range columns {
+			if cell := row[column]; strings.ContainsAny(cell, ",\"\n") || rng.Intn(10) == 0 {
+				cells = append(cells, `"`+strings.ReplaceAll(cell, `"`, `""`)+`"`)
+			} else {
+				cells = append(cells, maybe(rng, 10, " ")+cell+maybe(rng, 10, " "))
+			}
+		}
+		lines = append(lines, strings.Join(cells, ","))
+	}
+	lineEnd := pick(rng, []string{"\n", "\r\n"})
+	return maybe(rng, 20, "\ufeff") + strings.Join(lines, lineEnd) + maybe(rng, 50, lineEnd)
+}

@@ -1,0 +1,240 @@
+package connections
+
+// Compares random books with a slow model, by the way that a booking site uses: CSV in, Check out.
+// The model is written from SPEC.md and NOTES.md, and tries every kind of connection.
+
+import (
+	"cmp"
+	"errors"
+	"math/rand"
+	"slices"
+	"testing"
+	"time"
+)
+
+// A span includes both ends. The zero span is no condition.
+type span struct{ first, last int }
+
+func (s span) allows(n int) bool { return s == span{} || s.first <= n && n <= s.last }
+
+type modelFlight struct {
+	carrier, terminal string
+	numbers           span
+}
+
+func (m modelFlight) matches(flight Flight) bool {
+	return (m.carrier == "" || m.carrier == flight.Carrier) &&
+		(m.terminal == "" || m.terminal == flight.Terminal) && m.numbers.allows(flight.Number)
+}
+
+type modelEntry struct {
+	id, airport, cancels string
+	minutes              int64
+	inbound, outbound    modelFlight
+	dates                span // as numbers such as 20270701
+}
+
+func (e *modelEntry) matches(c Connection) bool {
+	return e.airport == c.Airport && e.inbound.matches(c.Inbound) && e.outbound.matches(c.Outbound) &&
+		e.dates.allows(c.Date.Year*10000+int(c.Date.Month)*100+c.Date.Day)
+}
+
+func (e *modelEntry) names(field Field) bool {
+	return [...]bool{
+		InboundCarrier: e.inbound.carrier != "", OutboundCarrier: e.outbound.carrier != "",
+		InboundTerminal: e.inbound.terminal != "", OutboundTerminal: e.outbound.terminal != "",
+		InboundFlight: e.inbound.numbers != span{}, OutboundFlight: e.outbound.numbers != span{},
+		ArrivalDate: e.dates != span{},
+	}[field]
+}
+
+type modelAirport struct {
+	code      string
+	terminals []string
+}
+
+type model struct {
+	order    []Field
+	airports []modelAirport
+	entries  []*modelEntry
+
+	// Every range is made of whole blocks, so one value can stand for the rest of its block.
+	numberBlocks, dateBlocks []span
+}
+
+// Entries never name the last of these, so it stands for all other carriers.
+var modelCarriers = []string{"QX", "7Q", "Q"}
+
+func (m *model) inForce(c Connection) (found []*modelEntry) {
+	for _, entry := range m.entries {
+		cancelsIt := func(other *modelEntry) bool { return other.cancels == entry.id && other.matches(c) }
+		if entry.cancels == "" && entry.matches(c) && !slices.ContainsFunc(m.entries, cancelsIt) {
+			found = append(found, entry)
+		}
+	}
+	return found
+}
+
+// precedence is negative if a is the more important entry, and 0 if they tie.
+func (m *model) precedence(a, b *modelEntry) int {
+	for _, field := range m.order {
+		if a.names(field) && !b.names(field) {
+			return -1
+		} else if b.names(field) && !a.names(field) {
+			return 1
+		}
+	}
+	return 0
+}
+
+func choices[T comparable](known T, all []T) []T {
+	var unknown T
+	if known == unknown {
+		return all
+	}
+	return []T{known}
+}
+
+func (m *model) completions(airport modelAirport, c Connection) (found []Connection) {
+	var numbers []int
+	var dates []Date
+	for at := range m.numberBlocks {
+		numbers = append(numbers, m.numberBlocks[at].first)
+		dates = append(dates, dateOfNumber(m.dateBlocks[at].first))
+	}
+	flights := func(known Flight) (all []Flight) {
+		for _, carrier := range choices(known.Carrier, modelCarriers) {
+			for _, number := range choices(known.Number, numbers) {
+				for _, terminal := range choices(known.Terminal, airport.terminals) {
+					all = append(all, Flight{carrier, number, terminal})
+				}
+			}
+		}
+		return all
+	}
+	for _, inbound := range flights(c.Inbound) {
+		for _, outbound := range flights(c.Outbound) {
+			for _, date := range choices(c.Date, dates) {
+				found = append(found, Connection{airport.code, inbound, outbound, date})
+			}
+		}
+	}
+	return found
+}
+
+func dateOfNumber(n int) Date { return Date{n / 10000, time.Month(n / 100 % 100), n % 100} }
+
+// refusal returns the error that Load should give: the first airport's fault, if any has one.
+func (m *model) refusal() error {
+	for _, airport := range m.airports {
+		world := m.completions(airport, Connection{})
+		for _, entry := range m.entries {
+			for _, target := range m.entries {
+				matchesBoth := func(c Connection) bool { return entry.matches(c) && target.matches(c) }
+				if entry.airport == airport.code && entry.cancels == target.id && !slices.ContainsFunc(world, matchesBoth) {
+					return ErrBadData
+				}
+			}
+		}
+		for _, connection := range world {
+			found := m.inForce(connection)
+			for at, a := range found {
+				for _, b := range found[:at] {
+					if a.minutes != b.minutes && m.precedence(a, b) == 0 {
+						return ErrConflictingTie
+					}
+				}
+			}
+		}
+	}
+	return nil
+}
+
+// possibilities returns each entry that governs some completion, with the shortest time first.
+func (m *model) possibilities(airport modelAirport, c Connection) (found []Ruling) {
+	for _, complete := range m.completions(airport, c) {
+		winner := slices.MinFunc(m.inForce(complete), func(a, b *modelEntry) int {
+			return cmp.Or(m.precedence(a, b), cmp.Compare(a.id, b.id))
+		})
+		if ruling := (Ruling{winner.id, winner.minutes}); !slices.Contains(found, ruling) {
+			found = append(found, ruling)
+		}
+	}
+	slices.SortFunc(found, func(a, b Ruling) int { return cmp.Compare(a.Minutes, b.Minutes) })
+	return found
+}
+
+// expectAgreement returns the kind of answer that the question had.
+func (m *model) expectAgreement(t *testing.T, book *Book, c Connection) string {
+	expectRefusal := func(want error) string {
+		if got, err := book.Check(c, 24*time.Hour); !errors.Is(err, want) || got != (Decision{}) {
+			t.Errorf("%v: got %v, %v, want %v", c, got, err, want)
+		}
+		return want.Error()
+	}
+	at := slices.IndexFunc(m.airports, func(each modelAirport) bool { return each.code == c.Airport })
+	if at < 0 {
+		return expectRefusal(ErrUnknownAirport)
+	}
+	for _, terminal := range []string{c.Inbound.Terminal, c.Outbound.Terminal} {
+		if terminal != "" && !slices.Contains(m.airports[at].terminals, terminal) {
+			return expectRefusal(ErrUnknownTerminal)
+		}
+	}
+
+	possible := m.possibilities(m.airports[at], c)
+	least, most := possible[0].Minutes, possible[len(possible)-1].Minutes
+	got, err := book.Requirement(c)
+	if err != nil || got.Exact != (len(possible) == 1) || got.Shortest.Minutes != least || got.Longest.Minutes != most ||
+		!slices.Contains(possible, got.Shortest) || !slices.Contains(possible, got.Longest) {
+		t.Errorf("%v: got %v, %v, want the ends of %v", c, got, err, possible)
+	}
+
+	shortest, longest := time.Duration(least)*time.Minute, time.Duration(most)*time.Minute
+	for _, layover := range []time.Duration{shortest - 1, shortest, longest - 1, longest} {
+		want := Decision{Depends, got}
+		if layover >= longest {
+			want.Verdict = Approved
+		} else if layover < shortest {
+			want.Verdict = TooShort
+		}
+		if decision, err := book.Check(c, layover); err != nil || decision != want {
+			t.Errorf("%v in %v: got %v, %v, want %v", c, layover, decision, err, want)
+		}
+	}
+	if got.Exact {
+		return "exact"
+	}
+	return "bounds"
+}
+
+func TestRandomBooksAgreeWithTheModel(t *testing.T) {
+	seen := map[string]int{}
+	for seed := range int64(400) {
+		rng := rand.New(rand.NewSource(seed))
+		m := drawModel(rng)
+		airportsCSV, entriesCSV := m.tables(rng)
+		book, err := Load(m.order, []byte(airportsCSV), []byte(entriesCSV))
+		if want := m.refusal(); !errors.Is(err, want) {
+			t.Errorf("loading: got %v, want %v", err, want)
+		} else if want != nil {
+			seen[want.Error()]++
+		} else {
+			for range 20 {
+				seen[m.expectAgreement(t, book, m.drawQuestion(rng))]++
+			}
+			book.Close()
+		}
+		if t.Failed() {
+			t.Fatalf("seed %d, order %v:\n%s\n%s", seed, m.order, airportsCSV, entriesCSV)
+		}
+	}
+
+	// The comparison would show little if what's drawn were nearly all of one kind.
+	t.Log(seen)
+	for _, kind := range []string{"bad data", "conflicting tie", "unknown airport", "unknown terminal", "exact", "bounds"} {
+		if seen[kind] < 40 {
+			t.Errorf("only %d of the outcomes were %q", seen[kind], kind)
+		}
+	}
+}
