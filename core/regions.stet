@@ -30,6 +30,13 @@ pub spec fn Region.encloses(self, other: Region) -> Bool {
   }
 }
 
+// The sum of the region's widths, which every split makes smaller.
+pub spec fn Region.girth(self) -> Int {
+  claim result >= 0
+
+  @spans.sum(span => span.last - span.first)
+}
+
 pub fn Region.corner(self) -> Point {
   claim @has(result)
 
@@ -95,6 +102,7 @@ pub fn Region.hull(self, other: Region) -> Region {
 pub fn Region.split(self, axis: Axis, edge: Int) -> (Region, Region) {
   require @spans[axis].first < edge <= @spans[axis].last
   claim every point: Point { @has(point) == (result.0.has(point) or result.1.has(point)) }
+  claim result.0.girth() < @girth() and result.1.girth() < @girth()
 
   var before = self, rest = self
   before.spans[axis].last = edge - 1
@@ -107,6 +115,12 @@ pub data Area { region: Region, holes: List<Region> = [] }
 
 pub spec fn Area.has(self, point: Point) -> Bool {
   @region.has(point) and every hole in @holes { not hole.has(point) }
+}
+
+// Whether the area is inside `bounds`, and each hole takes up some of it but not all.
+pub spec fn Area.is_cut_to(self, bounds: Region) -> Bool {
+  bounds.encloses(@region)
+    and every hole in @holes { hole.meets(@region) and not hole.encloses(@region) }
 }
 
 // Whether every point of `bounds` is in this area.
@@ -124,6 +138,8 @@ pub fn Area.within(self, bounds: Region) -> Area? {
   claim every point: Point {
     (@has(point) and bounds.has(point)) == (result is some(part) and part.has(point))
   }
+
+  claim if result is some(part) { part.is_cut_to(bounds) }
 
   region = try @region.intersection(bounds)
   if @holes.any(hole => hole.contains(region)) { return none }

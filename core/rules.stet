@@ -78,6 +78,8 @@ pub data Extremes { shortest: Size, longest: Size }
 // Finds the rules with the least and the most minutes, of those that govern some of the region.
 // Returns none if no rule does.
 pub fn RuleSet.extremes(self, region: Region) -> Extremes? {
+  claim terminates
+  claim never panics except ["deep recursion"]
   claim if result is some(found) {
     @governs_some_of(found.shortest, region) and @governs_some_of(found.longest, region)
   }
