@@ -1,20 +1,27 @@
 // Numbers one airport's carriers and terminals, so that conditions become regions. The axes are in
 // the order of Field's cases.
 
-import time { Date }
-import ./core/regions { Region, Span }
+part proofs/numbering
+
+import time { Date, epoch_day }
+import ./core/regions { Point, Region, Span }
 import ./entries { Code, Conditions, DateRange, Field, FlightRange, all_dates, all_flights }
+import ./meaning { Leg, Trip, names_unlisted_terminal }
 
 // Carriers that no entry names all get the same answers, so they share the number after the last.
-pub type Numbering { terminals: List<Code>, carriers: Map<Code, Size> }
+pub type Numbering { pub readonly terminals: List<Code>, carriers: Map<Code, Size> }
   where not terminals.is_empty()
+  claim every at, terminal in @terminals { @terminals.find(terminal) == at }
   claim every _, number in @carriers { number < @carriers.size }
+  claim every at, carrier in @carriers.entry_list() { carrier.value == at }
 
 pub data UnknownTerminal { terminal: Text }
 
 // The conditions have to include all of the airport's entries.
 pub fn Numbering.new(terminals: [Code], conditions: [Conditions]) -> Numbering {
   require not terminals.is_empty()
+  claim every code: Code { result.terminals.has(code) == terminals.has(code) }
+  claim every each in conditions { result.knows_carriers(each) }
 
   var carriers = Map<Code, Size>()
   for each in conditions {
@@ -28,8 +35,52 @@ pub fn Numbering.new(terminals: [Code], conditions: [Conditions]) -> Numbering {
   Numbering { terminals: distinct, carriers }
 }
 
+pub spec fn Numbering.knows_carriers(self, conditions: Conditions) -> Bool {
+  (if conditions.inbound.carrier is some(code) { @carriers.has(code) })
+    and if conditions.outbound.carrier is some(code) { @carriers.has(code) }
+}
+
+pub spec fn Numbering.point(self, trip: Trip) -> Point {
+  [
+    @carriers.get(trip.inbound.carrier) else @carriers.size,
+    @carriers.get(trip.outbound.carrier) else @carriers.size,
+    @terminals.find(trip.inbound.terminal) else @terminals.size,
+    @terminals.find(trip.outbound.terminal) else @terminals.size,
+    trip.inbound.number,
+    trip.outbound.number,
+    trip.date.day_number(),
+  ]
+}
+
+// Whether the trip is at this airport, matches the conditions, and is numbered as this point.
+pub spec fn Numbering.places(self, trip: Trip, conditions: Conditions, point: Point) -> Bool {
+  trip.is_within(@terminals) and trip.matches(conditions) and @point(trip) == point
+}
+
 pub fn Numbering.region(self, conditions: Conditions) -> Region fails UnknownTerminal {
-  Region {
+  claim fails == names_unlisted_terminal(conditions, @terminals)
+
+  // The region has the point of each trip that matches, and no other points.
+  claim every trip: Trip {
+    if succeeds and trip.is_within(@terminals) and trip.matches(conditions) {
+      result.has(@point(trip))
+    }
+  }
+
+  claim every point: Point {
+    if succeeds and result.has(point) {
+      any trip: Trip { @places(trip, conditions, point) }
+    }
+  }
+
+  // Trips only share a point if no entry names their carriers.
+  claim every trip: Trip {
+    if succeeds and @knows_carriers(conditions) and result.has(@point(trip)) {
+      trip.is_within(@terminals) and trip.matches(conditions)
+    }
+  }
+
+  region = Region {
     spans: [
       @carrier_span(conditions.inbound.carrier),
       @carrier_span(conditions.outbound.carrier),
@@ -40,6 +91,14 @@ pub fn Numbering.region(self, conditions: Conditions) -> Region fails UnknownTer
       date_span(conditions.dates else all_dates),
     ],
   }
+
+  prove every point: Point {
+    if region.has(point) {
+      @is_on_axes(point) and @places(@trip_at(point, conditions), conditions, point)
+    }
+  }
+
+  region
 }
 
 // Returns the region of all the airport's connections.
