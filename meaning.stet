@@ -2,7 +2,7 @@
 // these definitions, so they must not call any of the code that they judge.
 
 import time { Date, epoch_day }
-import ./entries { Code, Conditions, FlightConditions, FlightNumber }
+import ./entries { Code, Conditions, Field, FlightConditions, FlightNumber }
 
 // A trip is a connection at one airport, with every detail known.
 pub data Trip { inbound: Leg, outbound: Leg, date: Date }
@@ -34,4 +34,31 @@ pub spec fn is_unlisted(terminal: Code?, terminals: [Code]) -> Bool {
 pub spec fn names_unlisted_terminal(conditions: Conditions, terminals: [Code]) -> Bool {
   is_unlisted(conditions.inbound.terminal, terminals)
     or is_unlisted(conditions.outbound.terminal, terminals)
+}
+
+pub spec fn has_condition(conditions: Conditions, field: Field) -> Bool {
+  (field == :inbound_carrier and conditions.inbound.carrier is not none)
+    or (field == :inbound_terminal and conditions.inbound.terminal is not none)
+    or (field == :inbound_flight and conditions.inbound.numbers is not none)
+    or (field == :outbound_carrier and conditions.outbound.carrier is not none)
+    or (field == :outbound_terminal and conditions.outbound.terminal is not none)
+    or (field == :outbound_flight and conditions.outbound.numbers is not none)
+    or (field == :date and conditions.dates is not none)
+}
+
+pub spec fn is_complete_order(order: [Field]) -> Bool {
+  order.size == 7 and every field: Field { order.has(field) }
+}
+
+// The most important field that just one of two entries names decides between them.
+pub spec fn outranks(order: [Field], a: Conditions, b: Conditions) -> Bool {
+  any place, field in order {
+    has_condition(a, field) and not has_condition(b, field) and every earlier in 0..place {
+      has_condition(a, order[earlier]) == has_condition(b, order[earlier])
+    }
+  }
+}
+
+pub spec fn are_tied(a: Conditions, b: Conditions) -> Bool {
+  every field: Field { has_condition(a, field) == has_condition(b, field) }
 }
