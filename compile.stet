@@ -1,10 +1,13 @@
 // Checks airports and their entries, and compiles them to rules that can be searched.
 
-import ./core/regions { Area, Region }
+part proofs/compile
+
+import ./core/regions { Area, Point, Region }
 import ./core/rules { Rule, RuleSet }
 import ./core/ties { Tie }
 import ./entries { Airport, Code, Entry, Field }
 import ./importance { Importance }
+import ./meaning { Trip, have_distinct_ids, is_canceled, is_in_force }
 import ./numbering { Numbering }
 import ./problems { LoadError }
 
@@ -25,6 +28,10 @@ pub fn compile(
   }
 
   for entry in all {
+    invariant every _, listed in by_airport {
+      have_distinct_ids(listed) and every each in listed { ids.has(each.id) }
+    }
+
     if entry.id.is_blank() { fail :blank_id(entry.airport) }
     if ids.has(entry.id) { fail :repeated_id(entry.id) }
     ids.add(entry.id)
@@ -43,19 +50,13 @@ pub fn compile(
 
 fn compile_airport(importance: Importance, airport: Airport, local: [Entry]) -> CompiledAirport
     fails LoadError {
+  proved require have_distinct_ids(local)
+
   if airport.terminals.is_empty() { fail :no_terminals(airport.code) }
   if not local.any(entry => entry.is_default()) { fail :no_default(airport.code) }
 
   numbering = Numbering.new(airport.terminals, local.map(entry => entry.conditions))
-  holes = cancellations(local, numbering)
-  var rules = List<Rule>()
-  for entry in local {
-    :requires(minutes) = entry.effect else continue
-    area = Area { region: region_of(entry, numbering), holes: holes.get(entry.id) else [] }
-    rules.push(Rule { id: entry.id, minutes, rank: importance.rank(entry.conditions), area })
-  }
-
-  set = RuleSet.new(rules)
+  set = RuleSet.new(rules_of(importance, local, numbering))
   if ties.find_tie(set.rules) is some(tie) {
     fail :tie(tie.first.id, tie.second.id, example(tie, numbering))
   }
@@ -63,14 +64,51 @@ fn compile_airport(importance: Importance, airport: Airport, local: [Entry]) -> 
   CompiledAirport { numbering, set }
 }
 
+fn rules_of(importance: Importance, local: [Entry], numbering: Numbering) -> List<Rule>
+    fails LoadError {
+  proved require have_distinct_ids(local)
+  proved require every entry in local { numbering.knows_carriers(entry.conditions) }
+  claim if succeeds { are_rules_for(result, importance, local, numbering) }
+
+  holes = cancellations(local, numbering)
+  var rules = List<Rule>()
+  for at, entry in local {
+    invariant every rule in rules {
+      any done in local { is_rule_for(rule, done, importance, local, numbering) }
+    }
+
+    invariant every done in local[..at] {
+      if done.effect is :requires(_) {
+        any rule in rules { is_rule_for(rule, done, importance, local, numbering) }
+      }
+    }
+
+    :requires(minutes) = entry.effect else continue
+    area = Area { region: region_of(entry, numbering), holes: holes.get(entry.id) else [] }
+    rule = Rule { id: entry.id, minutes, rank: importance.rank(entry.conditions), area }
+    prove is_rule_for(rule, entry, importance, local, numbering)
+    rules.push(rule)
+  }
+
+  rules
+}
+
 // Returns the regions where each exception is canceled, by its id.
 fn cancellations(local: [Entry], numbering: Numbering) -> Map<Text, List<Region>> fails LoadError {
+  proved require have_distinct_ids(local)
+  proved require every entry in local { numbering.knows_carriers(entry.conditions) }
+  claim if succeeds { are_holes_for(result, local, local, numbering) }
+
   var exceptions = Map<Text, Region>(), holes = Map<Text, List<Region>>()
   for entry in local {
+    invariant are_regions_for(exceptions, local, numbering)
+
     if entry.is_exception() { exceptions[entry.id] = region_of(entry, numbering) }
   }
 
-  for entry in local {
+  for at, entry in local {
+    invariant are_holes_for(holes, local[..at], local, numbering)
+
     :cancels(target) = entry.effect else continue
     canceled = exceptions.get(target) else fail :not_an_exception(entry.id, target)
 
@@ -84,6 +122,9 @@ fn cancellations(local: [Entry], numbering: Numbering) -> Map<Text, List<Region>
 }
 
 fn region_of(entry: Entry, numbering: Numbering) -> Region fails LoadError {
+  proved require numbering.knows_carriers(entry.conditions)
+  claim if succeeds { is_region_for(result, entry, numbering) }
+
   numbering.region(entry.conditions) catch e { fail :unlisted_terminal(entry.id, e.terminal) }
 }
 

@@ -2,7 +2,7 @@
 // these definitions, so they must not call any of the code that they judge.
 
 import time { Date, epoch_day }
-import ./entries { Code, Conditions, Field, FlightConditions, FlightNumber }
+import ./entries { Code, Conditions, Entry, Field, FlightConditions, FlightNumber }
 
 // A trip is a connection at one airport, with every detail known.
 pub data Trip { inbound: Leg, outbound: Leg, date: Date }
@@ -13,6 +13,7 @@ pub spec fn Trip.is_within(self, terminals: [Code]) -> Bool {
 }
 
 pub spec fn Trip.matches(self, conditions: Conditions) -> Bool {
+  opaque
   @inbound.matches(conditions.inbound)
     and @outbound.matches(conditions.outbound)
     and if conditions.dates is some(range) {
@@ -61,4 +62,22 @@ pub spec fn outranks(order: [Field], a: Conditions, b: Conditions) -> Bool {
 
 pub spec fn are_tied(a: Conditions, b: Conditions) -> Bool {
   every field: Field { has_condition(a, field) == has_condition(b, field) }
+}
+
+pub spec fn is_canceled(local: [Entry], id: Text, trip: Trip) -> Bool {
+  any entry in local {
+    entry.effect is :cancels(target) and target == id and trip.matches(entry.conditions)
+  }
+}
+
+pub spec fn is_in_force(local: [Entry], entry: Entry, trip: Trip) -> Bool {
+  entry.effect is :requires(_)
+    and trip.matches(entry.conditions)
+    and not is_canceled(local, entry.id, trip)
+}
+
+pub spec fn have_distinct_ids(all: [Entry]) -> Bool {
+  every at, entry in all {
+    every earlier in 0..at { all[earlier].id != entry.id }
+  }
 }

@@ -41,6 +41,7 @@ pub spec fn Numbering.knows_carriers(self, conditions: Conditions) -> Bool {
 }
 
 pub spec fn Numbering.point(self, trip: Trip) -> Point {
+  opaque
   [
     @carriers.get(trip.inbound.carrier) else @carriers.size,
     @carriers.get(trip.outbound.carrier) else @carriers.size,
