@@ -6,15 +6,37 @@ import ./core/regions { Area, Point, Region }
 import ./core/rules { Rule, RuleSet }
 import ./core/ties { Tie }
 import ./entries { Airport, Code, Entry, Field }
-import ./importance { Importance }
-import ./meaning { Trip, have_distinct_ids, is_canceled, is_in_force }
+import ./importance { Importance, ranks_follow_the_order }
+import ./meaning {
+  Listing, Trip, precedes, can_both_match, cancellations_hit, hits_target, is_default, is_exception,
+  have_distinct_ids, is_canceled, is_in_force,
+}
 import ./numbering { Numbering }
 import ./problems { LoadError }
 
-pub type CompiledAirport { pub readonly numbering: Numbering, pub readonly set: RuleSet }
+pub type CompiledAirport {
+  pub readonly numbering: Numbering,
+  pub readonly set: RuleSet,
+  pub readonly listing: ProofOnly<Listing>,
+}
   claim every a in @set.rules {
     every b in @set.rules { ties.never_conflict(a, b) }
   }
+  claim every code: Code {
+    @numbering.terminals.has(code) == @listing.terminals.has(code)
+  }
+  claim every trip: Trip {
+    if trip.is_within(@listing.terminals) {
+      agree_about(@set, @numbering.point(trip), @listing, trip)
+    }
+  }
+
+// Whether a rule governs the point, with the id and minutes of the entry that governs the trip.
+pub spec fn agree_about(set: RuleSet, point: Point, listing: Listing, trip: Trip) -> Bool {
+  any at, rule in set.rules {
+    set.governs(at, point) and listing.says(trip, rule.id, rule.minutes)
+  }
+}
 
 pub fn compile(
   importance: Importance,
@@ -50,7 +72,10 @@ pub fn compile(
 
 fn compile_airport(importance: Importance, airport: Airport, local: [Entry]) -> CompiledAirport
     fails LoadError {
+  spec listing = Listing { order: importance.fields, terminals: airport.terminals, local }
+
   proved require have_distinct_ids(local)
+  claim if succeeds { result.listing == listing }
 
   if airport.terminals.is_empty() { fail :no_terminals(airport.code) }
   if not local.any(entry => entry.is_default()) { fail :no_default(airport.code) }
@@ -61,7 +86,16 @@ fn compile_airport(importance: Importance, airport: Airport, local: [Entry]) -> 
     fail :tie(tie.first.id, tie.second.id, example(tie, numbering))
   }
 
-  CompiledAirport { numbering, set }
+  prove are_rules_for(set.rules, importance, local, numbering)
+  prove every trip: Trip {
+    if trip.is_within(numbering.terminals) {
+      agree_about(set, numbering.point(trip), listing, trip)
+    }
+  } by {
+    rules_agree_with_entries(set, importance, numbering, listing, trip)
+  }
+
+  CompiledAirport { numbering, set, listing: proof_only(listing) }
 }
 
 fn rules_of(importance: Importance, local: [Entry], numbering: Numbering) -> List<Rule>
@@ -69,6 +103,7 @@ fn rules_of(importance: Importance, local: [Entry], numbering: Numbering) -> Lis
   proved require have_distinct_ids(local)
   proved require every entry in local { numbering.knows_carriers(entry.conditions) }
   claim if succeeds { are_rules_for(result, importance, local, numbering) }
+  claim if succeeds { cancellations_hit(local, numbering.terminals) }
 
   holes = cancellations(local, numbering)
   var rules = List<Rule>()
@@ -98,6 +133,7 @@ fn cancellations(local: [Entry], numbering: Numbering) -> Map<Text, List<Region>
   proved require have_distinct_ids(local)
   proved require every entry in local { numbering.knows_carriers(entry.conditions) }
   claim if succeeds { are_holes_for(result, local, local, numbering) }
+  claim if succeeds { cancellations_hit(local, numbering.terminals) }
 
   var exceptions = Map<Text, Region>(), holes = Map<Text, List<Region>>()
   for entry in local {
@@ -108,13 +144,23 @@ fn cancellations(local: [Entry], numbering: Numbering) -> Map<Text, List<Region>
 
   for at, entry in local {
     invariant are_holes_for(holes, local[..at], local, numbering)
+    invariant every done in local[..at] { hits_target(done, local, numbering.terminals) }
 
     :cancels(target) = entry.effect else continue
     canceled = exceptions.get(target) else fail :not_an_exception(entry.id, target)
 
     // One that misses its target has a typo, which would leave a withdrawn time in force.
-    hole = region_of(entry, numbering).intersection(canceled)
-      else fail :cancels_nothing(entry.id, target)
+    region = region_of(entry, numbering)
+    prove every other in local {
+      if is_region_for(canceled, other, numbering) {
+        region.meets(canceled) == can_both_match(entry, other, numbering.terminals)
+      }
+    } by {
+      regions_meet_at_a_trip(region, entry, canceled, other, numbering)
+    }
+
+    prove region.meets(canceled) == hits_target(entry, local, numbering.terminals)
+    hole = region.intersection(canceled) else fail :cancels_nothing(entry.id, target)
     holes.get_or_insert(target, []).push(hole)
   }
 

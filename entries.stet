@@ -61,7 +61,11 @@ pub fn Conditions.names(self, field: Field) -> Bool {
   }
 }
 
-pub fn Conditions.is_empty(self) -> Bool { not Field.all.any(field => @names(field)) }
+pub fn Conditions.is_empty(self) -> Bool {
+  claim result == (self == Conditions {})
+
+  not Field.all.any(field => @names(field))
+}
 
 pub type Effect =
   | requires(Minutes)

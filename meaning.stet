@@ -64,6 +64,14 @@ pub spec fn are_tied(a: Conditions, b: Conditions) -> Bool {
   every field: Field { has_condition(a, field) == has_condition(b, field) }
 }
 
+pub spec fn is_default(entry: Entry) -> Bool {
+  entry.effect is :requires(_) and entry.conditions == Conditions {}
+}
+
+pub spec fn is_exception(entry: Entry) -> Bool {
+  entry.effect is :requires(_) and not is_default(entry)
+}
+
 pub spec fn is_canceled(local: [Entry], id: Text, trip: Trip) -> Bool {
   any entry in local {
     entry.effect is :cancels(target) and target == id and trip.matches(entry.conditions)
@@ -80,4 +88,57 @@ pub spec fn have_distinct_ids(all: [Entry]) -> Bool {
   every at, entry in all {
     every earlier in 0..at { all[earlier].id != entry.id }
   }
+}
+
+// Each cancellation names an exception, and some trip matches them both.
+pub spec fn cancellations_hit(local: [Entry], terminals: [Code]) -> Bool {
+  every entry in local { hits_target(entry, local, terminals) }
+}
+
+pub spec fn hits_target(entry: Entry, local: [Entry], terminals: [Code]) -> Bool {
+  if entry.effect is :cancels(id) {
+    any target in local {
+      target.id == id and is_exception(target) and can_both_match(entry, target, terminals)
+    }
+  }
+}
+
+pub spec fn can_both_match(a: Entry, b: Entry, terminals: [Code]) -> Bool {
+  any trip: Trip {
+    trip.is_within(terminals) and trip.matches(a.conditions) and trip.matches(b.conditions)
+  }
+}
+
+// All that the tables say about one airport.
+pub spec data Listing { order: List<Field>, terminals: List<Code>, local: List<Entry> }
+
+pub spec fn Listing.governing(self, trip: Trip) -> Entry? {
+  opaque
+  @local.first_where(entry => @governs(entry, trip))
+}
+
+// An entry governs if it's in force, and comes before each other one that is.
+pub spec fn Listing.governs(self, entry: Entry, trip: Trip) -> Bool {
+  is_in_force(@local, entry, trip) and every other in @local {
+    if is_in_force(@local, other, trip) { other == entry or precedes(@order, entry, other) }
+  }
+}
+
+pub spec fn precedes(order: [Field], a: Entry, b: Entry) -> Bool {
+  outranks(order, a.conditions, b.conditions)
+    or (are_tied(a.conditions, b.conditions) and a.id < b.id)
+}
+
+// Whether the entry that governs the trip has this id, and requires these minutes.
+pub spec fn Listing.says(self, trip: Trip, id: Text, minutes: Int) -> Bool {
+  @governing(trip) is some(entry)
+    and entry.id == id
+    and entry.effect is :requires(needed)
+    and needed == minutes
+}
+
+// At most one entry governs, so it doesn't matter which is listed first.
+pub proof fn only_one_governs(listing: Listing, entry: Entry, trip: Trip) {
+  require listing.local.has(entry), listing.governs(entry, trip)
+  claim listing.governing(trip) == entry
 }

@@ -66,6 +66,7 @@ pub fn Region.contains(self, other: Region) -> Bool {
 }
 
 pub fn Region.intersection(self, other: Region) -> Region? {
+  claim (result is not none) == @meets(other)
   claim every point: Point {
     (@has(point) and other.has(point)) == (result is some(both) and both.has(point))
   }

@@ -10,7 +10,10 @@ pub data Rule { id: Text, minutes: Int, rank: Int, area: Area }
 // The rules are in order of precedence.
 pub type RuleSet { pub readonly rules: List<Rule>, index: Index }
   claim every at, rule in @rules {
-    every earlier in 0..at { @rules[earlier].rank >= rule.rank }
+    every earlier in 0..at {
+      @rules[earlier].rank > rule.rank
+        or (@rules[earlier].rank == rule.rank and @rules[earlier].id <= rule.id)
+    }
   }
   claim @index.items.size == @rules.size
     and every at, rule in @rules { @index.items[at] == rule.area.region }

@@ -14,9 +14,24 @@ spec fn is_region_for(region: Region, entry: Entry, numbering: Numbering) -> Boo
     }
 }
 
+proof fn regions_meet_at_a_trip(
+  a: Region,
+  a_entry: Entry,
+  b: Region,
+  b_entry: Entry,
+  numbering: Numbering,
+) {
+  require is_region_for(a, a_entry, numbering), is_region_for(b, b_entry, numbering)
+  claim a.meets(b) == can_both_match(a_entry, b_entry, numbering.terminals)
+
+  if a.intersection(b) is some(both) { prove a.has(both.corner()) and b.has(both.corner()) }
+}
+
 spec fn are_regions_for(by_id: Map<Text, Region>, local: [Entry], numbering: Numbering) -> Bool {
-  every entry in local {
-    if by_id.get(entry.id) is some(region) { is_region_for(region, entry, numbering) }
+  every id, region in by_id {
+    any entry in local {
+      entry.id == id and is_exception(entry) and is_region_for(region, entry, numbering)
+    }
   }
 }
 
@@ -74,4 +89,38 @@ spec fn are_rules_for(
         any rule in compiled { is_rule_for(rule, entry, importance, local, numbering) }
       }
     }
+}
+
+proof fn rules_agree_with_entries(
+  set: RuleSet,
+  importance: Importance,
+  numbering: Numbering,
+  listing: Listing,
+  trip: Trip,
+) {
+  require listing.order == importance.fields, have_distinct_ids(listing.local)
+  require are_rules_for(set.rules, importance, listing.local, numbering)
+  require trip.is_within(numbering.terminals)
+  require any entry in listing.local { is_default(entry) }
+  require cancellations_hit(listing.local, numbering.terminals)
+  claim agree_about(set, numbering.point(trip), listing, trip)
+
+  local = listing.local
+  point = numbering.point(trip)
+  prove every entry in local {
+    if is_default(entry) { is_in_force(local, entry, trip) }
+  }
+
+  if set.rules.find_where(rule => rule.area.has(point)) is some(at)
+      and local.first_where(each => is_rule_for(set.rules[at], each, importance, local, numbering))
+        is some(entry) {
+    prove set.governs(at, point)
+    prove every other in local {
+      if is_in_force(local, other, trip) { other == entry or precedes(listing.order, entry, other) }
+    } by {
+      ranks_follow_the_order(importance, entry.conditions, other.conditions)
+    }
+
+    meaning.only_one_governs(listing, entry, trip)
+  }
 }
