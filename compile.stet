@@ -8,8 +8,9 @@ import ./core/ties { Tie }
 import ./entries { Airport, Code, Entry, Field }
 import ./importance { Importance, ranks_follow_the_order }
 import ./meaning {
-  Listing, Trip, precedes, can_both_match, cancellations_hit, hits_target, is_default, is_exception,
-  have_distinct_ids, is_canceled, is_in_force,
+  Listing, Source, Trip, entries_at, is_listed, have_distinct_codes, precedes, can_both_match,
+  cancellations_hit, hits_target, is_default, is_exception, have_distinct_ids, is_canceled,
+  is_in_force,
 }
 import ./numbering { Numbering }
 import ./problems { LoadError }
@@ -43,16 +44,51 @@ pub fn compile(
   airports: [Airport],
   all: [Entry],
 ) -> Map<Code, CompiledAirport> fails LoadError {
+  spec source = Source { order: importance.fields, airports, all }
+
+  claim every code: Code {
+    if succeeds { listing_in(result, code) == source.listing(code) }
+  }
+
+  by_airport = group_by_airport(airports, all)
+  var compiled = Map<Code, CompiledAirport>()
+  for at, airport in airports {
+    invariant every done in airports[..at] {
+      listing_in(compiled, done.code) == source.listing_of(done)
+    }
+
+    invariant every code, _ in compiled { by_airport.has(code) }
+
+    local = by_airport.get(airport.code) else panic("each airport was given a list")
+    compiled[airport.code] = compile_airport(importance, airport, local)
+  }
+
+  compiled
+}
+
+pub spec fn listing_in(compiled: Map<Code, CompiledAirport>, code: Code) -> Listing? {
+  (try compiled.get(code)).listing
+}
+
+fn group_by_airport(airports: [Airport], all: [Entry]) -> Map<Code, List<Entry>> fails LoadError {
+  claim if succeeds { have_distinct_codes(airports) }
+  claim every code: Code {
+    if succeeds { result.has(code) == is_listed(airports, code) }
+  }
+
+  claim if succeeds {
+    every code, local in result { local == entries_at(all, code) and have_distinct_ids(local) }
+  }
+
   var by_airport = Map<Code, List<Entry>>(), ids = Set<Text>()
   for airport in airports {
     if by_airport.has(airport.code) { fail :repeated_airport(airport.code) }
     by_airport[airport.code] = []
   }
 
-  for entry in all {
-    invariant every _, listed in by_airport {
-      have_distinct_ids(listed) and every each in listed { ids.has(each.id) }
-    }
+  for at, entry in all {
+    invariant every code, listed in by_airport { listed == entries_at(all[..at], code) }
+    invariant have_distinct_ids(all[..at])
 
     if entry.id.is_blank() { fail :blank_id(entry.airport) }
     if ids.has(entry.id) { fail :repeated_id(entry.id) }
@@ -61,13 +97,7 @@ pub fn compile(
     local.push(entry)
   }
 
-  var compiled = Map<Code, CompiledAirport>()
-  for airport in airports {
-    local = by_airport.get(airport.code) else panic("each airport was given a list")
-    compiled[airport.code] = compile_airport(importance, airport, local)
-  }
-
-  compiled
+  by_airport
 }
 
 fn compile_airport(importance: Importance, airport: Airport, local: [Entry]) -> CompiledAirport

@@ -8,6 +8,7 @@ import ./entries {
   Airport, Code, Conditions, DateRange, Entry, Field, FlightConditions, FlightNumber, FlightRange,
 }
 import ./importance { Importance }
+import ./meaning { Listing, Source }
 import ./problems { LoadError, LookupError }
 import ./tables
 
@@ -64,14 +65,30 @@ pub data Decision { verdict: Verdict, requirement: Requirement }
 // A book never changes once it's loaded, so any number of threads can read it at once.
 pub type Book { airports: Map<Code, CompiledAirport> }
 
+// What the book was told about an airport. The claims about its answers are stated in terms of
+// this.
+pub spec fn Book.listing(self, airport: Code) -> Listing? { compile.listing_in(@airports, airport) }
+
+pub spec fn Book.is_from(self, source: Source) -> Bool {
+  every airport: Code { @listing(airport) == source.listing(airport) }
+}
+
 // `order` lists every field, with the most important first.
 pub fn Book.new(order: [Field], airports: [Airport], all: [Entry]) -> Book fails LoadError {
+  claim if succeeds { result.is_from(Source { order, airports, all }) }
+
   importance = Importance.of(order) else fail :bad_importance
   Book { airports: compile.compile(importance, airports, all) }
 }
 
 // Like `new`, but reads the airports and the entries from CSV.
 export fn Book.load(order: [Field], airports_csv: [u8], entries_csv: [u8]) -> Book fails LoadError {
+  claim if tables.read_airports(airports_csv) returns airports {
+    if tables.read_entries(entries_csv) returns all {
+      if succeeds { result.is_from(Source { order, airports, all }) }
+    }
+  }
+
   Book.new(order, tables.read_airports(airports_csv), tables.read_entries(entries_csv))
 }
 

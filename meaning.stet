@@ -2,7 +2,7 @@
 // these definitions, so they must not call any of the code that they judge.
 
 import time { Date, epoch_day }
-import ./entries { Code, Conditions, Entry, Field, FlightConditions, FlightNumber }
+import ./entries { Airport, Code, Conditions, Entry, Field, FlightConditions, FlightNumber }
 
 // A trip is a connection at one airport, with every detail known.
 pub data Trip { inbound: Leg, outbound: Leg, date: Date }
@@ -141,4 +141,29 @@ pub spec fn Listing.says(self, trip: Trip, id: Text, minutes: Int) -> Bool {
 pub proof fn only_one_governs(listing: Listing, entry: Entry, trip: Trip) {
   require listing.local.has(entry), listing.governs(entry, trip)
   claim listing.governing(trip) == entry
+}
+
+// All that a book is loaded from.
+pub spec data Source { order: List<Field>, airports: List<Airport>, all: List<Entry> }
+
+pub spec fn Source.listing(self, code: Code) -> Listing? {
+  @listing_of(try @airports.first_where(airport => airport.code == code))
+}
+
+pub spec fn Source.listing_of(self, airport: Airport) -> Listing {
+  Listing { order: @order, terminals: airport.terminals, local: entries_at(@all, airport.code) }
+}
+
+pub spec fn entries_at(all: [Entry], code: Code) -> [Entry] {
+  all.filter(entry => entry.airport == code)
+}
+
+pub spec fn is_listed(airports: [Airport], code: Code) -> Bool {
+  any airport in airports { airport.code == code }
+}
+
+pub spec fn have_distinct_codes(airports: [Airport]) -> Bool {
+  every at, airport in airports {
+    every earlier in 0..at { airports[earlier].code != airport.code }
+  }
 }
