@@ -20,6 +20,7 @@ pub type CompiledAirport {
   pub readonly set: RuleSet,
   pub readonly listing: ProofOnly<Listing>,
 }
+  claim @set.rules.all_distinct(rule => rule.id)
   claim every a in @set.rules {
     every b in @set.rules { ties.never_conflict(a, b) }
   }
@@ -133,13 +134,15 @@ fn rules_of(importance: Importance, local: [Entry], numbering: Numbering) -> Lis
   proved require have_distinct_ids(local)
   proved require every entry in local { numbering.knows_carriers(entry.conditions) }
   claim if succeeds { are_rules_for(result, importance, local, numbering) }
+  claim if succeeds { result.all_distinct(rule => rule.id) }
   claim if succeeds { cancellations_hit(local, numbering.terminals) }
 
   holes = cancellations(local, numbering)
   var rules = List<Rule>()
   for at, entry in local {
+    invariant rules.all_distinct(rule => rule.id)
     invariant every rule in rules {
-      any done in local { is_rule_for(rule, done, importance, local, numbering) }
+      any done in local[..at] { is_rule_for(rule, done, importance, local, numbering) }
     }
 
     invariant every done in local[..at] {

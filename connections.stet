@@ -1,14 +1,16 @@
 // Finds the minimum time that a passenger needs to connect between two flights.
 
+part proofs/connections
+
 import time { Date }
 import ./compile { CompiledAirport }
-import ./core/regions { Region }
+import ./core/regions { Point, Region }
 import ./core/rules { Rule }
 import ./entries {
   Airport, Code, Conditions, DateRange, Entry, Field, FlightConditions, FlightNumber, FlightRange,
 }
 import ./importance { Importance }
-import ./meaning { Listing, Source }
+import ./meaning { Leg, Listing, Source, Trip, is_unlisted }
 import ./problems { LoadError, LookupError }
 import ./tables
 
@@ -23,6 +25,20 @@ pub data Connection {
   inbound: Flight = Flight {},
   outbound: Flight = Flight {},
   date: Date? = none,
+}
+
+// Whether the connection could turn out to be this trip, once its missing details are filled in.
+pub spec fn Connection.could_be(self, trip: Trip, listing: Listing) -> Bool {
+  trip.is_within(listing.terminals)
+    and @inbound.could_be(trip.inbound)
+    and @outbound.could_be(trip.outbound)
+    and (@date is none or @date == trip.date)
+}
+
+spec fn Flight.could_be(self, leg: Leg) -> Bool {
+  (@carrier is none or @carrier == leg.carrier)
+    and (@number is none or @number == leg.number)
+    and (@terminal is none or @terminal == leg.terminal)
 }
 
 // An entry's id, and the minutes that it requires.
@@ -92,10 +108,55 @@ export fn Book.load(order: [Field], airports_csv: [u8], entries_csv: [u8]) -> Bo
   Book.new(order, tables.read_airports(airports_csv), tables.read_entries(entries_csv))
 }
 
+// Returns why a question has to be refused, or none if it has to be answered.
+pub spec fn Book.objection(self, connection: Connection) -> LookupError? {
+  listing = @listing(connection.airport) else return :unknown_airport(connection.airport)
+  if connection.inbound.terminal is some(terminal) and not listing.terminals.has(terminal) {
+    return :unknown_terminal(connection.airport, terminal)
+  }
+
+  if connection.outbound.terminal is some(terminal) and not listing.terminals.has(terminal) {
+    return :unknown_terminal(connection.airport, terminal)
+  }
+
+  none
+}
+
+// Whether this is the ruling for some trip that the connection could be.
+pub spec fn Ruling.is_possible(self, connection: Connection, listing: Listing) -> Bool {
+  any trip: Trip {
+    connection.could_be(trip, listing) and listing.says(trip, @entry, @minutes)
+  }
+}
+
+pub spec fn Requirement.is_honest(self, connection: Connection, listing: Listing) -> Bool {
+  match self {
+    :exact(only) => only.is_possible(connection, listing) and every trip: Trip {
+      if connection.could_be(trip, listing) { listing.says(trip, only.entry, only.minutes) }
+    }
+    :between(shortest, longest) => shortest.entry != longest.entry
+      and shortest.is_possible(connection, listing)
+      and longest.is_possible(connection, listing)
+      and every trip: Trip {
+        if connection.could_be(trip, listing) {
+          listing.minutes(trip) is some(needed) and shortest.minutes <= needed <= longest.minutes
+        }
+      }
+  }
+}
+
 export fn Book.requirement(self, connection: Connection) -> Requirement fails LookupError {
+  claim if @objection(connection) is some(problem) { fails problem } else { succeeds }
+  claim if succeeds {
+    @listing(connection.airport) is some(listing) and result.is_honest(connection, listing)
+  }
+
+  claim terminates
+  claim never panics except ["deep recursion"]
+
   airport = @airports.get(connection.airport) else fail :unknown_airport(connection.airport)
-  found = airport.set.extremes(possibilities(airport, connection))
-    else panic("a default applies wherever nothing else does")
+  region = possibilities(airport, connection)
+  found = airport.set.extremes(region) else panic("a default applies wherever nothing else does")
   shortest = ruling(airport.set.rules[found.shortest])
   if found.shortest == found.longest { return :exact(shortest) }
   :between(shortest, ruling(airport.set.rules[found.longest]))
@@ -108,6 +169,10 @@ export fn Book.check(self, connection: Connection, layover: Duration) -> Decisio
     @requirement(connection) == result.requirement
       and result.verdict == fair_verdict(result.requirement, layover)
   }
+
+  claim if @objection(connection) is some(problem) { fails problem } else { succeeds }
+  claim terminates
+  claim never panics except ["deep recursion"]
 
   requirement = @requirement(connection)
   whole_minutes = layover.micros().floor_div(micros_per_minute)
@@ -136,13 +201,28 @@ spec fn lasts(layover: Duration, minutes: Int) -> Bool { layover.micros() >= min
 
 // Returns all that the connection could be, once its missing details are filled in.
 fn possibilities(airport: CompiledAirport, connection: Connection) -> Region fails LookupError {
+  claim if succeeds { has_same_rulings(airport, result, connection) }
+
   known = Conditions {
     inbound: known_details(connection.inbound),
     outbound: known_details(connection.outbound),
     dates: connection.date.map(date => DateRange { first: date, last: date }),
   }
 
-  airport.numbering.region(known) catch e { fail :unknown_terminal(connection.airport, e.terminal) }
+  region = airport.numbering.region(known) catch e {
+    fail :unknown_terminal(connection.airport, e.terminal)
+  }
+
+  prove every trip: Trip {
+    connection.could_be(trip, airport.listing)
+      == (trip.is_within(airport.numbering.terminals) and trip.matches(known))
+  } by {
+    time.epoch_day_round_trip(trip.date)
+    if connection.date is some(date) { time.epoch_day_round_trip(date) }
+  }
+
+  proof region_has_same_rulings(airport, region, connection)
+  region
 }
 
 fn known_details(flight: Flight) -> FlightConditions {

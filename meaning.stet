@@ -129,12 +129,14 @@ pub spec fn precedes(order: [Field], a: Entry, b: Entry) -> Bool {
     or (are_tied(a.conditions, b.conditions) and a.id < b.id)
 }
 
+pub spec fn Listing.minutes(self, trip: Trip) -> Int? {
+  :requires(minutes) = (try @governing(trip)).effect else return none
+  minutes
+}
+
 // Whether the entry that governs the trip has this id, and requires these minutes.
 pub spec fn Listing.says(self, trip: Trip, id: Text, minutes: Int) -> Bool {
-  @governing(trip) is some(entry)
-    and entry.id == id
-    and entry.effect is :requires(needed)
-    and needed == minutes
+  @governing(trip) is some(entry) and entry.id == id and @minutes(trip) == minutes
 }
 
 // At most one entry governs, so it doesn't matter which is listed first.
