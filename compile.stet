@@ -8,9 +8,9 @@ import ./core/ties { Tie }
 import ./entries { Airport, Code, Entry, Field }
 import ./importance { Importance, ranks_follow_the_order }
 import ./meaning {
-  Listing, Source, Trip, entries_at, is_listed, have_distinct_codes, precedes, can_both_match,
-  cancellations_hit, hits_target, is_default, is_exception, have_distinct_ids, is_canceled,
-  is_in_force,
+  Listing, Source, Trip, are_well_labeled, can_both_match, entries_at, have_distinct_codes,
+  have_distinct_ids, hits_target, is_canceled, is_default, is_exception, is_in_force, is_listed,
+  names_unlisted_terminal, precedes, references_hold,
 }
 import ./numbering { Numbering }
 import ./problems { LoadError }
@@ -47,6 +47,8 @@ pub fn compile(
 ) -> Map<Code, CompiledAirport> fails LoadError {
   spec source = Source { order: importance.fields, airports, all }
 
+  claim succeeds == source.is_sound()
+  claim if fails :tie(first, second, _) { source.has_conflict_between(first, second) }
   claim every code: Code {
     if succeeds { listing_in(result, code) == source.listing(code) }
   }
@@ -72,7 +74,8 @@ pub spec fn listing_in(compiled: Map<Code, CompiledAirport>, code: Code) -> List
 }
 
 fn group_by_airport(airports: [Airport], all: [Entry]) -> Map<Code, List<Entry>> fails LoadError {
-  claim if succeeds { have_distinct_codes(airports) }
+  claim succeeds == are_well_labeled(airports, all)
+  claim never fails :tie(_, _, _)
   claim every code: Code {
     if succeeds { result.has(code) == is_listed(airports, code) }
   }
@@ -82,7 +85,10 @@ fn group_by_airport(airports: [Airport], all: [Entry]) -> Map<Code, List<Entry>>
   }
 
   var by_airport = Map<Code, List<Entry>>(), ids = Set<Text>()
-  for airport in airports {
+  for at, airport in airports {
+    invariant have_distinct_codes(airports[..at])
+    invariant every code: Code { by_airport.has(code) == is_listed(airports[..at], code) }
+
     if by_airport.has(airport.code) { fail :repeated_airport(airport.code) }
     by_airport[airport.code] = []
   }
@@ -90,6 +96,9 @@ fn group_by_airport(airports: [Airport], all: [Entry]) -> Map<Code, List<Entry>>
   for at, entry in all {
     invariant every code, listed in by_airport { listed == entries_at(all[..at], code) }
     invariant have_distinct_ids(all[..at])
+    invariant every id in ids {
+      any earlier in 0..at { all[earlier].id == id }
+    }
 
     if entry.id.is_blank() { fail :blank_id(entry.airport) }
     if ids.has(entry.id) { fail :repeated_id(entry.id) }
@@ -106,18 +115,22 @@ fn compile_airport(importance: Importance, airport: Airport, local: [Entry]) -> 
   spec listing = Listing { order: importance.fields, terminals: airport.terminals, local }
 
   proved require have_distinct_ids(local)
+  claim succeeds == listing.is_sound()
   claim if succeeds { result.listing == listing }
+  claim if fails :tie(first, second, _) { listing.has_conflict_between(first, second) }
 
   if airport.terminals.is_empty() { fail :no_terminals(airport.code) }
   if not local.any(entry => entry.is_default()) { fail :no_default(airport.code) }
 
   numbering = Numbering.new(airport.terminals, local.map(entry => entry.conditions))
+  prove references_hold(local, numbering.terminals) == references_hold(local, airport.terminals)
   set = RuleSet.new(rules_of(importance, local, numbering))
+  prove are_rules_for(set.rules, importance, local, numbering)
+  proof conflicts_correspond(set.rules, importance, numbering, listing)
   if ties.find_tie(set.rules) is some(tie) {
     fail :tie(tie.first.id, tie.second.id, example(tie, numbering))
   }
 
-  prove are_rules_for(set.rules, importance, local, numbering)
   prove every trip: Trip {
     if trip.is_within(numbering.terminals) {
       agree_about(set, numbering.point(trip), listing, trip)
@@ -135,7 +148,8 @@ fn rules_of(importance: Importance, local: [Entry], numbering: Numbering) -> Lis
   proved require every entry in local { numbering.knows_carriers(entry.conditions) }
   claim if succeeds { are_rules_for(result, importance, local, numbering) }
   claim if succeeds { result.all_distinct(rule => rule.id) }
-  claim if succeeds { cancellations_hit(local, numbering.terminals) }
+  claim succeeds == references_hold(local, numbering.terminals)
+  claim never fails :tie(_, _, _)
 
   holes = cancellations(local, numbering)
   var rules = List<Rule>()
@@ -166,18 +180,28 @@ fn cancellations(local: [Entry], numbering: Numbering) -> Map<Text, List<Region>
   proved require have_distinct_ids(local)
   proved require every entry in local { numbering.knows_carriers(entry.conditions) }
   claim if succeeds { are_holes_for(result, local, local, numbering) }
-  claim if succeeds { cancellations_hit(local, numbering.terminals) }
+  claim succeeds == references_hold(local, numbering.terminals)
+  claim never fails :tie(_, _, _)
 
   var exceptions = Map<Text, Region>(), holes = Map<Text, List<Region>>()
-  for entry in local {
+  for at, entry in local {
     invariant are_regions_for(exceptions, local, numbering)
+    invariant every done in local[..at] {
+      if is_exception(done) {
+        exceptions.has(done.id)
+          and not names_unlisted_terminal(done.conditions, numbering.terminals)
+      }
+    }
 
     if entry.is_exception() { exceptions[entry.id] = region_of(entry, numbering) }
   }
 
   for at, entry in local {
     invariant are_holes_for(holes, local[..at], local, numbering)
-    invariant every done in local[..at] { hits_target(done, local, numbering.terminals) }
+    invariant every done in local[..at] {
+      hits_target(done, local, numbering.terminals)
+        and not names_unlisted_terminal(done.conditions, numbering.terminals)
+    }
 
     :cancels(target) = entry.effect else continue
     canceled = exceptions.get(target) else fail :not_an_exception(entry.id, target)
@@ -202,6 +226,7 @@ fn cancellations(local: [Entry], numbering: Numbering) -> Map<Text, List<Region>
 
 fn region_of(entry: Entry, numbering: Numbering) -> Region fails LoadError {
   proved require numbering.knows_carriers(entry.conditions)
+  claim fails == names_unlisted_terminal(entry.conditions, numbering.terminals)
   claim if succeeds { is_region_for(result, entry, numbering) }
 
   numbering.region(entry.conditions) catch e { fail :unlisted_terminal(entry.id, e.terminal) }

@@ -91,7 +91,10 @@ pub spec fn Book.is_from(self, source: Source) -> Bool {
 
 // `order` lists every field, with the most important first.
 pub fn Book.new(order: [Field], airports: [Airport], all: [Entry]) -> Book fails LoadError {
-  claim if succeeds { result.is_from(Source { order, airports, all }) }
+  spec source = Source { order, airports, all }
+
+  claim if source.is_sound() { succeeds and result.is_from(source) } else { fails }
+  claim if fails :tie(first, second, _) { source.has_conflict_between(first, second) }
 
   importance = Importance.of(order) else fail :bad_importance
   Book { airports: compile.compile(importance, airports, all) }
@@ -99,9 +102,14 @@ pub fn Book.new(order: [Field], airports: [Airport], all: [Entry]) -> Book fails
 
 // Like `new`, but reads the airports and the entries from CSV.
 export fn Book.load(order: [Field], airports_csv: [u8], entries_csv: [u8]) -> Book fails LoadError {
+  claim if succeeds {
+    tables.read_airports(airports_csv) succeeds and tables.read_entries(entries_csv) succeeds
+  }
+
   claim if tables.read_airports(airports_csv) returns airports {
     if tables.read_entries(entries_csv) returns all {
-      if succeeds { result.is_from(Source { order, airports, all }) }
+      source = Source { order, airports, all }
+      if source.is_sound() { succeeds and result.is_from(source) } else { fails }
     }
   }
 

@@ -90,11 +90,14 @@ pub spec fn have_distinct_ids(all: [Entry]) -> Bool {
   }
 }
 
-// Each cancellation names an exception, and some trip matches them both.
-pub spec fn cancellations_hit(local: [Entry], terminals: [Code]) -> Bool {
-  every entry in local { hits_target(entry, local, terminals) }
+pub spec fn references_hold(local: [Entry], terminals: [Code]) -> Bool {
+  every entry in local {
+    not names_unlisted_terminal(entry.conditions, terminals)
+      and hits_target(entry, local, terminals)
+  }
 }
 
+// A cancellation has to name an exception, and some trip has to match them both.
 pub spec fn hits_target(entry: Entry, local: [Entry], terminals: [Code]) -> Bool {
   if entry.effect is :cancels(id) {
     any target in local {
@@ -145,6 +148,32 @@ pub proof fn only_one_governs(listing: Listing, entry: Entry, trip: Trip) {
   claim listing.governing(trip) == entry
 }
 
+// Whether two entries tie, and disagree about some trip.
+pub spec fn Listing.conflict(self, a: Entry, b: Entry) -> Bool {
+  are_tied(a.conditions, b.conditions) and a.effect != b.effect and any trip: Trip {
+    trip.is_within(@terminals) and is_in_force(@local, a, trip) and is_in_force(@local, b, trip)
+  }
+}
+
+pub spec fn Listing.has_conflict(self) -> Bool {
+  any a in @local {
+    any b in @local { @conflict(a, b) }
+  }
+}
+
+pub spec fn Listing.has_conflict_between(self, first_id: Text, second_id: Text) -> Bool {
+  any a in @local {
+    any b in @local { a.id == first_id and b.id == second_id and @conflict(a, b) }
+  }
+}
+
+pub spec fn Listing.is_sound(self) -> Bool {
+  not @terminals.is_empty()
+    and (any entry in @local { is_default(entry) })
+    and references_hold(@local, @terminals)
+    and not @has_conflict()
+}
+
 // All that a book is loaded from.
 pub spec data Source { order: List<Field>, airports: List<Airport>, all: List<Entry> }
 
@@ -167,5 +196,24 @@ pub spec fn is_listed(airports: [Airport], code: Code) -> Bool {
 pub spec fn have_distinct_codes(airports: [Airport]) -> Bool {
   every at, airport in airports {
     every earlier in 0..at { airports[earlier].code != airport.code }
+  }
+}
+
+pub spec fn are_well_labeled(airports: [Airport], all: [Entry]) -> Bool {
+  have_distinct_codes(airports) and have_distinct_ids(all) and every entry in all {
+    not entry.id.is_blank() and is_listed(airports, entry.airport)
+  }
+}
+
+// Whether the book has to load. Any other has to be refused.
+pub spec fn Source.is_sound(self) -> Bool {
+  is_complete_order(@order)
+    and are_well_labeled(@airports, @all)
+    and every airport in @airports { @listing_of(airport).is_sound() }
+}
+
+pub spec fn Source.has_conflict_between(self, first_id: Text, second_id: Text) -> Bool {
+  any airport in @airports {
+    @listing_of(airport).has_conflict_between(first_id, second_id)
   }
 }

@@ -102,7 +102,7 @@ proof fn rules_agree_with_entries(
   require are_rules_for(set.rules, importance, listing.local, numbering)
   require trip.is_within(numbering.terminals)
   require any entry in listing.local { is_default(entry) }
-  require cancellations_hit(listing.local, numbering.terminals)
+  require references_hold(listing.local, numbering.terminals)
   claim agree_about(set, numbering.point(trip), listing, trip)
 
   local = listing.local
@@ -122,5 +122,54 @@ proof fn rules_agree_with_entries(
     }
 
     meaning.only_one_governs(listing, entry, trip)
+  }
+}
+
+proof fn rules_conflict_as_entries_do(
+  a: Rule,
+  a_entry: Entry,
+  b: Rule,
+  b_entry: Entry,
+  importance: Importance,
+  numbering: Numbering,
+  listing: Listing,
+) {
+  require is_rule_for(a, a_entry, importance, listing.local, numbering)
+  require is_rule_for(b, b_entry, importance, listing.local, numbering)
+  require every code: Code { numbering.terminals.has(code) == listing.terminals.has(code) }
+
+  about is_rule_for(a, a_entry, importance, listing.local, numbering),
+    is_rule_for(b, b_entry, importance, listing.local, numbering)
+  claim ties.never_conflict(a, b) == not listing.conflict(a_entry, b_entry)
+
+  ranks_follow_the_order(importance, a_entry.conditions, b_entry.conditions)
+  prove every trip: Trip {
+    ties.conflict(a, b, numbering.point(trip))
+      == (a.rank == b.rank
+        and a.minutes != b.minutes
+        and trip.is_within(listing.terminals)
+        and is_in_force(listing.local, a_entry, trip)
+        and is_in_force(listing.local, b_entry, trip))
+  }
+}
+
+proof fn conflicts_correspond(
+  compiled: [Rule],
+  importance: Importance,
+  numbering: Numbering,
+  listing: Listing,
+) {
+  require are_rules_for(compiled, importance, listing.local, numbering)
+  require every code: Code { numbering.terminals.has(code) == listing.terminals.has(code) }
+  claim every a in compiled {
+    every b in compiled {
+      ties.never_conflict(a, b) or listing.has_conflict_between(a.id, b.id)
+    }
+  }
+
+  claim if listing.has_conflict() {
+    any a in compiled {
+      any b in compiled { not ties.never_conflict(a, b) }
+    }
   }
 }
