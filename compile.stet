@@ -235,6 +235,12 @@ fn region_of(entry: Entry, numbering: Numbering) -> Region fails LoadError {
 // Describes a connection that a tie is about, by the fields that its entries or their cancellations
 // narrow down.
 fn example(tie: Tie, numbering: Numbering) -> Text {
+  proved require any trip: Trip {
+    trip.is_within(numbering.terminals) and numbering.point(trip) == tie.point
+  }
+
+  claim never panics
+
   whole = numbering.whole()
   parts =
     [tie.first.area.region, tie.second.area.region] + tie.first.area.holes + tie.second.area.holes

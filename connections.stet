@@ -95,6 +95,8 @@ pub fn Book.new(order: [Field], airports: [Airport], all: [Entry]) -> Book fails
 
   claim if source.is_sound() { succeeds and result.is_from(source) } else { fails }
   claim if fails :tie(first, second, _) { source.has_conflict_between(first, second) }
+  claim terminates
+  claim never panics except ["deep recursion"]
 
   importance = Importance.of(order) else fail :bad_importance
   Book { airports: compile.compile(importance, airports, all) }

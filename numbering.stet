@@ -109,6 +109,12 @@ pub fn Numbering.whole(self) -> Region {
 
 // Returns what a number on a field's axis stands for.
 pub fn Numbering.value(self, field: Field, number: Int) -> Text {
+  proved require any trip: Trip {
+    trip.is_within(@terminals) and @point(trip)[Int(field)] == number
+  }
+
+  claim never panics
+
   match field {
     :inbound_carrier | :outbound_carrier => {
       for code, given in @carriers {
