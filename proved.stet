@@ -1,6 +1,8 @@
-// Laws about two calls, in a passenger's terms. This file is only here for its proofs.
+// Laws about several calls, in a passenger's terms. This file is only here for its proofs.
 
 import ./connections { Book, Connection, Flight }
+import ./entries { Airport, Code, Entry, Field }
+import ./meaning { Listing, Source, Trip, is_in_force, outranks }
 
 spec fn fills_in_flight(later: Flight, earlier: Flight) -> Bool {
   (earlier.carrier is none or later.carrier == earlier.carrier)
@@ -19,7 +21,8 @@ pub spec fn fills_in(later: Connection, earlier: Connection) -> Bool {
 pub proof fn details_stay_within_bounds(book: Book, earlier: Connection, later: Connection) {
   require fills_in(later, earlier)
   claim if book.requirement(earlier) returns before {
-    if book.requirement(later) returns after {
+    if book.objection(later) is none {
+      after = book.requirement(later)
       before.shortest().minutes <= after.shortest().minutes
         and after.longest().minutes <= before.longest().minutes
         and (before is not :exact(_) or after == before)
@@ -36,10 +39,89 @@ pub proof fn approval_is_final(
 ) {
   require fills_in(later, earlier)
   claim if book.check(earlier, layover) returns before {
-    if book.check(later, layover) returns after {
-      before.verdict != :approved or after.verdict == :approved
+    if before.verdict == :approved and book.objection(later) is none {
+      book.check(later, layover).verdict == :approved
     }
   }
 
   details_stay_within_bounds(book, earlier, later)
+}
+
+spec fn is_fully_known(flight: Flight) -> Bool {
+  flight.carrier is not none and flight.number is not none and flight.terminal is not none
+}
+
+pub proof fn full_details_give_one_entry(book: Book, connection: Connection) {
+  require is_fully_known(connection.inbound), is_fully_known(connection.outbound)
+  require connection.date is not none, book.objection(connection) is none
+  claim book.requirement(connection) is :exact(_)
+}
+
+spec fn is_enough(layover: Duration, listing: Listing, trip: Trip) -> Bool {
+  listing.minutes(trip) is some(needed) and layover.micros() >= needed * 60 * 1_000_000
+}
+
+// This goes from the entries to the verdict, with no bounds in between.
+pub proof fn verdict_is_that_of_every_possibility(
+  order: [Field],
+  airports: [Airport],
+  all: [Entry],
+  connection: Connection,
+  layover: Duration,
+) {
+  claim if Book.new(order, airports, all) returns book {
+    if book.check(connection, layover) returns decision {
+      Source { order, airports, all }.listing(connection.airport) is some(listing)
+        and (decision.verdict == :approved) == (every trip: Trip {
+          if connection.could_be(trip, listing) { is_enough(layover, listing, trip) }
+        })
+        and (decision.verdict == :too_short) == (every trip: Trip {
+          if connection.could_be(trip, listing) { not is_enough(layover, listing, trip) }
+        })
+    }
+  }
+}
+
+// A passenger is only given less time than an entry asks for if a more important entry says so. In
+// particular, the ids that settle a tie never change the time.
+pub proof fn no_entry_is_overlooked(listing: Listing, entry: Entry, trip: Trip) {
+  require listing.is_sound(), trip.is_within(listing.terminals)
+  require listing.local.has(entry), is_in_force(listing.local, entry, trip)
+  claim if listing.governing(trip) is some(winner) {
+    winner.effect == entry.effect or outranks(listing.order, winner.conditions, entry.conditions)
+  }
+}
+
+pub proof fn order_of_entries_is_ignored(
+  source: Source,
+  shuffled: [Entry],
+  airport: Code,
+  trip: Trip,
+) {
+  require is_permutation(source.all, shuffled)
+  claim if source.listing(airport) is some(listing) {
+    Source { ..source, all: shuffled }.listing(airport) is some(other)
+      and other.governing(trip) == listing.governing(trip)
+  }
+
+  if source.listing(airport) is some(a)
+      and (Source { ..source, all: shuffled }).listing(airport) is some(b) {
+    prove every entry in a.local { b.local.has(entry) }
+    prove every entry in b.local { a.local.has(entry) }
+    same_entry_governs(a, b, trip)
+    same_entry_governs(b, a, trip)
+  }
+}
+
+proof fn same_entry_governs(a: Listing, b: Listing, trip: Trip) {
+  require a.order == b.order
+  require every entry in a.local { b.local.has(entry) }
+  require every entry in b.local { a.local.has(entry) }
+  claim if a.governing(trip) is some(entry) { b.governing(trip) == entry }
+
+  prove every entry in a.local {
+    is_in_force(a.local, entry, trip) == is_in_force(b.local, entry, trip)
+  }
+
+  if a.governing(trip) is some(entry) { meaning.only_one_governs(b, entry, trip) }
 }
