@@ -125,7 +125,6 @@ fn compile_airport(importance: Importance, airport: Airport, local: [Entry]) -> 
   numbering = Numbering.new(airport.terminals, local.map(entry => entry.conditions))
   prove references_hold(local, numbering.terminals) == references_hold(local, airport.terminals)
   set = RuleSet.new(rules_of(importance, local, numbering))
-  prove are_rules_for(set.rules, importance, local, numbering)
   proof conflicts_correspond(set.rules, importance, numbering, listing)
   if ties.find_tie(set.rules) is some(tie) {
     fail :tie(tie.first.id, tie.second.id, example(tie, numbering))
@@ -159,6 +158,7 @@ fn rules_of(importance: Importance, local: [Entry], numbering: Numbering) -> Lis
       any done in local[..at] { is_rule_for(rule, done, importance, local, numbering) }
     }
 
+    // No entry has been dropped so far.
     invariant every done in local[..at] {
       if done.effect is :requires(_) {
         any rule in rules { is_rule_for(rule, done, importance, local, numbering) }

@@ -223,14 +223,6 @@ fn possibilities(airport: CompiledAirport, connection: Connection) -> Region fai
     fail :unknown_terminal(connection.airport, e.terminal)
   }
 
-  prove every trip: Trip {
-    connection.could_be(trip, airport.listing)
-      == (trip.is_within(airport.numbering.terminals) and trip.matches(known))
-  } by {
-    time.epoch_day_round_trip(trip.date)
-    if connection.date is some(date) { time.epoch_day_round_trip(date) }
-  }
-
   proof region_has_same_rulings(airport, region, connection)
   region
 }

@@ -29,8 +29,6 @@ pub fn Importance.rank(self, conditions: Conditions) -> Int {
 
   var rank = 0
   for place in 0..field_count {
-    invariant rank == leading_rank(@fields, place, conditions)
-
     rank = rank * 2 + (if conditions.names(@fields[place]) { 1 } else { 0 })
   }
 

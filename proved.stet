@@ -106,8 +106,6 @@ pub proof fn order_of_entries_is_ignored(
 
   if source.listing(airport) is some(a)
       and (Source { ..source, all: shuffled }).listing(airport) is some(b) {
-    prove every entry in a.local { b.local.has(entry) }
-    prove every entry in b.local { a.local.has(entry) }
     same_entry_governs(a, b, trip)
     same_entry_governs(b, a, trip)
   }

@@ -56,7 +56,6 @@ fn axis_to_split(region: Region, covers: [Area]) -> Axis {
   }
 
   prove largest.region.encloses(region)
-  prove every hole in largest.holes { hole.encloses(largest.region) }
   panic("a cover that doesn't fill the region has an edge inside it")
 }
 

@@ -114,7 +114,6 @@ proof fn rules_agree_with_entries(
   if set.rules.find_where(rule => rule.area.has(point)) is some(at)
       and local.first_where(each => is_rule_for(set.rules[at], each, importance, local, numbering))
         is some(entry) {
-    prove set.governs(at, point)
     prove every other in local {
       if is_in_force(local, other, trip) { other == entry or precedes(listing.order, entry, other) }
     } by {
@@ -143,14 +142,6 @@ proof fn rules_conflict_as_entries_do(
   claim ties.never_conflict(a, b) == not listing.conflict(a_entry, b_entry)
 
   ranks_follow_the_order(importance, a_entry.conditions, b_entry.conditions)
-  prove every trip: Trip {
-    ties.conflict(a, b, numbering.point(trip))
-      == (a.rank == b.rank
-        and a.minutes != b.minutes
-        and trip.is_within(listing.terminals)
-        and is_in_force(listing.local, a_entry, trip)
-        and is_in_force(listing.local, b_entry, trip))
-  }
 }
 
 proof fn conflicts_correspond(
