@@ -87,22 +87,29 @@ An empty condition matches anything, and ranges include both ends. Each airport 
 Between two entries that match, the most important field that only one of them names decides. If they name the same fields and have different minutes, `Load` fails with `ErrConflictingTie`, their ids and a connection that shows the conflict.
 
 ## What's proved
-These hold for every call that returns an answer.
-- Filling in a terminal or any other missing detail never takes back an approval, never gives a time outside the earlier bounds, and never changes an exact answer.
-- A layover is approved exactly when it's at least the longest possibility, so exactly the minimum is enough.
-- An entry that names the more important field gets the higher rank.
+The proofs run from the airports and entries that were read from the CSV to the answer that's handed to Go. [meaning.stet](meaning.stet) defines which entry governs a fully known connection, and which books are sound, without calling any of the library's functions. Read it as part of the claims: it follows NOTES.md, including the answers to the open questions there.
 
-Loading turns entries into ranked sets of connections, with holes where they're canceled. Of those compiled entries:
-- The one that governs has the highest rank of those that match and aren't canceled there. The index never misses one.
-- Each bound comes from an entry that really governs some possibility, and no possibility is outside the bounds.
-- A loaded book has no conflicting tie, and each tie that's reported is real.
+**Loading**
+- A book loads exactly when it's sound. The order lists each field once. No airport or id is repeated, and no id is blank. Each airport has terminals and a default, and entries name only listed airports and terminals. Each cancellation shares some connection with the exception that it names. No two entries tie and disagree about a connection.
+- The two entries that a tie's error names really do tie and disagree.
+
+**Answers**
+- A question with a listed airport, and no terminal that the airport lacks, gets an answer. Any other is refused, with the airport or terminal at fault.
+- With every detail known, the answer is the id and minutes of the entry that governs. That's the most important of the airport's entries that match and aren't canceled there, in whatever order they were listed. Among tied entries, which then agree on the minutes, it's the one whose id sorts first.
+- With details missing, each bound comes from an entry that governs some possibility, and no possibility is outside the bounds. The answer is exact just when one entry governs them all.
+- A layover is approved exactly when it's enough for every possibility, and too short exactly when it's enough for none. Exactly the minimum is enough.
+- Filling in a listed terminal or any other missing detail still gets an answer. It never takes back an approval, gives a time outside the earlier bounds, or changes an exact answer.
+
+Compiling the entries and answering a question always end, and never panic. That leaves out running out of memory or stack, and sets no limit on the time. All the proofs take Stet's own library on trust.
 
 ## What's only tested
-- Turning entries and flights into those sets, and the entry that was found into an answer. That includes seeing which fields an entry names, putting each cancellation on its target, and refusing unknown airports and terminals. 1,500 random books are compared with a model that tries every connection.
-- Reading the CSV, and the Go package, including its use by several goroutines at once.
-- That a call finishes without a panic. If one did panic, Go would get `ErrStopped`, and no approval.
+- Reading the CSV, including that it doesn't panic, and the Go package. 400 random books of up to three airports are written as CSV, loaded and asked from Go, and compared with a model that tries every kind of connection. Another 1,500 are compared with a model in Stet. Neither model uses meaning.stet, so they also guard against a slip there.
+- Sharing a book between goroutines, and closing it while they use it.
+- Which fault a refused book reports, the wording of errors, and the connection that's given as an example of a tie.
+- That the order of the entries doesn't change which one a bound names, where several with the same minutes could govern.
+- That a book of 100,000 entries fits in the stack and in memory.
 
-Codes, flight numbers and dates are checked on every call.
+Codes, flight numbers and dates are checked on every call. If one is malformed, Go gets `ErrStopped`, and no approval.
 
 ## Speed
 One airport with 100,000 entries loads in 0.4 s. From Go, a lookup there takes about 10 µs, or 40 µs with both terminals unknown, or 0.1 s with nothing known but the airport. Exact bounds cost more as more is missing: with neither flight number known, and thousands of single-flight entries on each side, a lookup took 4 s.
@@ -114,5 +121,7 @@ One airport with 100,000 entries loads in 0.4 s. From Go, a lookup there takes a
 | entries.stet, tables.stet, problems.stet | The input, its CSV form, and the errors |
 | compile.stet, importance.stet, numbering.stet | Checking entries, ranking them and turning them into regions |
 | core/ | Regions, the index, and the searches for bounds and ties |
-| proved.stet, model.tests | The laws about filling in details, and the slow model |
-| hosts/go/ | The Go package, and the caller in booking/ |
+| meaning.stet, proved.stet | What the tables mean, and the laws in a passenger's terms |
+| proofs/ | The lemmas that tie the code to that meaning |
+| model.tests | The slow model in Stet |
+| hosts/go/ | The Go package, its own slow model, and the caller in booking/ |
