@@ -105,6 +105,19 @@ func TestVerdicts(t *testing.T) {
 	}
 }
 
+func TestAnUnsetTimeIsAMissingDate(t *testing.T) {
+	book := load(t, order)
+	want := Decision{Depends, Requirement{Ruling{"default", 60}, Ruling{"date", 77}, false}}
+	for _, hours := range []int{-12, 0, 14} {
+		var arrives time.Time
+		connection := plain
+		connection.Date = DateOf(arrives.In(time.FixedZone("ZZA", hours*60*60)))
+		if got, err := book.Check(connection, time.Hour); err != nil || got != want {
+			t.Errorf("UTC%+d: got %v, %v, want %v", hours, got, err, want)
+		}
+	}
+}
+
 func TestBadBooksAreRefused(t *testing.T) {
 	for _, each := range []struct {
 		importance []Field
