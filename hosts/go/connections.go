@@ -25,8 +25,12 @@ type Date struct {
 	Day   int
 }
 
-// DateOf returns the date of t in its own location, which should be the airport's.
+// DateOf returns the date of t in its own location, which should be the airport's. The zero Time
+// gives the zero Date.
 func DateOf(t time.Time) Date {
+	if t.IsZero() {
+		return Date{}
+	}
 	year, month, day := t.Date()
 	return Date{year, month, day}
 }
