@@ -51,6 +51,11 @@ test "a column that isn't understood is refused" {
     == "entries, line 1: unknown column \"aircraft\""
 }
 
+test "an empty file isn't a table" {
+  expect read_airports("") fails :bad_table("airports", 1, "missing column \"airport\"")
+  expect refusal("") == "entries, line 1: missing column \"id\""
+}
+
 test "spaces around a column's name are ignored" {
   expect read_entries("id, airport ,minutes,\tinbound_flight\na,ZZA,5,7")
     == [exception("a", 5, from_flights(7, 7))]
