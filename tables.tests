@@ -56,6 +56,26 @@ test "an empty file isn't a table" {
   expect refusal("") == "entries, line 1: missing column \"id\""
 }
 
+test "a header is accepted just when it has the columns that every row needs" {
+  var names = List<Text>()
+  for name in ["note", "id", "terminals", "minutes", "airport"] {
+    if each(false, true) { names.push(name) }
+  }
+
+  header = names.join(each(",", ", ")) + each("", "\n")
+  if names.has("airport") and names.has("id") and not names.has("terminals") {
+    expect read_entries(header) == []
+  } else {
+    expect read_entries(header) fails :bad_table("entries", _, _)
+  }
+
+  if names.filter(name => name != "note") == ["terminals", "airport"] {
+    expect read_airports(header) == []
+  } else {
+    expect read_airports(header) fails :bad_table("airports", _, _)
+  }
+}
+
 test "spaces around a column's name are ignored" {
   expect read_entries("id, airport ,minutes,\tinbound_flight\na,ZZA,5,7")
     == [exception("a", 5, from_flights(7, 7))]
