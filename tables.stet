@@ -60,7 +60,7 @@ fn read_table<Row: csv.Csv + Owned, Item: Owned>(
     fail :bad_table(name, e.line, e.kind.message().text())
   }
 
-  if header_fault(reader.names, csv.column_names<Row>()) is some(reason) {
+  if header_fault(reader.names, csv.column_names<Row>(), optional) is some(reason) {
     fail :bad_table(name, reader.line, reason)
   }
 
@@ -79,7 +79,7 @@ fn read_table<Row: csv.Csv + Owned, Item: Owned>(
 
 // Skipping a column that's repeated or isn't understood would drop a condition, and so widen its
 // entries. The CSV reader misses a repeat that differs only in the spaces around it.
-fn header_fault(header: [Text], known: [Text]) -> Text? {
+fn header_fault(header: [Text], known: [Text], optional: [Str]) -> Text? {
   var seen = Set<Text>()
   for cell in header {
     column = cell.trim_chars(padding)
@@ -88,7 +88,8 @@ fn header_fault(header: [Text], known: [Text]) -> Text? {
     seen.add(column)
   }
 
-  none
+  missing = try known.first_where(column => not seen.has(column) and not optional.has(column))
+  "missing column \"{missing}\""
 }
 
 fn airport_of(row: AirportRow) -> Airport fails BadRow {

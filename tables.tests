@@ -102,7 +102,7 @@ test "a bad row is refused, with its line and column" {
     _,
   )
   expect read_entries("id,airport,minutes\na,ZZA") fails :bad_table("entries", 2, _)
-  expect read_entries("id,minutes\na,5") fails :bad_table("entries", 2, _)
+  expect refusal("id,minutes\na,5") == "entries, line 1: missing column \"airport\""
 }
 
 test "an entry has either minutes or a target" {

@@ -127,7 +127,8 @@ func TestBadBooksAreRefused(t *testing.T) {
 	}{
 		{order, entries + "rival,ZZA,50,QX,,,,,,,", ErrConflictingTie, "in-carrier and rival"},
 		{order, entries + "typo,ZZA,soon,QX,,,,,,,", ErrBadData, "line 11"},
-		{order, "", ErrBadData, "no default"},
+		{order, "", ErrBadData, "missing column"},
+		{order, "id,airport", ErrBadData, "no default"},
 		{nil, entries, ErrBadData, "order of importance"},
 		{[]Field{99}, entries, ErrStopped, "boundary"},
 		{order, "\xff", ErrBadData, "UTF-8"},
