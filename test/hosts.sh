@@ -6,3 +6,14 @@ stet build connections.stet --lib c -o hosts/go/lib
 cd hosts/go
 go vet ./...
 GOEXPERIMENT=cgocheck2 go test -race -count=1 ./...
+
+# The caller has to build in a module of its own too, from a vendored copy of the package.
+package=$PWD
+site=$(mktemp -d)
+trap 'rm -rf "$site"' EXIT
+cp booking/* "$site"
+cd "$site"
+go mod init example.com/site
+go mod edit -require example.com/connections@v0.0.0 -replace "example.com/connections=$package"
+go mod vendor
+go test -mod=vendor .
