@@ -7,7 +7,7 @@ package connections
 import "C"
 
 import (
-	_ "embed"
+	"embed"
 	"fmt"
 	"runtime"
 	"sync"
@@ -15,10 +15,10 @@ import (
 	"unsafe"
 )
 
-// Go's build cache ignores an archive in LDFLAGS, but it notices one that's embedded.
+// Go's build cache and `go mod vendor` only notice the library's files if they're embedded.
 //
-//go:embed lib/libconnections.a
-var _ string
+//go:embed lib/*.a lib/*.c lib/*.h
+var _ embed.FS
 
 const (
 	InboundCarrier   Field = C.connections_Field_inbound_carrier
