@@ -99,6 +99,27 @@ test "a cancellation with no conditions withdraws its exception" {
   expect book.requirement(arriving(Flight {})) == exactly("default", 60)
 }
 
+// Trying each mix of these flights and days would run past a test's limit.
+test "a few hundred cancellations don't stall a lookup" {
+  var all: List<Entry> = [default_of(60), exception("qx", 40, from_carrier("QX"))]
+  for terminal in zza.terminals {
+    all.push(exception("t{terminal}", 50, from_terminal(terminal)))
+  }
+
+  for n in 2..=400 by 2 {
+    flight = from_flights(n, n).inbound
+    day = Date.from_day_number(march(1).day_number() + n)
+    all += [
+      cancellation("in{n}", "qx", Conditions { inbound: flight }),
+      cancellation("out{n}", "qx", Conditions { outbound: flight }),
+      cancellation("day{n}", "qx", Conditions { dates: DateRange { first: day, last: day } }),
+    ]
+  }
+
+  found = book_of(all).requirement(arriving(Flight { carrier: "QX" }))
+  expect found == ranging(("qx", 40), ("t3", 50))
+}
+
 test "exactly the minimum time is enough" {
   book = book_of([default_of(60)])
   expect book.check(arriving(Flight {}), 60m).verdict == :approved
