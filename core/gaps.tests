@@ -28,3 +28,25 @@ test "a gap is found exactly when there is one" (outline: Sketch, sketches: [Are
     none => expect uncovered.is_empty()
   }
 }
+
+const wide = Region { spans: [Span { first: 0, last: 9999 }; regions.axis_count] }
+
+fn slab(axis: Axis, first: Int, last: Int) -> Region {
+  var region = wide
+  region.spans[axis] = Span { first, last }
+  region
+}
+
+// The holes make a grid with far more cells than a test's limit leaves time to visit.
+test "holes on several axes don't multiply the work" {
+  axes: List<Axis> = each([4, 5, 6], [0, 1, 6], [0, 1, 4, 5, 6])
+  by_axis = axes.map(axis => List.filled_by(100, at => slab(axis, 2 * at, 2 * at)))
+  holes = by_axis.flat_map(own => own)
+  together: List<Area> = [Area { region: wide, holes }]
+  apart = by_axis.map(own => Area { region: wide, holes: own })
+  halves = [Area { region: slab(2, 0, 4999) }, Area { region: slab(2, 5000, 9999) }]
+  patches = holes.map(hole => Area { region: hole })
+
+  covers: List<Area> = each(together + halves, together + patches, apart + halves, apart + patches)
+  expect find_gap(wide, covers) is none
+}
