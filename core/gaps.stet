@@ -3,28 +3,95 @@
 
 import ./regions { Area, Axis, Point, Region, Span }
 
-// Each level halves the number of edges on one axis, so the recursion stays shallow.
+// Each split halves the number of edges on one axis, so the recursion stays shallow.
 pub fn find_gap(region: Region, covers: [Area]) -> Point? {
-  decreases region.girth()
-  claim if result is some(gap) {
-    region.has(gap) and every cover in covers { not cover.has(gap) }
+  decreases (region.girth(), 2)
+  claim if result is some(gap) { is_gap(gap, region, covers) } else { has_no_gap(region, covers) }
+
+  var nearby = covers.filter_map(cover => cover.within(region))
+  if nearby.any(cover => cover.fills(region)) { return none }
+
+  best = nearby.find_max_by(worth) else return region.corner()
+  if narrow_axis(region, nearby[best].region) is some(axis) {
+    return search_halves(region, nearby, axis)
   }
 
-  claim if result is none {
-    every point: Point {
-      if region.has(point) {
-        any cover in covers { cover.has(point) }
-      }
+  prove every point: Point {
+    is_gap(point, region, covers) == is_gap(point, region, nearby)
+  }
+
+  spec all = nearby
+  pierced = nearby.remove(best)
+  prove every cover in all { cover == pierced or nearby.has(cover) }
+  prove every point: Point {
+    is_gap(point, region, all) == (is_gap(point, region, nearby) and not pierced.has(point))
+  }
+
+  search_holes(region, pierced.holes, nearby)
+}
+
+pub spec fn is_gap(point: Point, region: Region, covers: [Area]) -> Bool {
+  region.has(point) and every cover in covers { not cover.has(point) }
+}
+
+pub spec fn has_no_gap(region: Region, covers: [Area]) -> Bool {
+  every point: Point {
+    if region.has(point) {
+      any cover in covers { cover.has(point) }
     }
   }
+}
 
-  nearby = covers.filter_map(cover => cover.within(region))
-  if nearby.any(cover => cover.fills(region)) { return none }
-  if nearby.is_empty() { return region.corner() }
+fn search_halves(region: Region, covers: [Area], axis: Axis) -> Point? {
+  decreases (region.girth(), 0)
+  proved require every cover in covers { cover.is_cut_to(region) }
+  proved require any cover in covers { has_edge(region, cover, axis) }
+  claim if result is some(gap) { is_gap(gap, region, covers) } else { has_no_gap(region, covers) }
 
-  axis = axis_to_split(region, nearby)
-  (before, rest) = region.split(axis, median_edge(region, nearby, axis))
-  find_gap(before, nearby) else find_gap(rest, nearby)
+  (before, rest) = region.split(axis, median_edge(region, covers, axis))
+  find_gap(before, covers) else find_gap(rest, covers)
+}
+
+// Looks for a gap inside the holes of a cover that spans the region. It takes one axis's holes at a
+// time, since cutting around them all at once would make a grid with a cell for each mix of them.
+fn search_holes(region: Region, holes: [Region], take others: List<Area>) -> Point? {
+  decreases (region.girth(), 1)
+  proved require every hole in holes { hole.meets(region) and not hole.encloses(region) }
+  proved require every cover in others { cover.is_cut_to(region) }
+  claim if result is some(gap) {
+    is_gap(gap, region, others) and any hole in holes { hole.has(gap) }
+  } else {
+    every hole in holes { is_patched(hole, region, others) }
+  }
+
+  // Holes that have been searched count as covers, so that their crossings aren't searched again.
+  var covers = others
+  for axis in 0..regions.axis_count {
+    invariant every hole in holes {
+      if narrow_axis(region, hole) is some(own) and own < axis {
+        is_patched(hole, region, old others)
+      }
+    }
+
+    invariant every cover in covers { cover.is_cut_to(region) }
+    invariant every point: Point {
+      is_gap(point, region, covers) == is_gap(point, region, old others)
+    }
+
+    group = holes.filter(hole => narrow_axis(region, hole) == axis)
+    if group.is_empty() { continue }
+
+    covers.push(Area { region, holes: group })
+    if search_halves(region, covers, axis) is some(gap) { return gap }
+    _ = covers.pop()
+    covers += group.filter_map(hole => Area { region: hole }.within(region))
+  }
+
+  none
+}
+
+spec fn is_patched(hole: Region, region: Region, covers: [Area]) -> Bool {
+  every point: Point { not (hole.has(point) and is_gap(point, region, covers)) }
 }
 
 // Whether the cover, or one of its holes, begins or ends inside the region on this axis.
@@ -33,31 +100,24 @@ spec fn has_edge(region: Region, cover: Area, axis: Axis) -> Bool {
     or any hole in cover.holes { not hole.spans[axis].contains(region.spans[axis]) }
 }
 
-// Any axis with an edge would give the right answer. Working toward the largest cover means that a
-// few broad entries settle the matter before the region is cut up around many narrow ones.
-fn axis_to_split(region: Region, covers: [Area]) -> Axis {
-  proved require not covers.is_empty()
-  proved require every cover in covers { cover.is_cut_to(region) and not cover.fills(region) }
-  claim any cover in covers { has_edge(region, cover, result) }
-  claim never panics
-
-  largest = covers.max_by(cover => volume(cover.region)) else panic("there's a cover")
-  for axis in 0..regions.axis_count {
-    if largest.region.spans[axis] != region.spans[axis] { return axis }
+// Returns the first axis on which `part` doesn't span the region.
+fn narrow_axis(region: Region, part: Region) -> Axis? {
+  claim if result is some(axis) {
+    not part.spans[axis].contains(region.spans[axis])
+  } else {
+    part.encloses(region)
   }
 
   for axis in 0..regions.axis_count {
-    invariant every hole in largest.holes {
-      every done in 0..axis { hole.spans[done].contains(region.spans[done]) }
-    }
-
-    span = region.spans[axis]
-    if largest.holes.any(hole => not hole.spans[axis].contains(span)) { return axis }
+    if not part.spans[axis].contains(region.spans[axis]) { return axis }
   }
 
-  prove largest.region.encloses(region)
-  panic("a cover that doesn't fill the region has an edge inside it")
+  none
 }
+
+// Working toward any cover would give the right answer. Choosing a large one with few holes means
+// that a few broad entries settle the matter before the region is cut up around many narrow ones.
+fn worth(cover: Area) -> F64 { volume(cover.region) / F64(1 + cover.holes.size) }
 
 fn volume(region: Region) -> F64 {
   var product = 1.0
