@@ -57,14 +57,15 @@ pub proof fn more_important_field_wins(
 ) {
   require 0 <= place < field_count
   require every earlier in 0..place {
-    a.names(importance.fields[earlier]) == b.names(importance.fields[earlier])
+    has_condition(a, importance.fields[earlier]) == has_condition(b, importance.fields[earlier])
   }
 
-  require a.names(importance.fields[place]) and not b.names(importance.fields[place])
+  require has_condition(a, importance.fields[place])
+    and not has_condition(b, importance.fields[place])
   claim importance.rank(a) > importance.rank(b)
 }
 
 pub proof fn same_fields_tie(importance: Importance, a: Conditions, b: Conditions) {
-  require every field in importance.fields { a.names(field) == b.names(field) }
+  require every field in importance.fields { has_condition(a, field) == has_condition(b, field) }
   claim importance.rank(a) == importance.rank(b)
 }

@@ -10,7 +10,11 @@ pub type Point = [Int; axis_count]
 // Both ends are included.
 pub data Span { first: Int, last: Int } where first <= last
 
-pub fn Span.contains(self, other: Span) -> Bool { @first <= other.first and other.last <= @last }
+pub fn Span.contains(self, other: Span) -> Bool {
+  claim result == every n in other.first..=other.last { @first <= n <= @last }
+
+  @first <= other.first and other.last <= @last
+}
 
 pub data Region { spans: [Span; axis_count] }
 
@@ -39,10 +43,23 @@ pub spec fn Region.girth(self) -> Int {
 
 pub fn Region.corner(self) -> Point {
   claim @has(result)
+  claim every axis in 0..axis_count { result[axis] == @spans[axis].first }
 
   var corner: Point = [0; axis_count]
   for axis, span in @spans { corner[axis] = span.first }
   corner
+}
+
+spec fn Region.far_corner(self) -> Point {
+  [
+    @spans[0].last,
+    @spans[1].last,
+    @spans[2].last,
+    @spans[3].last,
+    @spans[4].last,
+    @spans[5].last,
+    @spans[6].last,
+  ]
 }
 
 pub fn Region.overlaps(self, other: Region) -> Bool {
@@ -126,8 +143,16 @@ pub spec fn Area.is_cut_to(self, bounds: Region) -> Bool {
 
 // Whether every point of `bounds` is in this area.
 pub fn Area.fills(self, bounds: Region) -> Bool {
-  claim every point: Point {
-    if result and bounds.has(point) { @has(point) }
+  claim result == every point: Point {
+    if bounds.has(point) { @has(point) }
+  }
+
+  prove bounds.has(bounds.corner()) and bounds.has(bounds.far_corner())
+  prove @region.encloses(bounds) or not @has(bounds.corner()) or not @has(bounds.far_corner())
+  prove every hole in @holes {
+    if hole.intersection(bounds) is some(both) {
+      hole.has(both.corner()) and bounds.has(both.corner())
+    }
   }
 
   @region.contains(bounds) and not @holes.any(hole => hole.overlaps(bounds))
