@@ -115,6 +115,15 @@ export fn Book.load(order: [Field], airports_csv: [u8], entries_csv: [u8]) -> Bo
     }
   }
 
+  claim if fails :tie(first, second, _) {
+    tables.read_airports(airports_csv) returns airports
+      and tables.read_entries(entries_csv) returns all
+      and Source { order, airports, all }.has_conflict_between(first, second)
+  }
+
+  claim terminates
+  claim never panics except ["deep recursion"]
+
   Book.new(order, tables.read_airports(airports_csv), tables.read_entries(entries_csv))
 }
 

@@ -51,8 +51,8 @@ fn read_table<Row: csv.Csv + Owned, Item: Owned>(
   convert: fn(Row) -> Item fails BadRow,
 ) -> List<Item> fails LoadError {
   text = file.utf8() else {
-    good_lines = file.split('\n').list().find_where(line => line.utf8() is none)
-      else panic("the fault is on some line")
+    fault = file.find_invalid_utf8() else panic("text that isn't UTF-8 has a first fault")
+    good_lines = file[..fault].count(byte => byte == '\n')
     fail :bad_table(name, good_lines + 1, "the text isn't UTF-8")
   }
 
