@@ -7,7 +7,10 @@ import (
 	"cmp"
 	"errors"
 	"math/rand"
+	"regexp"
 	"slices"
+	"strconv"
+	"strings"
 	"testing"
 	"time"
 )
@@ -208,6 +211,41 @@ func (m *model) expectAgreement(t *testing.T, book *Book, c Connection) string {
 	return "bounds"
 }
 
+var tieMessage = regexp.MustCompile(`entries (.+) and (.+) are equally important, and disagree about (.+)`)
+
+// readExample reads the details in a tie's error, such as "inbound_terminal 3, date 2027-03-10".
+func readExample(example string) Connection {
+	details := map[string]string{}
+	for _, detail := range strings.Split(example, ", ") {
+		name, value, _ := strings.Cut(detail, " ")
+		details[name] = strings.ReplaceAll(value, "(one that no entry names)", modelCarriers[2])
+	}
+	number := func(name string) int {
+		n, _ := strconv.Atoi(strings.ReplaceAll(details[name], "-", "")) // 0 is a missing detail.
+		return n
+	}
+	flight := func(side string) Flight {
+		return Flight{details[side+"_carrier"], number(side + "_flight"), details[side+"_terminal"]}
+	}
+	return Connection{Inbound: flight("inbound"), Outbound: flight("outbound"), Date: dateOfNumber(number("date"))}
+}
+
+// isTrueTie says whether the entries in an error tie and disagree about every connection that fits its example.
+func (m *model) isTrueTie(message string) bool {
+	parts := tieMessage.FindStringSubmatch(message)
+	entry := func(id string) *modelEntry {
+		return m.entries[slices.IndexFunc(m.entries, func(each *modelEntry) bool { return each.id == id })]
+	}
+	a, b := entry(parts[1]), entry(parts[2])
+	at := slices.IndexFunc(m.airports, func(each modelAirport) bool { return each.code == a.airport })
+	for _, connection := range m.completions(m.airports[at], readExample(parts[3])) {
+		if found := m.inForce(connection); !slices.Contains(found, a) || !slices.Contains(found, b) {
+			return false
+		}
+	}
+	return a.minutes != b.minutes && m.precedence(a, b) == 0
+}
+
 func TestRandomBooksAgreeWithTheModel(t *testing.T) {
 	seen := map[string]int{}
 	for seed := range int64(400) {
@@ -219,6 +257,9 @@ func TestRandomBooksAgreeWithTheModel(t *testing.T) {
 			t.Errorf("loading: got %v, want %v", err, want)
 		} else if want != nil {
 			seen[want.Error()]++
+			if want == ErrConflictingTie && !m.isTrueTie(err.Error()) {
+				t.Errorf("this isn't so: %v", err)
+			}
 		} else {
 			for range 20 {
 				seen[m.expectAgreement(t, book, m.drawQuestion(rng))]++
