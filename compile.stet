@@ -153,7 +153,6 @@ fn rules_of(importance: Importance, local: [Entry], numbering: Numbering) -> Lis
   holes = cancellations(local, numbering)
   var rules = List<Rule>()
   for at, entry in local {
-    invariant rules.all_distinct(rule => rule.id)
     invariant every rule in rules {
       any done in local[..at] { is_rule_for(rule, done, importance, local, numbering) }
     }

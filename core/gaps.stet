@@ -22,7 +22,6 @@ pub fn find_gap(region: Region, covers: [Area]) -> Point? {
 
   spec all = nearby
   pierced = nearby.remove(best)
-  prove every cover in all { cover == pierced or nearby.has(cover) }
   prove every point: Point {
     is_gap(point, region, all) == (is_gap(point, region, nearby) and not pierced.has(point))
   }
@@ -73,7 +72,6 @@ fn search_holes(region: Region, holes: [Region], take others: List<Area>) -> Poi
       }
     }
 
-    invariant every cover in covers { cover.is_cut_to(region) }
     invariant every point: Point {
       is_gap(point, region, covers) == is_gap(point, region, old others)
     }

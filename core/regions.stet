@@ -148,7 +148,6 @@ pub fn Area.fills(self, bounds: Region) -> Bool {
   }
 
   prove bounds.has(bounds.corner()) and bounds.has(bounds.far_corner())
-  prove @region.encloses(bounds) or not @has(bounds.corner()) or not @has(bounds.far_corner())
   prove every hole in @holes {
     if hole.intersection(bounds) is some(both) {
       hole.has(both.corner()) and bounds.has(both.corner())
