@@ -71,7 +71,7 @@ Sell a connection only if it's `Approved`. `Depends` means that the layover is e
 ## The tables
 Both are CSV in UTF-8, with a header row, and may have a `note` column. Codes are capital letters and digits.
 
-The airports table has the columns `airport` and `terminals`, with spaces between the terminals. The entries table has these, and can leave out those that it doesn't use:
+The airports table has the columns `airport` and `terminals`, with spaces between the terminals. The entries table has `id` and `airport`, and whichever of the others it uses:
 
 | Column | What it holds |
 |-|-|
@@ -100,19 +100,31 @@ The proofs run from the airports and entries that were read from the CSV to the 
 - A layover is approved exactly when it's enough for every possibility, and too short exactly when it's enough for none. Exactly the minimum is enough.
 - Filling in a listed terminal or any other missing detail still gets an answer. It never takes back an approval, gives a time outside the earlier bounds, or changes an exact answer.
 
-Compiling the entries and answering a question always end, and never panic. That leaves out running out of memory or stack, and sets no limit on the time. All the proofs take Stet's own library on trust.
+Loading a book, from any bytes at all, and answering a question always end, and never panic. That leaves out running out of memory or stack, and sets no limit on the time. All the proofs take Stet's own library on trust.
 
 ## What's only tested
-- Reading the CSV, including that it doesn't panic, and the Go package. 400 random books of up to three airports are written as CSV, loaded and asked from Go, and compared with a model that tries every kind of connection. Another 1,500 are compared with a model in Stet. Neither model uses meaning.stet, so they also guard against a slip there.
+- Which CSV is accepted and what it's read as, and the Go package. 400 random books of up to three airports are written as CSV, loaded and asked from Go, and compared with a model that tries every kind of connection. Another 1,500 are compared with a model in Stet. Neither model uses meaning.stet, so they also guard against a slip there.
+- Which codes, flight numbers and minutes are well formed, since the claims share those types with the code.
 - Sharing a book between goroutines, and closing it while they use it.
 - Which fault a refused book reports, the wording of errors, and the connection that's given as an example of a tie.
 - That the order of the entries doesn't change which one a bound names, where several with the same minutes could govern.
-- That a book of 100,000 entries fits in the stack and in memory.
+- That a book of 100,000 entries fits in the stack and in memory, and that hundreds of cancellations of one exception don't stall a lookup.
 
 Codes, flight numbers and dates are checked on every call. If one is malformed, Go gets `ErrStopped`, and no approval.
 
 ## Speed
-One airport with 100,000 entries loads in 0.4 s. From Go, a lookup there takes about 10 µs, or 40 µs with both terminals unknown, or 0.1 s with nothing known but the airport. Exact bounds cost more as more is missing: with neither flight number known, and thousands of single-flight entries on each side, a lookup took 4 s.
+One airport with 100,000 entries loads in 0.4 s. From Go, a lookup there takes about 10 µs, or 40 µs with both terminals unknown, or 0.1 s with nothing known but the airport.
+
+Some books that were built to be awkward take far longer, and a call can't be interrupted:
+
+| One airport has | The slow call | Time |
+|-|-|-|
+| 4,000 entries for inbound flights, which together hide 4,000 for outbound flights | A lookup with neither flight number | 15 s |
+| 100 overlapping exceptions, with 10 cancellations each | A lookup with only the airport | Up to 10 s |
+| 16,000 tied entries that all overlap and agree | Loading | 4 s |
+| One exception that's canceled to make room for each of 32,000 others | Loading | 4 s |
+
+In each case, twice the entries take about four times as long, or worse.
 
 ## Where things are
 | Path | What it has |
