@@ -12,34 +12,10 @@ import ./entries {
 import ./importance { Importance }
 import ./meaning { Leg, Listing, Source, Trip, is_unlisted }
 import ./problems { LoadError, LookupError }
+import ./questions { Connection, Flight, Question }
 import ./tables
 
 const micros_per_minute = 60_000_000
-
-// A detail that's none isn't known yet.
-pub data Flight { carrier: Code? = none, number: FlightNumber? = none, terminal: Code? = none }
-
-// The date is the day on which the inbound flight arrives, in the airport's local time.
-pub data Connection {
-  airport: Code,
-  inbound: Flight = Flight {},
-  outbound: Flight = Flight {},
-  date: Date? = none,
-}
-
-// Whether the connection could turn out to be this trip, once its missing details are filled in.
-pub spec fn Connection.could_be(self, trip: Trip, listing: Listing) -> Bool {
-  trip.is_within(listing.terminals)
-    and @inbound.could_be(trip.inbound)
-    and @outbound.could_be(trip.outbound)
-    and (@date is none or @date == trip.date)
-}
-
-spec fn Flight.could_be(self, leg: Leg) -> Bool {
-  (@carrier is none or @carrier == leg.carrier)
-    and (@number is none or @number == leg.number)
-    and (@terminal is none or @terminal == leg.terminal)
-}
 
 // An entry's id, and the minutes that it requires.
 pub data Ruling { entry: Text, minutes: Int }
@@ -182,8 +158,7 @@ export fn Book.requirement(self, connection: Connection) -> Requirement fails Lo
 }
 
 // The layover runs from the inbound flight's arrival to the outbound flight's departure.
-export fn Book.check(self, connection: Connection, layover: Duration) -> Decision
-    fails LookupError {
+pub fn Book.check(self, connection: Connection, layover: Duration) -> Decision fails LookupError {
   claim if succeeds {
     @requirement(connection) == result.requirement
       and result.verdict == fair_verdict(result.requirement, layover)
@@ -204,6 +179,24 @@ export fn Book.check(self, connection: Connection, layover: Duration) -> Decisio
   }
 
   Decision { verdict, requirement }
+}
+
+// Like `check`, but refuses a malformed detail by its name.
+export fn Book.ask(self, question: Question, layover: Duration) -> Decision fails LookupError {
+  claim if question.connection() returns connection {
+    if @objection(connection) is some(problem) {
+      fails problem
+    } else {
+      succeeds and result == @check(connection, layover)
+    }
+  } else {
+    fails :malformed(detail) and question.is_malformed(detail)
+  }
+
+  claim terminates
+  claim never panics except ["deep recursion"]
+
+  @check(question.connection(), layover)
 }
 
 // This takes the requirement apart for itself, so that it shares no helper with `check`.

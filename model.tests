@@ -3,10 +3,11 @@
 
 import random
 import time { Date }
-import ./connections { Book, Connection, Flight, Requirement }
+import ./connections { Book, Requirement }
 import ./entries {
   Airport, Code, Conditions, DateRange, Entry, Field, FlightConditions, FlightNumber, FlightRange,
 }
+import ./questions { Connection, Flight }
 import ./samples { cancellation, default_of, exception, march }
 
 // Entries never name CC, and treat every flight number and date after the second alike.

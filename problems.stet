@@ -38,13 +38,27 @@ pub LoadError is Shown {
   }
 }
 
+// A detail of a question, and what it has to be.
+pub table Detail    | form: Str {
+  airport           | "capital letters and digits"
+  inbound_carrier   | "capital letters and digits"
+  outbound_carrier  | "capital letters and digits"
+  inbound_terminal  | "capital letters and digits"
+  outbound_terminal | "capital letters and digits"
+  inbound_flight    | "from 1 to 9999"
+  outbound_flight   | "from 1 to 9999"
+  date              | "a day on the calendar, in a year from 0 to 9999"
+}
+
 pub type LookupError =
+  | malformed(detail: Detail)
   | unknown_airport(airport: Text)
   | unknown_terminal(airport: Text, terminal: Text)
 
 pub LookupError is Shown {
   fn text(self) -> Text {
     match self {
+      :malformed(detail) => "{detail.name} has to be {detail.form}"
       :unknown_airport(airport) => "there's no airport {airport}"
       :unknown_terminal(airport, terminal) => "{airport} has no terminal {terminal}"
     }

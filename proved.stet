@@ -1,8 +1,9 @@
 // Laws about several calls, in a passenger's terms. This file is only here for its proofs.
 
-import ./connections { Book, Connection, Flight }
+import ./connections { Book }
 import ./entries { Airport, Code, Entry, Field }
 import ./meaning { Listing, Source, Trip, is_in_force, outranks }
+import ./questions { Connection, Flight }
 
 spec fn fills_in_flight(later: Flight, earlier: Flight) -> Bool {
   (earlier.carrier is none or later.carrier == earlier.carrier)

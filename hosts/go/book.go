@@ -101,9 +101,9 @@ func (b *Book) Check(connection Connection, layover time.Duration) (Decision, er
 	defer pinner.Unpin()
 
 	book := (*C.connections_Book)(unsafe.Pointer(&b.memory.result.anon0))
-	question := toConnection(&pinner, connection)
+	question := toQuestion(&pinner, connection)
 	err := attempt(func() C.connections_TryStatus {
-		return C.connections_try_Book_check(&call.heap, book, &question, toDuration(layover), &call.result)
+		return C.connections_try_Book_ask(&call.heap, book, &question, toDuration(layover), &call.result)
 	})
 	if err != nil {
 		return Decision{}, err
@@ -114,6 +114,41 @@ func (b *Book) Check(connection Connection, layover time.Duration) (Decision, er
 		return Decision{}, lookupError(&call.heap, (*C.connections_LookupError)(answer))
 	}
 	return fromDecision((*C.connections_Decision)(answer)), nil
+}
+
+// toCode lends a string to the library, which reads it in place because its capacity is 0.
+func toCode(pinner *runtime.Pinner, s string) C.connections_U8ListOrNone {
+	if s == "" {
+		return C.connections_U8ListOrNone{}
+	}
+	data := unsafe.StringData(s)
+	pinner.Pin(data)
+	return C.connections_U8ListOrNone{
+		is_some: true,
+		value:   C.connections_U8List{data: (*C.uint8_t)(data), size: C.size_t(len(s))},
+	}
+}
+
+func toFlight(pinner *runtime.Pinner, flight Flight) C.connections_RawFlight {
+	return C.connections_RawFlight{
+		carrier:  toCode(pinner, flight.Carrier),
+		number:   C.connections_IntOrNone{is_some: flight.Number != 0, value: C.int64_t(flight.Number)},
+		terminal: toCode(pinner, flight.Terminal),
+	}
+}
+
+// toQuestion and its helpers have to be in the file that calls Book_ask, for the same reason as toBytes.
+func toQuestion(pinner *runtime.Pinner, connection Connection) C.connections_Question {
+	date := connection.Date
+	return C.connections_Question{
+		airport:  toCode(pinner, connection.Airport).value,
+		inbound:  toFlight(pinner, connection.Inbound),
+		outbound: toFlight(pinner, connection.Outbound),
+		date: C.connections_RawDateOrNone{
+			is_some: date != Date{},
+			value:   C.connections_RawDate{year: C.int64_t(date.Year), month: C.int64_t(date.Month), day: C.int64_t(date.Day)},
+		},
+	}
 }
 
 // An arena holds a call's result, and the heap that owns all that the result points to. It's in C's
@@ -155,12 +190,14 @@ func loadError(heap *C.connections_Heap, failure *C.connections_LoadError) error
 	})
 }
 
+var lookupErrors = [...]error{
+	C.connections_LookupError_malformed:        ErrMalformed,
+	C.connections_LookupError_unknown_airport:  ErrUnknownAirport,
+	C.connections_LookupError_unknown_terminal: ErrUnknownTerminal,
+}
+
 func lookupError(heap *C.connections_Heap, failure *C.connections_LookupError) error {
-	kind := ErrUnknownTerminal
-	if failure.kind == C.connections_LookupError_unknown_airport {
-		kind = ErrUnknownAirport
-	}
-	return explain(kind, func(message *C.connections_Text) C.connections_TryStatus {
+	return explain(lookupErrors[failure.kind], func(message *C.connections_Text) C.connections_TryStatus {
 		return C.connections_try_LookupError_message(heap, failure, message)
 	})
 }

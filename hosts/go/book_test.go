@@ -145,11 +145,11 @@ func TestBadQuestionsApproveNothingAndSpareTheBook(t *testing.T) {
 	for connection, want := range map[Connection]error{
 		{Airport: "ZZC"}: ErrUnknownAirport,
 		{Airport: "ZZA", Outbound: Flight{Terminal: "3"}}: ErrUnknownTerminal,
-		{}: ErrStopped,
-		{Airport: "ZZA", Inbound: Flight{Carrier: "qx"}}:      ErrStopped,
-		{Airport: "ZZA", Inbound: Flight{Number: 10000}}:      ErrStopped,
-		{Airport: "ZZA", Inbound: Flight{Number: -1}}:         ErrStopped,
-		{Airport: "ZZA", Date: Date{2027, time.February, 29}}: ErrStopped,
+		{}: ErrMalformed,
+		{Airport: "ZZA", Inbound: Flight{Carrier: "qx"}}:      ErrMalformed,
+		{Airport: "ZZA", Inbound: Flight{Number: 10000}}:      ErrMalformed,
+		{Airport: "ZZA", Inbound: Flight{Number: -1}}:         ErrMalformed,
+		{Airport: "ZZA", Date: Date{2027, time.February, 29}}: ErrMalformed,
 	} {
 		got, err := book.Check(connection, 24*time.Hour)
 		if !errors.Is(err, want) || got.Verdict != TooShort {
@@ -158,6 +158,33 @@ func TestBadQuestionsApproveNothingAndSpareTheBook(t *testing.T) {
 	}
 	if got, err := book.Requirement(plain); err != nil || got != exactly("default", 60) {
 		t.Errorf("got %v, %v", got, err)
+	}
+}
+
+func TestAMalformedDetailIsNamed(t *testing.T) {
+	book := load(t, order)
+	for _, each := range []struct {
+		detail string
+		change func(*Connection)
+	}{
+		{"airport", func(c *Connection) { c.Airport = "" }},
+		{"airport", func(c *Connection) { c.Airport = "ZZ\xff" }},
+		{"inbound_carrier", func(c *Connection) { c.Inbound.Carrier = "qx" }},
+		{"outbound_carrier", func(c *Connection) { c.Outbound.Carrier = "\xff" }},
+		{"inbound_terminal", func(c *Connection) { c.Inbound.Terminal = "1 " }},
+		{"outbound_terminal", func(c *Connection) { c.Outbound.Terminal = "1\x00" }},
+		{"inbound_flight", func(c *Connection) { c.Inbound.Number = -1 }},
+		{"outbound_flight", func(c *Connection) { c.Outbound.Number = 10000 }},
+		{"date", func(c *Connection) { c.Date = Date{2027, time.February, 30} }},
+		{"date", func(c *Connection) { c.Date = Date{Year: 2027} }},
+	} {
+		connection := plain
+		each.change(&connection)
+		got, err := book.Check(connection, 24*time.Hour)
+		if !errors.Is(err, ErrMalformed) || errors.Is(err, ErrStopped) || got != (Decision{}) ||
+			!strings.HasPrefix(err.Error(), "malformed detail: "+each.detail+" has to be") {
+			t.Errorf("%v: got %v, %v, want a malformed %s", connection, got, err, each.detail)
+		}
 	}
 }
 
@@ -178,7 +205,7 @@ func TestGoroutinesShareABookUntilItIsClosed(t *testing.T) {
 				if errors.Is(err, ErrClosed) {
 					return
 				}
-				if err != nil || got != exactly("default", 60) || !errors.Is(badErr, ErrStopped) {
+				if err != nil || got != exactly("default", 60) || !errors.Is(badErr, ErrMalformed) {
 					t.Errorf("got %v, %v and %v", got, err, badErr)
 				}
 			}

@@ -87,7 +87,11 @@ var (
 	ErrUnknownTerminal = errors.New("unknown terminal")
 	ErrClosed          = errors.New("the book is closed")
 
-	// ErrStopped means that the library refused a malformed argument, such as a lower-case code or
-	// February 30, or that it couldn't finish the call. The book can still be used.
+	// ErrMalformed means that a detail of a question is malformed, such as a lower-case code or
+	// February 30. The message names the detail.
+	ErrMalformed = errors.New("malformed detail")
+
+	// ErrStopped means that the library couldn't finish the call, or that Load was given a Field
+	// that isn't one of the constants. The book can still be used.
 	ErrStopped = errors.New("call stopped")
 )
