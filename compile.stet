@@ -2,6 +2,7 @@
 
 part proofs/compile
 
+import ./atlas { Atlas }
 import ./core/regions { Area, Point, Region }
 import ./core/rules { Rule, RuleSet }
 import ./core/ties { Tie }
@@ -40,33 +41,50 @@ pub spec fn agree_about(set: RuleSet, point: Point, listing: Listing, trip: Trip
   }
 }
 
-pub fn compile(
-  importance: Importance,
-  airports: [Airport],
-  all: [Entry],
-) -> Map<Code, CompiledAirport> fails LoadError {
+// `airports` has just those that have terminals.
+pub data CompiledBook { atlas: Frozen<Atlas>, airports: Map<Code, CompiledAirport> }
+
+pub fn compile(importance: Importance, airports: [Airport], all: [Entry]) -> CompiledBook
+    fails LoadError {
   spec source = Source { order: importance.fields, airports, all }
 
   claim succeeds == source.is_sound()
   claim if fails :tie(first, second, _) { source.has_conflict_between(first, second) }
   claim every code: Code {
-    if succeeds { listing_in(result, code) == source.listing(code) }
+    if succeeds { listing_in(result.airports, code) == source.listing(code) }
   }
 
+  claim if succeeds { result.atlas.listed == airports }
+
   by_airport = group_by_airport(airports, all)
+  check_countries(airports)
+  atlas = Frozen.of(Atlas.new(airports))
   var compiled = Map<Code, CompiledAirport>()
   for at, airport in airports {
     invariant every done in airports[..at] {
-      listing_in(compiled, done.code) == source.listing_of(done)
+      listing_in(compiled, done.code) == source.listing(done.code)
     }
 
     invariant every code, _ in compiled { by_airport.has(code) }
 
     local = by_airport.get(airport.code) else panic("each airport was given a list")
+    if airport.terminals.is_empty() and airport.country is not none {
+      if local.first() is some(entry) { fail :no_connections(entry.id, airport.code) }
+      continue
+    }
+
     compiled[airport.code] = compile_airport(importance, airport, local)
   }
 
-  compiled
+  CompiledBook { atlas, airports: compiled }
+}
+
+fn check_countries(airports: [Airport]) fails LoadError {
+  claim succeeds == meaning.have_all_countries_or_none(airports)
+  claim never fails :tie(_, _, _)
+
+  stateless = airports.first_where(airport => airport.country is none) else return
+  if airports.any(airport => airport.country is not none) { fail :no_country(stateless.code) }
 }
 
 pub spec fn listing_in(compiled: Map<Code, CompiledAirport>, code: Code) -> Listing? {

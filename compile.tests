@@ -1,6 +1,7 @@
 import ./entries { Conditions, Field }
 import ./samples {
-  cancellation, default_of, exception, from_carrier, from_flights, from_terminal, in_march, zza,
+  cancellation, default_of, exception, from_carrier, from_flights, from_terminal, in_march, world,
+  zza,
 }
 
 fn load(all: [Entry], airports: [Airport] = [zza]) {
@@ -12,6 +13,20 @@ test "an airport is listed once, with terminals and a default" {
   expect load([default_of(60)], [zza, zza]) fails :repeated_airport("ZZA")
   expect load([default_of(60)], [Airport { code: "ZZA", terminals: [] }]) fails :no_terminals("ZZA")
   expect load([exception("qx", 30, from_carrier("QX"))]) fails :no_default("ZZA")
+}
+
+test "either every airport has a country or none has" {
+  load([default_of(60)], world)
+  var airports = world
+  at = each(0..world.size)
+  airports[at].country = none
+  code = world[at].code
+  expect load([default_of(60)], airports) fails :no_country(code)
+}
+
+test "an airport without terminals has no entries" {
+  stray = Entry { id: "stray", airport: "ZZP", effect: each(:requires(45), :cancels("default")) }
+  expect load([default_of(60), stray], world) fails :no_connections("stray", "ZZP")
 }
 
 test "an entry has an id of its own" {

@@ -3,6 +3,7 @@
 part proofs/connections
 
 import time { Date }
+import ./atlas { Atlas }
 import ./compile { CompiledAirport }
 import ./core/regions { Point, Region }
 import ./core/rules { Rule }
@@ -10,7 +11,7 @@ import ./entries {
   Airport, Code, Conditions, DateRange, Entry, Field, FlightConditions, FlightNumber, FlightRange,
 }
 import ./importance { Importance }
-import ./meaning { Leg, Listing, Source, Trip, is_unlisted }
+import ./meaning { Leg, Listing, Source, Trip, is_listed, is_unlisted }
 import ./problems { LoadError, LookupError }
 import ./questions { Connection, Flight, Question }
 import ./tables
@@ -55,14 +56,15 @@ pub type Verdict =
 pub data Decision { verdict: Verdict, requirement: Requirement }
 
 // A book never changes once it's loaded, so any number of threads can read it at once.
-pub type Book { airports: Map<Code, CompiledAirport> }
+pub type Book { atlas: Frozen<Atlas>, airports: Map<Code, CompiledAirport> }
 
 // What the book was told about an airport. The claims about its answers are stated in terms of
 // this.
 pub spec fn Book.listing(self, airport: Code) -> Listing? { compile.listing_in(@airports, airport) }
 
 pub spec fn Book.is_from(self, source: Source) -> Bool {
-  every airport: Code { @listing(airport) == source.listing(airport) }
+  @atlas.listed == source.airports
+    and every airport: Code { @listing(airport) == source.listing(airport) }
 }
 
 // `order` lists every field, with the most important first.
@@ -75,7 +77,8 @@ pub fn Book.new(order: [Field], airports: [Airport], all: [Entry]) -> Book fails
   claim never panics except ["deep recursion"]
 
   importance = Importance.of(order) else fail :bad_importance
-  Book { airports: compile.compile(importance, airports, all) }
+  compiled = compile.compile(importance, airports, all)
+  Book { atlas: take compiled.atlas, airports: take compiled.airports }
 }
 
 // Like `new`, but reads the airports and the entries from CSV.
@@ -105,7 +108,11 @@ export fn Book.load(order: [Field], airports_csv: [u8], entries_csv: [u8]) -> Bo
 
 // Returns why a question has to be refused, or none if it has to be answered.
 pub spec fn Book.objection(self, connection: Connection) -> LookupError? {
-  listing = @listing(connection.airport) else return :unknown_airport(connection.airport)
+  if not is_listed(@atlas.listed, connection.airport) {
+    return :unknown_airport(connection.airport)
+  }
+
+  listing = @listing(connection.airport) else return :no_connections(connection.airport)
   if connection.inbound.terminal is some(terminal) and not listing.terminals.has(terminal) {
     return :unknown_terminal(connection.airport, terminal)
   }
@@ -149,7 +156,8 @@ export fn Book.requirement(self, connection: Connection) -> Requirement fails Lo
   claim terminates
   claim never panics except ["deep recursion"]
 
-  airport = @airports.get(connection.airport) else fail :unknown_airport(connection.airport)
+  if not @atlas.numbers.has(connection.airport) { fail :unknown_airport(connection.airport) }
+  airport = @airports.get(connection.airport) else fail :no_connections(connection.airport)
   region = possibilities(airport, connection)
   found = airport.set.extremes(region) else panic("a default applies wherever nothing else does")
   shortest = ruling(airport.set.rules[found.shortest])

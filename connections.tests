@@ -1,6 +1,6 @@
 import ./samples {
   cancellation, default_of, exception, from_carrier, from_flights, from_terminal, in_march, march,
-  zza,
+  world, zza,
 }
 
 fn book_of(all: [Entry]) -> Book { Book.new(Field.all, [zza], all) }
@@ -73,6 +73,11 @@ test "an unknown airport or terminal doesn't get the default" {
   book = book_of([default_of(60)])
   expect book.requirement(Connection { airport: "ZZB" }) fails :unknown_airport("ZZB")
   expect book.requirement(arriving(Flight { terminal: "4" })) fails :unknown_terminal("ZZA", "4")
+}
+
+test "nobody connects at an airport without terminals" {
+  book = Book.new(Field.all, world, [default_of(60)])
+  expect book.requirement(Connection { airport: "ZZP" }) fails :no_connections("ZZP")
 }
 
 test "where an exception is canceled, the next best entry governs" {

@@ -78,4 +78,5 @@ pub fn Entry.is_default(self) -> Bool { @effect is :requires(_) and @conditions.
 
 pub fn Entry.is_exception(self) -> Bool { @effect is :requires(_) and not @conditions.is_empty() }
 
-pub data Airport { code: Code, terminals: List<Code> }
+// If an airport has no terminals, flights only come from it or go to it.
+pub data Airport { code: Code, terminals: List<Code>, country: Code? = none }

@@ -177,8 +177,10 @@ pub spec fn Listing.is_sound(self) -> Bool {
 // All that a book is loaded from.
 pub spec data Source { order: List<Field>, airports: List<Airport>, all: List<Entry> }
 
+// Only an airport with terminals has a listing.
 pub spec fn Source.listing(self, code: Code) -> Listing? {
-  @listing_of(try @airports.first_where(airport => airport.code == code))
+  airport = try @airports.first_where(each => each.code == code)
+  if airport.terminals.is_empty() { none } else { @listing_of(airport) }
 }
 
 pub spec fn Source.listing_of(self, airport: Airport) -> Listing {
@@ -205,11 +207,25 @@ pub spec fn are_well_labeled(airports: [Airport], all: [Entry]) -> Bool {
   }
 }
 
+pub spec fn have_all_countries_or_none(airports: [Airport]) -> Bool {
+  (every airport in airports { airport.country is none })
+    or every airport in airports { airport.country is not none }
+}
+
+pub spec fn Source.is_sound_at(self, airport: Airport) -> Bool {
+  if airport.terminals.is_empty() {
+    airport.country is not none and entries_at(@all, airport.code).is_empty()
+  } else {
+    @listing_of(airport).is_sound()
+  }
+}
+
 // Whether the book has to load. Any other has to be refused.
 pub spec fn Source.is_sound(self) -> Bool {
   is_complete_order(@order)
     and are_well_labeled(@airports, @all)
-    and every airport in @airports { @listing_of(airport).is_sound() }
+    and have_all_countries_or_none(@airports)
+    and every airport in @airports { @is_sound_at(airport) }
 }
 
 pub spec fn Source.has_conflict_between(self, first_id: Text, second_id: Text) -> Bool {

@@ -4,11 +4,13 @@ pub type LoadError =
   | bad_importance
   | bad_table(table: Text, line: Int, reason: Text)
   | repeated_airport(airport: Text)
+  | no_country(airport: Text)
   | no_terminals(airport: Text)
   | no_default(airport: Text)
   | blank_id(airport: Text)
   | repeated_id(entry: Text)
   | unlisted_airport(entry: Text, airport: Text)
+  | no_connections(entry: Text, airport: Text)
   | unlisted_terminal(entry: Text, terminal: Text)
   | not_an_exception(entry: Text, target: Text)
   | cancels_nothing(entry: Text, target: Text)
@@ -20,12 +22,14 @@ pub LoadError is Shown {
       :bad_importance => "the order of importance has to list each of the seven fields once"
       :bad_table(name, line, reason) => "{name}, line {line}: {reason}"
       :repeated_airport(airport) => "airport {airport} is listed twice"
+      :no_country(airport) => "airport {airport} has no country, though others have one"
       :no_terminals(airport) => "airport {airport} has no terminals"
       :no_default(airport) =>
         "airport {airport} has no default, which is an entry with no conditions"
       :blank_id(airport) => "an entry for {airport} has no id"
       :repeated_id(entry) => "two entries have the id {entry}"
       :unlisted_airport(entry, airport) => "entry {entry} is for {airport}, which isn't listed"
+      :no_connections(entry, airport) => "entry {entry} is for {airport}, which has no terminals"
       :unlisted_terminal(entry, terminal) =>
         "entry {entry} names terminal {terminal}, which its airport doesn't have"
       :not_an_exception(entry, target) =>
@@ -53,6 +57,7 @@ pub table Detail    | form: Str {
 pub type LookupError =
   | malformed(detail: Detail)
   | unknown_airport(airport: Text)
+  | no_connections(airport: Text)
   | unknown_terminal(airport: Text, terminal: Text)
 
 pub LookupError is Shown {
@@ -60,6 +65,7 @@ pub LookupError is Shown {
     match self {
       :malformed(detail) => "{detail.name} has to be {detail.form}"
       :unknown_airport(airport) => "there's no airport {airport}"
+      :no_connections(airport) => "{airport} has no terminals, so nobody can connect there"
       :unknown_terminal(airport, terminal) => "{airport} has no terminal {terminal}"
     }
   }

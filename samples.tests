@@ -1,4 +1,4 @@
-// A small airport, and short ways to write its entries.
+// A few airports, and short ways to write the entries at ZZA.
 
 import time { Date }
 import ./entries {
@@ -6,6 +6,14 @@ import ./entries {
 }
 
 pub const zza = Airport { code: "ZZA", terminals: ["1", "2", "3"] }
+
+pub const world: List<Airport> = [
+  Airport { ..zza, country: "XA" },
+  Airport { code: "ZZB", terminals: [], country: "XA" },
+  Airport { code: "ZZP", terminals: [], country: "XB" },
+  Airport { code: "ZZQ", terminals: [], country: "XB" },
+  Airport { code: "ZZR", terminals: [], country: "XC" },
+]
 
 pub fn default_of(minutes: Minutes) -> Entry { exception("default", minutes, Conditions {}) }
 

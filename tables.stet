@@ -12,7 +12,7 @@ import ./problems { LoadError }
 // column.
 const padding = ascii_set(" \t")
 
-data AirportRow { airport: Code, terminals: Text }
+data AirportRow { airport: Code, terminals: Text, country: Code? }
 AirportRow is csv.Csv
 
 data EntryRow {
@@ -36,7 +36,7 @@ EntryRow is csv.Csv
 data BadRow { reason: Text }
 
 pub fn read_airports(file: [u8]) -> List<Airport> fails LoadError {
-  read_table<AirportRow, Airport>("airports", file, [], airport_of)
+  read_table<AirportRow, Airport>("airports", file, ["country"], airport_of)
 }
 
 pub fn read_entries(file: [u8]) -> List<Entry> fails LoadError {
@@ -100,7 +100,7 @@ fn airport_of(row: AirportRow) -> Airport fails BadRow {
     })
   }
 
-  Airport { code: row.airport, terminals }
+  Airport { code: row.airport, terminals, country: row.country }
 }
 
 fn entry_of(row: EntryRow) -> Entry fails BadRow {

@@ -1,4 +1,4 @@
-import ./samples { cancellation, default_of, exception, from_flights, march, zza }
+import ./samples { cancellation, default_of, exception, from_flights, march, world, zza }
 
 fn refusal(text: Str) -> Text {
   _ = read_entries(text) catch e { return "{e}" }
@@ -44,6 +44,12 @@ test "a range of dates may be open at either end" {
 test "an airport's terminals have spaces between them" {
   expect read_airports("airport,terminals\r\nZZA,1 2  3\r\n") == [zza]
   expect read_airports("airport,terminals\nZZA,1;2") fails :bad_table("airports", 2, _)
+}
+
+test "an airport may have a country, which is a code" {
+  expect read_airports("airport,terminals,country\nZZA,1 2 3,XA\nZZB,,XA") == world[..2]
+  expect read_airports("airport,terminals,country\nZZA,1 2 3,") == [zza]
+  expect read_airports("airport,terminals,country\nZZA,1,xa") fails :bad_table("airports", 2, _)
 }
 
 test "a column that isn't understood is refused" {

@@ -193,6 +193,7 @@ func loadError(heap *C.connections_Heap, failure *C.connections_LoadError) error
 var lookupErrors = [...]error{
 	C.connections_LookupError_malformed:        ErrMalformed,
 	C.connections_LookupError_unknown_airport:  ErrUnknownAirport,
+	C.connections_LookupError_no_connections:   ErrBadRoute,
 	C.connections_LookupError_unknown_terminal: ErrUnknownTerminal,
 }
 

@@ -87,6 +87,9 @@ var (
 	ErrUnknownTerminal = errors.New("unknown terminal")
 	ErrClosed          = errors.New("the book is closed")
 
+	// ErrBadRoute means that the connection is at an airport that has no terminals.
+	ErrBadRoute = errors.New("bad route")
+
 	// ErrMalformed means that a detail of a question is malformed, such as a lower-case code or
 	// February 30. The message names the detail.
 	ErrMalformed = errors.New("malformed detail")
