@@ -26,6 +26,12 @@ pub const all_dates = DateRange {
   last: Date { year: 9999, month: 12, day: 31 },
 }
 
+pub type Status = domestic | international
+
+// Conditions on a flight's far end, which is an inbound flight's origin or an outbound flight's
+// destination.
+pub data RouteConditions { airport: Code? = none, country: Code? = none, status: Status? = none }
+
 // A condition that's none matches anything.
 pub data FlightConditions {
   carrier: Code? = none,

@@ -2,7 +2,38 @@
 // these definitions, so they must not call any of the code that they judge.
 
 import time { Date, epoch_day }
-import ./entries { Airport, Code, Conditions, Entry, Field, FlightConditions, FlightNumber }
+import ./entries {
+  Airport, Code, Conditions, Entry, Field, FlightConditions, FlightNumber, RouteConditions, Status,
+}
+
+// A connecting airport, and all the airports that are listed.
+pub spec data Hub { airport: Airport, listed: List<Airport> }
+
+// Where a flight comes from or goes to. Neither the airport nor the country has to be listed.
+pub data Route { airport: Code, country: Code, status: Status }
+
+// An airport is in just one country, and that settles the status.
+pub spec fn Route.can_exist(self, hub: Hub) -> Bool {
+  @airport != hub.airport.code
+    and (every listed in hub.listed {
+      if listed.code == @airport and listed.country is some(country) { country == @country }
+    })
+    and if hub.airport.country is some(home) { (@status == :domestic) == (@country == home) }
+}
+
+pub spec fn Route.matches(self, conditions: RouteConditions) -> Bool {
+  (conditions.airport is none or conditions.airport == @airport)
+    and (conditions.country is none or conditions.country == @country)
+    and (conditions.status is none or conditions.status == @status)
+}
+
+// Whether the conditions name only what's listed, and don't contradict each other.
+pub spec fn Hub.allows_route(self, conditions: RouteConditions) -> Bool {
+  (if conditions.airport is some(code) { is_listed(@listed, code) })
+    and (conditions.country is none or any each in @listed { each.country == conditions.country })
+    and (conditions.status is none or @airport.country is not none)
+    and any route: Route { route.can_exist(self) and route.matches(conditions) }
+}
 
 // A trip is a connection at one airport, with every detail known.
 pub data Trip { inbound: Leg, outbound: Leg, date: Date }

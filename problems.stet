@@ -1,5 +1,13 @@
 // Why a book was refused, or a question about a connection couldn't be answered.
 
+// What's wrong with the conditions on an origin or a destination.
+pub type RouteFault =
+  | unlisted_airport(airport: Text)
+  | own_airport(airport: Text)
+  | unlisted_country(country: Text)
+  | no_countries
+  | contradiction
+
 pub type LoadError =
   | bad_importance
   | bad_table(table: Text, line: Int, reason: Text)

@@ -16,6 +16,12 @@ pub fn Span.contains(self, other: Span) -> Bool {
   @first <= other.first and other.last <= @last
 }
 
+pub fn Span.intersection(self, other: Span) -> Span? {
+  first = max(@first, other.first)
+  last = min(@last, other.last)
+  if first <= last { Span { first, last } } else { none }
+}
+
 pub data Region { spans: [Span; axis_count] }
 
 pub spec fn Region.has(self, point: Point) -> Bool {

@@ -1,0 +1,93 @@
+// Numbers the places that one airport's flights can come from or go to, so that a condition on an
+// airport, a country or a status is a span.
+//
+// The axis is the atlas, turned to begin with the home country's airports. The blocks that came
+// before those move to the end, so all that's abroad is together:
+//
+//     domestic   | international
+//     home block | later blocks | unlisted countries | earlier blocks
+//
+// No flight comes from the airport itself, so its own number stands for the unlisted airports at
+// home. Each number is then a route that can exist, which keeps impossible ones out of any search.
+
+import ./atlas { Atlas }
+import ./core/regions { Span }
+import ./entries { Airport, Code, RouteConditions, Status }
+import ./meaning { Hub, Route }
+import ./problems { RouteFault }
+
+pub type RouteAxis { atlas: Frozen<Atlas>, home: Span, own: Size, pub readonly hub: ProofOnly<Hub> }
+
+pub fn RouteAxis.new(take atlas: Frozen<Atlas>, airport: Airport) -> RouteAxis {
+  proved require atlas.listed.has(airport)
+  claim result.hub == Hub { airport, listed: atlas.listed }
+
+  RouteAxis {
+    home: atlas.blocks.get(airport.country) else panic("each country has a block"),
+    own: atlas.numbers.get(airport.code) else panic("each airport has a number"),
+    hub: proof_only(Hub { airport, listed: atlas.listed }),
+    atlas,
+  }
+}
+
+pub spec fn RouteAxis.number(self, route: Route) -> Int {
+  opaque
+  if @atlas.numbers.get(route.airport) is some(number) { return @turned(number) }
+  if route.status == :domestic { return @own }
+  block = @atlas.blocks.get(route.country) else return @elsewhere()
+  @turned(block.first)
+}
+
+pub fn RouteAxis.span(self, conditions: RouteConditions) -> Span fails RouteFault {
+  claim succeeds == @hub.allows_route(conditions)
+
+  // The span has the number of each route that can exist and matches, and no other numbers.
+  claim every route: Route {
+    if succeeds and route.can_exist(@hub) {
+      (result.first <= @number(route) <= result.last) == route.matches(conditions)
+    }
+  }
+
+  claim if succeeds { @whole().contains(result) }
+
+  by_airport = if conditions.airport is some(code) { @airport_span(code) } else { @whole() }
+  by_country = if conditions.country is some(code) { @country_span(code) } else { @whole() }
+  by_status = if conditions.status is some(status) { @status_span(status) } else { @whole() }
+  by_place = by_airport.intersection(by_country) else fail :contradiction
+  by_place.intersection(by_status) else fail :contradiction
+}
+
+pub fn RouteAxis.whole(self) -> Span {
+  Span { first: @home.first + 1, last: @elsewhere() + @home.first }
+}
+
+// The number of all the airports in unlisted countries.
+fn RouteAxis.elsewhere(self) -> Int { @atlas.places.size }
+
+// Returns where one of the atlas's numbers is on the axis.
+fn RouteAxis.turned(self, number: Int) -> Int {
+  if number < @home.first { @elsewhere() + 1 + number } else { number }
+}
+
+fn RouteAxis.airport_span(self, code: Code) -> Span fails RouteFault {
+  number = @atlas.numbers.get(code) else fail :unlisted_airport(code)
+  if number == @own { fail :own_airport(code) }
+  Span { first: @turned(number), last: @turned(number) }
+}
+
+fn RouteAxis.country_span(self, code: Code) -> Span fails RouteFault {
+  block = @atlas.blocks.get(code) else fail :unlisted_country(code)
+  if block == @home { return @status_span(:domestic) }
+  Span { first: @turned(block.first), last: @turned(block.last) }
+}
+
+fn RouteAxis.status_span(self, status: Status) -> Span fails RouteFault {
+  if not @has_countries() { fail :no_countries }
+
+  match status {
+    :domestic => Span { ..@whole(), last: @home.last }
+    :international => Span { ..@whole(), first: @home.last + 1 }
+  }
+}
+
+fn RouteAxis.has_countries(self) -> Bool { @atlas.places[@own].country is not none }
