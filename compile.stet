@@ -9,11 +9,11 @@ import ./core/ties { Tie }
 import ./entries { Airport, Code, Entry, Field }
 import ./importance { Importance, ranks_follow_the_order }
 import ./meaning {
-  Listing, Source, Trip, are_well_labeled, can_both_match, entries_at, have_distinct_codes,
+  Hub, Listing, Source, Trip, are_well_labeled, can_both_match, entries_at, have_distinct_codes,
   have_distinct_ids, hits_target, is_canceled, is_default, is_exception, is_in_force, is_listed,
-  names_unlisted_terminal, precedes, references_hold,
+  is_ranked, precedes, references_hold,
 }
-import ./numbering { Numbering }
+import ./numbering { Numbering, axis_of }
 import ./problems { LoadError }
 
 pub type CompiledAirport {
@@ -25,13 +25,9 @@ pub type CompiledAirport {
   claim every a in @set.rules {
     every b in @set.rules { ties.never_conflict(a, b) }
   }
-  claim every code: Code {
-    @numbering.terminals.has(code) == @listing.terminals.has(code)
-  }
+  claim @numbering.hub() == @listing.hub
   claim every trip: Trip {
-    if trip.is_within(@listing.terminals) {
-      agree_about(@set, @numbering.point(trip), @listing, trip)
-    }
+    if trip.can_exist(@listing.hub) { agree_about(@set, @numbering.point(trip), @listing, trip) }
   }
 
 // Whether a rule governs the point, with the id and minutes of the entry that governs the trip.
@@ -73,7 +69,7 @@ pub fn compile(importance: Importance, airports: [Airport], all: [Entry]) -> Com
       continue
     }
 
-    compiled[airport.code] = compile_airport(importance, airport, local)
+    compiled[airport.code] = compile_airport(importance, atlas, airport, local)
   }
 
   CompiledBook { atlas, airports: compiled }
@@ -128,20 +124,25 @@ fn group_by_airport(airports: [Airport], all: [Entry]) -> Map<Code, List<Entry>>
   by_airport
 }
 
-fn compile_airport(importance: Importance, airport: Airport, local: [Entry]) -> CompiledAirport
-    fails LoadError {
-  spec listing = Listing { order: importance.fields, terminals: airport.terminals, local }
+fn compile_airport(
+  importance: Importance,
+  atlas: Frozen<Atlas>,
+  airport: Airport,
+  local: [Entry],
+) -> CompiledAirport fails LoadError {
+  spec hub = Hub { airport, listed: atlas.listed }
+  spec listing = Listing { order: importance.fields, hub, local }
 
-  proved require have_distinct_ids(local)
+  proved require atlas.listed.has(airport), have_distinct_ids(local)
   claim succeeds == listing.is_sound()
   claim if succeeds { result.listing == listing }
   claim if fails :tie(first, second, _) { listing.has_conflict_between(first, second) }
 
   if airport.terminals.is_empty() { fail :no_terminals(airport.code) }
   if not local.any(entry => entry.is_default()) { fail :no_default(airport.code) }
+  check_fields(importance, local)
 
-  numbering = Numbering.new(airport.terminals, local.map(entry => entry.conditions))
-  prove references_hold(local, numbering.terminals) == references_hold(local, airport.terminals)
+  numbering = Numbering.new(atlas, airport, local.map(entry => entry.conditions))
   set = RuleSet.new(rules_of(importance, local, numbering))
   proof conflicts_correspond(set.rules, importance, numbering, listing)
   if ties.find_tie(set.rules) is some(tie) {
@@ -149,14 +150,24 @@ fn compile_airport(importance: Importance, airport: Airport, local: [Entry]) -> 
   }
 
   prove every trip: Trip {
-    if trip.is_within(numbering.terminals) {
-      agree_about(set, numbering.point(trip), listing, trip)
-    }
+    if trip.can_exist(numbering.hub()) { agree_about(set, numbering.point(trip), listing, trip) }
   } by {
     rules_agree_with_entries(set, importance, numbering, listing, trip)
   }
 
   CompiledAirport { numbering, set, listing: proof_only(listing) }
+}
+
+fn check_fields(importance: Importance, local: [Entry]) fails LoadError {
+  claim succeeds == every entry in local { is_ranked(importance.fields, entry.conditions) }
+  claim never fails :tie(_, _, _)
+
+  for field in Field.all {
+    if importance.fields.has(field) { continue }
+    if local.first_where(each => each.conditions.names(field)) is some(entry) {
+      fail :unranked_field(entry.id, field.name)
+    }
+  }
 }
 
 fn rules_of(importance: Importance, local: [Entry], numbering: Numbering) -> List<Rule>
@@ -165,7 +176,7 @@ fn rules_of(importance: Importance, local: [Entry], numbering: Numbering) -> Lis
   proved require every entry in local { numbering.knows_carriers(entry.conditions) }
   claim if succeeds { are_rules_for(result, importance, local, numbering) }
   claim if succeeds { result.all_distinct(rule => rule.id) }
-  claim succeeds == references_hold(local, numbering.terminals)
+  claim succeeds == references_hold(local, numbering.hub())
   claim never fails :tie(_, _, _)
 
   holes = cancellations(local, numbering)
@@ -197,7 +208,7 @@ fn cancellations(local: [Entry], numbering: Numbering) -> Map<Text, List<Region>
   proved require have_distinct_ids(local)
   proved require every entry in local { numbering.knows_carriers(entry.conditions) }
   claim if succeeds { are_holes_for(result, local, local, numbering) }
-  claim succeeds == references_hold(local, numbering.terminals)
+  claim succeeds == references_hold(local, numbering.hub())
   claim never fails :tie(_, _, _)
 
   var exceptions = Map<Text, Region>(), holes = Map<Text, List<Region>>()
@@ -205,8 +216,7 @@ fn cancellations(local: [Entry], numbering: Numbering) -> Map<Text, List<Region>
     invariant are_regions_for(exceptions, local, numbering)
     invariant every done in local[..at] {
       if is_exception(done) {
-        exceptions.has(done.id)
-          and not names_unlisted_terminal(done.conditions, numbering.terminals)
+        exceptions.has(done.id) and numbering.hub().allows(done.conditions)
       }
     }
 
@@ -216,8 +226,7 @@ fn cancellations(local: [Entry], numbering: Numbering) -> Map<Text, List<Region>
   for at, entry in local {
     invariant are_holes_for(holes, local[..at], local, numbering)
     invariant every done in local[..at] {
-      hits_target(done, local, numbering.terminals)
-        and not names_unlisted_terminal(done.conditions, numbering.terminals)
+      hits_target(done, local, numbering.hub()) and numbering.hub().allows(done.conditions)
     }
 
     :cancels(target) = entry.effect else continue
@@ -227,13 +236,13 @@ fn cancellations(local: [Entry], numbering: Numbering) -> Map<Text, List<Region>
     region = region_of(entry, numbering)
     prove every other in local {
       if is_region_for(canceled, other, numbering) {
-        region.meets(canceled) == can_both_match(entry, other, numbering.terminals)
+        region.meets(canceled) == can_both_match(entry, other, numbering.hub())
       }
     } by {
       regions_meet_at_a_trip(region, entry, canceled, other, numbering)
     }
 
-    prove region.meets(canceled) == hits_target(entry, local, numbering.terminals)
+    prove region.meets(canceled) == hits_target(entry, local, numbering.hub())
     hole = region.intersection(canceled) else fail :cancels_nothing(entry.id, target)
     holes.get_or_insert(target, []).push(hole)
   }
@@ -243,17 +252,22 @@ fn cancellations(local: [Entry], numbering: Numbering) -> Map<Text, List<Region>
 
 fn region_of(entry: Entry, numbering: Numbering) -> Region fails LoadError {
   proved require numbering.knows_carriers(entry.conditions)
-  claim fails == names_unlisted_terminal(entry.conditions, numbering.terminals)
+  claim succeeds == numbering.hub().allows(entry.conditions)
   claim if succeeds { is_region_for(result, entry, numbering) }
 
-  numbering.region(entry.conditions) catch e { fail :unlisted_terminal(entry.id, e.terminal) }
+  numbering.region(entry.conditions) catch e {
+    match e {
+      :terminal(terminal) => fail :unlisted_terminal(entry.id, terminal)
+      :route(end, fault) => fail :bad_route(entry.id, end, fault)
+    }
+  }
 }
 
 // Describes a connection that a tie is about, by the fields that its entries or their cancellations
 // narrow down.
 fn example(tie: Tie, numbering: Numbering) -> Text {
   proved require any trip: Trip {
-    trip.is_within(numbering.terminals) and numbering.point(trip) == tie.point
+    trip.can_exist(numbering.hub()) and numbering.point(trip) == tie.point
   }
 
   claim never panics
@@ -262,7 +276,7 @@ fn example(tie: Tie, numbering: Numbering) -> Text {
   parts =
     [tie.first.area.region, tie.second.area.region] + tie.first.area.holes + tie.second.area.holes
   details = Field.all
-    .filter(field => parts.any(part => part.spans[Int(field)] != whole.spans[Int(field)]))
-    .map(field => "{field.name} {numbering.value(field, tie.point[Int(field)])}")
+    .filter(field => parts.any(part => part.spans[axis_of(field)] != whole.spans[axis_of(field)]))
+    .filter_map(field => "{field.name} {try numbering.value(field, tie.point[axis_of(field)])}")
   if details.is_empty() { "every connection" } else { details.join(", ") }
 }

@@ -1,11 +1,11 @@
-import ./entries { Conditions, Field }
+import ./entries { Conditions, Field, RouteConditions }
 import ./samples {
-  cancellation, default_of, exception, from_carrier, from_flights, from_terminal, in_march, world,
-  zza,
+  cancellation, coming, default_of, exception, from_carrier, from_flights, from_terminal, going,
+  in_march, world, zza,
 }
 
-fn load(all: [Entry], airports: [Airport] = [zza]) {
-  _ = compile(Importance.of(Field.all) else panic("each field is there"), airports, all)
+fn load(all: [Entry], airports: [Airport] = [zza], order: [Field] = Field.all) {
+  _ = compile(Importance.of(order) else panic("the order is valid"), airports, all)
 }
 
 test "an airport is listed once, with terminals and a default" {
@@ -126,4 +126,73 @@ test "a tie is refused even if a more important entry hides it" {
     exception("b", 40, in_march(1, 1)),
   ]
   expect load(all) fails :tie("a", "b", "date 2027-03-01")
+}
+
+test "a bad route is refused, with its entry and its end" {
+  route = RouteConditions { country: "XA", status: :international }
+  base: List<Entry> = [default_of(60), exception("qx", 30, from_carrier("QX"))]
+  bad_exception = base + [exception("bad", 30, coming(route))]
+  expect load(bad_exception, world) fails :bad_route("bad", :origin, :contradiction)
+  bad_cancellation = base + [cancellation("bad", "qx", going(route))]
+  expect load(bad_cancellation, world) fails :bad_route("bad", :destination, :contradiction)
+}
+
+test "neither an exception nor a cancellation may name a field outside the order" {
+  route = RouteConditions { airport: "ZZP", country: "XB", status: :international }
+  conditions = Conditions { inbound: coming(route).inbound, outbound: going(route).outbound }
+  all = [
+    default_of(60),
+    exception("qx", 30, from_carrier("QX")),
+    each(exception("e", 30, conditions), cancellation("e", "qx", conditions)),
+  ]
+  load(all, world)
+
+  name = each(Field.all[7..]).name
+  expect load(all, world, Field.all.filter(field => field.name != name)) fails :unranked_field(
+    "e",
+    name,
+  )
+}
+
+test "a cancellation has to meet its target on a flight that can exist" {
+  base: List<Entry> = [
+    default_of(60),
+    exception("p", 45, coming(RouteConditions { airport: "ZZP" })),
+  ]
+  load(base + [cancellation("off", "p", coming(RouteConditions { status: :international }))], world)
+  missing = cancellation("off", "p", coming(RouteConditions { status: :domestic }))
+  expect load(base + [missing], world) fails :cancels_nothing("off", "p")
+}
+
+fn tie_example(conditions: Conditions, more: [Entry] = [], airports: [Airport] = world) -> Text {
+  rivals: List<Entry> = [
+    default_of(60),
+    exception("a", 30, conditions),
+    exception("b", 40, conditions),
+  ]
+  load(rivals + more, airports) catch :tie(_, _, described) { return described }
+  "no tie"
+}
+
+test "a tie's example describes the route, where it matters" {
+  from_zzb = coming(RouteConditions { airport: "ZZB" })
+  expect tie_example(from_carrier("QX")) == "inbound_carrier QX"
+  expect tie_example(from_zzb) == "origin ZZB, origin_country XA, inbound_status domestic"
+
+  zzb = Airport { code: "ZZB", terminals: ["1"] }
+  zzb_default = Entry { id: "zzb", airport: "ZZB", effect: :requires(45) }
+  expect tie_example(from_zzb, [zzb_default], [zza, zzb]) == "origin ZZB"
+}
+
+test "a tie counts unlisted countries, and no impossible flight" {
+  abroad = going(RouteConditions { status: :international })
+  listed = [
+    cancellation("xb", "a", going(RouteConditions { country: "XB" })),
+    cancellation("xc", "a", going(RouteConditions { country: "XC" })),
+  ]
+  expect tie_example(abroad, listed)
+    == "destination (one that isn't listed), destination_country (one that isn't listed), outbound_status international"
+
+  home = cancellation("xa", "a", going(RouteConditions { country: "XA" }))
+  expect tie_example(going(RouteConditions { status: :domestic }), [home]) == "no tie"
 }

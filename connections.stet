@@ -113,11 +113,12 @@ pub spec fn Book.objection(self, connection: Connection) -> LookupError? {
   }
 
   listing = @listing(connection.airport) else return :no_connections(connection.airport)
-  if connection.inbound.terminal is some(terminal) and not listing.terminals.has(terminal) {
+  terminals = listing.hub.airport.terminals
+  if connection.inbound.terminal is some(terminal) and not terminals.has(terminal) {
     return :unknown_terminal(connection.airport, terminal)
   }
 
-  if connection.outbound.terminal is some(terminal) and not listing.terminals.has(terminal) {
+  if connection.outbound.terminal is some(terminal) and not terminals.has(terminal) {
     return :unknown_terminal(connection.airport, terminal)
   }
 
@@ -230,7 +231,10 @@ fn possibilities(airport: CompiledAirport, connection: Connection) -> Region fai
   }
 
   region = airport.numbering.region(known) catch e {
-    fail :unknown_terminal(connection.airport, e.terminal)
+    match e {
+      :terminal(terminal) => fail :unknown_terminal(connection.airport, terminal)
+      :route(_, _) => panic("a question names no route")
+    }
   }
 
   proof region_has_same_rulings(airport, region, connection)

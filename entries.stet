@@ -37,6 +37,7 @@ pub data FlightConditions {
   carrier: Code? = none,
   terminal: Code? = none,
   numbers: FlightRange? = none,
+  route: RouteConditions = RouteConditions {},
 }
 
 pub data Conditions {
@@ -54,6 +55,12 @@ pub type Field =
   | inbound_flight
   | outbound_flight
   | date
+  | origin
+  | origin_country
+  | inbound_status
+  | destination
+  | destination_country
+  | outbound_status
 
 pub fn Conditions.names(self, field: Field) -> Bool {
   match field {
@@ -64,6 +71,12 @@ pub fn Conditions.names(self, field: Field) -> Bool {
     :inbound_flight => @inbound.numbers is not none
     :outbound_flight => @outbound.numbers is not none
     :date => @dates is not none
+    :origin => @inbound.route.airport is not none
+    :origin_country => @inbound.route.country is not none
+    :inbound_status => @inbound.route.status is not none
+    :destination => @outbound.route.airport is not none
+    :destination_country => @outbound.route.country is not none
+    :outbound_status => @outbound.route.status is not none
   }
 }
 

@@ -3,23 +3,36 @@
 part proofs/importance
 
 import ./entries { Conditions, Field }
-import ./meaning { are_tied, has_condition, is_complete_order, outranks }
+import ./meaning { are_tied, has_condition, is_ranked, is_valid_order, outranks }
 
-const field_count = 7
+// An order may leave out the fields that are about the route.
+pub const required_fields: List<Field> = [
+  :inbound_carrier,
+  :outbound_carrier,
+  :inbound_terminal,
+  :outbound_terminal,
+  :inbound_flight,
+  :outbound_flight,
+  :date,
+]
 
-// Every field, with the most important first.
-pub type Importance { pub readonly fields: List<Field> } where fields.size == field_count
-  claim is_complete_order(@fields)
+// The most important field is first.
+pub type Importance { pub readonly fields: List<Field> } where fields.size <= Field.all.size
+  claim is_valid_order(@fields)
 
-// Returns none unless each field is listed exactly once.
+// Returns none if a field is repeated, or a required one is missing.
 pub fn Importance.of(fields: [Field]) -> Importance? {
   claim if result is some(importance) {
     importance.fields == fields
   } else {
-    not is_complete_order(fields)
+    not is_valid_order(fields)
   }
 
-  if fields.size != field_count or not Field.all.all(field => fields.has(field)) { return none }
+  for at, field in fields {
+    if fields[..at].has(field) { return none }
+  }
+
+  if not required_fields.all(field => fields.has(field)) { return none }
   Importance { fields: copy fields }
 }
 
@@ -28,7 +41,7 @@ pub fn Importance.rank(self, conditions: Conditions) -> Int {
   claim result == @rank_of(conditions)
 
   var rank = 0
-  for place in 0..field_count {
+  for place in 0..@fields.size {
     rank = rank * 2 + (if conditions.names(@fields[place]) { 1 } else { 0 })
   }
 
@@ -37,15 +50,17 @@ pub fn Importance.rank(self, conditions: Conditions) -> Int {
 
 pub spec fn Importance.rank_of(self, conditions: Conditions) -> Int {
   opaque
-  leading_rank(@fields, field_count, conditions)
+  leading_rank(@fields, @fields.size, conditions)
 }
 
 // Ranks compare just as the declared order says that their entries do.
 pub proof fn ranks_follow_the_order(importance: Importance, a: Conditions, b: Conditions) {
   claim (importance.rank_of(a) > importance.rank_of(b)) == outranks(importance.fields, a, b)
-  claim (importance.rank_of(a) == importance.rank_of(b)) == are_tied(a, b)
+  claim if is_ranked(importance.fields, a) and is_ranked(importance.fields, b) {
+    (importance.rank_of(a) == importance.rank_of(b)) == are_tied(a, b)
+  }
 
-  first_difference_decides(importance.fields, field_count, a, b)
+  first_difference_decides(importance.fields, importance.fields.size, a, b)
 }
 
 // The most important field that just one of two entries names decides between them.
@@ -55,7 +70,7 @@ pub proof fn more_important_field_wins(
   b: Conditions,
   place: Int,
 ) {
-  require 0 <= place < field_count
+  require 0 <= place < importance.fields.size
   require every earlier in 0..place {
     has_condition(a, importance.fields[earlier]) == has_condition(b, importance.fields[earlier])
   }

@@ -1,11 +1,21 @@
 import ./entries { FlightConditions, all_dates, all_flights }
 
-test "an order has to list each field once" {
-  fields = copy Field.all[..]
+test "an order has to list each of the seven fields once" {
+  fields = copy Field.all[..each(7, 13)]
   expect Importance.of(fields) is not none
-  expect Importance.of(fields[1..]) is none
-  expect Importance.of(fields + [:date]) is none
-  expect Importance.of(fields[1..] + [:date]) is none
+  at = each(0..7)
+  rest = fields[..at] + fields[at + 1..]
+  expect Importance.of(rest) is none
+  expect Importance.of(fields + [fields[at]]) is none
+  expect Importance.of(rest + [rest[0]]) is none
+}
+
+test "an order may list a route's field once, anywhere" {
+  field = each(Field.all[7..])
+  var fields = required_fields
+  fields.insert(each(0..=7), field)
+  expect Importance.of(fields) is not none
+  expect Importance.of(fields + [field]) is none
 }
 
 test "one important field beats all the lesser ones together" {

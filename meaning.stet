@@ -37,10 +37,14 @@ pub spec fn Hub.allows_route(self, conditions: RouteConditions) -> Bool {
 
 // A trip is a connection at one airport, with every detail known.
 pub data Trip { inbound: Leg, outbound: Leg, date: Date }
-pub data Leg { carrier: Code, number: FlightNumber, terminal: Code }
+pub data Leg { carrier: Code, number: FlightNumber, terminal: Code, route: Route }
 
-pub spec fn Trip.is_within(self, terminals: [Code]) -> Bool {
-  terminals.has(@inbound.terminal) and terminals.has(@outbound.terminal)
+pub spec fn Trip.can_exist(self, hub: Hub) -> Bool {
+  opaque
+  hub.airport.terminals.has(@inbound.terminal)
+    and hub.airport.terminals.has(@outbound.terminal)
+    and @inbound.route.can_exist(hub)
+    and @outbound.route.can_exist(hub)
 }
 
 pub spec fn Trip.matches(self, conditions: Conditions) -> Bool {
@@ -55,6 +59,7 @@ pub spec fn Trip.matches(self, conditions: Conditions) -> Bool {
 spec fn Leg.matches(self, conditions: FlightConditions) -> Bool {
   (conditions.carrier is none or conditions.carrier == @carrier)
     and (conditions.terminal is none or conditions.terminal == @terminal)
+    and @route.matches(conditions.route)
     and if conditions.numbers is some(range) { range.first <= @number <= range.last }
 }
 
@@ -63,9 +68,12 @@ pub spec fn is_unlisted(terminal: Code?, terminals: [Code]) -> Bool {
   terminal is some(code) and not terminals.has(code)
 }
 
-pub spec fn names_unlisted_terminal(conditions: Conditions, terminals: [Code]) -> Bool {
-  is_unlisted(conditions.inbound.terminal, terminals)
-    or is_unlisted(conditions.outbound.terminal, terminals)
+pub spec fn Hub.allows(self, conditions: Conditions) -> Bool {
+  opaque
+  not is_unlisted(conditions.inbound.terminal, @airport.terminals)
+    and not is_unlisted(conditions.outbound.terminal, @airport.terminals)
+    and @allows_route(conditions.inbound.route)
+    and @allows_route(conditions.outbound.route)
 }
 
 pub spec fn has_condition(conditions: Conditions, field: Field) -> Bool {
@@ -76,10 +84,30 @@ pub spec fn has_condition(conditions: Conditions, field: Field) -> Bool {
     or (field == :outbound_terminal and conditions.outbound.terminal is not none)
     or (field == :outbound_flight and conditions.outbound.numbers is not none)
     or (field == :date and conditions.dates is not none)
+    or (field == :origin and conditions.inbound.route.airport is not none)
+    or (field == :origin_country and conditions.inbound.route.country is not none)
+    or (field == :inbound_status and conditions.inbound.route.status is not none)
+    or (field == :destination and conditions.outbound.route.airport is not none)
+    or (field == :destination_country and conditions.outbound.route.country is not none)
+    or (field == :outbound_status and conditions.outbound.route.status is not none)
 }
 
-pub spec fn is_complete_order(order: [Field]) -> Bool {
-  order.size == 7 and every field: Field { order.has(field) }
+// An order lists no field twice, and may leave out only those that are about the route.
+pub spec fn is_valid_order(order: [Field]) -> Bool {
+  order.all_distinct(field => field)
+    and order.has(:inbound_carrier)
+    and order.has(:outbound_carrier)
+    and order.has(:inbound_terminal)
+    and order.has(:outbound_terminal)
+    and order.has(:inbound_flight)
+    and order.has(:outbound_flight)
+    and order.has(:date)
+}
+
+pub spec fn is_ranked(order: [Field], conditions: Conditions) -> Bool {
+  every field: Field {
+    if has_condition(conditions, field) { order.has(field) }
+  }
 }
 
 // The most important field that just one of two entries names decides between them.
@@ -121,30 +149,29 @@ pub spec fn have_distinct_ids(all: [Entry]) -> Bool {
   }
 }
 
-pub spec fn references_hold(local: [Entry], terminals: [Code]) -> Bool {
+pub spec fn references_hold(local: [Entry], hub: Hub) -> Bool {
   every entry in local {
-    not names_unlisted_terminal(entry.conditions, terminals)
-      and hits_target(entry, local, terminals)
+    hub.allows(entry.conditions) and hits_target(entry, local, hub)
   }
 }
 
 // A cancellation has to name an exception, and some trip has to match them both.
-pub spec fn hits_target(entry: Entry, local: [Entry], terminals: [Code]) -> Bool {
+pub spec fn hits_target(entry: Entry, local: [Entry], hub: Hub) -> Bool {
   if entry.effect is :cancels(id) {
     any target in local {
-      target.id == id and is_exception(target) and can_both_match(entry, target, terminals)
+      target.id == id and is_exception(target) and can_both_match(entry, target, hub)
     }
   }
 }
 
-pub spec fn can_both_match(a: Entry, b: Entry, terminals: [Code]) -> Bool {
+pub spec fn can_both_match(a: Entry, b: Entry, hub: Hub) -> Bool {
   any trip: Trip {
-    trip.is_within(terminals) and trip.matches(a.conditions) and trip.matches(b.conditions)
+    trip.can_exist(hub) and trip.matches(a.conditions) and trip.matches(b.conditions)
   }
 }
 
 // All that the tables say about one airport.
-pub spec data Listing { order: List<Field>, terminals: List<Code>, local: List<Entry> }
+pub spec data Listing { order: List<Field>, hub: Hub, local: List<Entry> }
 
 pub spec fn Listing.governing(self, trip: Trip) -> Entry? {
   opaque
@@ -182,7 +209,7 @@ pub proof fn only_one_governs(listing: Listing, entry: Entry, trip: Trip) {
 // Whether two entries tie, and disagree about some trip.
 pub spec fn Listing.conflict(self, a: Entry, b: Entry) -> Bool {
   are_tied(a.conditions, b.conditions) and a.effect != b.effect and any trip: Trip {
-    trip.is_within(@terminals) and is_in_force(@local, a, trip) and is_in_force(@local, b, trip)
+    trip.can_exist(@hub) and is_in_force(@local, a, trip) and is_in_force(@local, b, trip)
   }
 }
 
@@ -199,9 +226,10 @@ pub spec fn Listing.has_conflict_between(self, first_id: Text, second_id: Text) 
 }
 
 pub spec fn Listing.is_sound(self) -> Bool {
-  not @terminals.is_empty()
+  not @hub.airport.terminals.is_empty()
+    and (every entry in @local { is_ranked(@order, entry.conditions) })
     and (any entry in @local { is_default(entry) })
-    and references_hold(@local, @terminals)
+    and references_hold(@local, @hub)
     and not @has_conflict()
 }
 
@@ -215,7 +243,8 @@ pub spec fn Source.listing(self, code: Code) -> Listing? {
 }
 
 pub spec fn Source.listing_of(self, airport: Airport) -> Listing {
-  Listing { order: @order, terminals: airport.terminals, local: entries_at(@all, airport.code) }
+  hub = Hub { airport, listed: @airports }
+  Listing { order: @order, hub, local: entries_at(@all, airport.code) }
 }
 
 pub spec fn entries_at(all: [Entry], code: Code) -> [Entry] {
@@ -253,7 +282,7 @@ pub spec fn Source.is_sound_at(self, airport: Airport) -> Bool {
 
 // Whether the book has to load. Any other has to be refused.
 pub spec fn Source.is_sound(self) -> Bool {
-  is_complete_order(@order)
+  is_valid_order(@order)
     and are_well_labeled(@airports, @all)
     and have_all_countries_or_none(@airports)
     and every airport in @airports { @is_sound_at(airport) }

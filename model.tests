@@ -51,6 +51,12 @@ fn in_force(order: [Field], all: [Entry], connection: Connection) -> List<Applic
       :inbound_flight => inbound.numbers is not none
       :outbound_flight => outbound.numbers is not none
       :date => period is not none
+      :origin => inbound.route.airport is not none
+      :origin_country => inbound.route.country is not none
+      :inbound_status => inbound.route.status is not none
+      :destination => outbound.route.airport is not none
+      :destination_country => outbound.route.country is not none
+      :outbound_status => outbound.route.status is not none
     })
 
     found.push(Applicable { id: entry.id, minutes, named })

@@ -1,26 +1,52 @@
-// Numbers one airport's carriers and terminals, so that conditions become regions. The axes are in
-// the order of Field's cases.
+// Numbers one airport's carriers, terminals and routes, so that conditions become regions.
 
 part proofs/numbering
 
 import time { Date, epoch_day }
-import ./core/regions { Point, Region, Span }
-import ./entries { Code, Conditions, DateRange, Field, FlightRange, all_dates, all_flights }
-import ./meaning { Leg, Trip, names_unlisted_terminal }
+import ./atlas { Atlas }
+import ./core/regions { Axis, Point, Region, Span }
+import ./entries {
+  Airport, Code, Conditions, DateRange, Field, FlightRange, RouteConditions, all_dates, all_flights,
+}
+import ./meaning { Hub, Leg, Trip }
+import ./problems { End, RouteFault }
+import ./proofs/codes { unused_code }
+import ./routes { RouteAxis }
 
 // Carriers that no entry names all get the same answers, so they share the number after the last.
-pub type Numbering { pub readonly terminals: List<Code>, carriers: Map<Code, Size> }
+pub type Numbering { terminals: List<Code>, carriers: Map<Code, Size>, routes: RouteAxis }
   where not terminals.is_empty()
   claim every at, terminal in @terminals { @terminals.find(terminal) == at }
+  claim every code: Code {
+    @terminals.has(code) == @routes.hub.airport.terminals.has(code)
+  }
   claim every _, number in @carriers { number < @carriers.size }
   claim every at, carrier in @carriers.entry_list() { carrier.value == at }
 
-pub data UnknownTerminal { terminal: Text }
+pub type BadCondition = terminal(Text) | route(End, RouteFault)
+
+// An airport, its country and its flight's status share an axis, since they aren't independent.
+pub table axis_of(field: Field) -> Axis {
+  :inbound_carrier                              => 0
+  :outbound_carrier                             => 1
+  :inbound_terminal                             => 2
+  :outbound_terminal                            => 3
+  :inbound_flight                               => 4
+  :outbound_flight                              => 5
+  :date                                         => 6
+  :origin or :origin_country or :inbound_status => 7
+  :destination or :destination_country or :outbound_status => 8
+}
 
 // The conditions have to include all of the airport's entries.
-pub fn Numbering.new(terminals: [Code], conditions: [Conditions]) -> Numbering {
-  require not terminals.is_empty()
-  claim every code: Code { result.terminals.has(code) == terminals.has(code) }
+pub fn Numbering.new(
+  atlas: Frozen<Atlas>,
+  airport: Airport,
+  conditions: [Conditions],
+) -> Numbering {
+  require not airport.terminals.is_empty()
+  proved require atlas.listed.has(airport)
+  claim result.hub() == Hub { airport, listed: atlas.listed }
   claim every each in conditions { result.knows_carriers(each) }
 
   var carriers = Map<Code, Size>()
@@ -30,10 +56,12 @@ pub fn Numbering.new(terminals: [Code], conditions: [Conditions]) -> Numbering {
   }
 
   // A repeat would get a number that no entry could cover.
-  var distinct = terminals.sorted()
+  var distinct = airport.terminals.sorted()
   distinct.dedup()
-  Numbering { terminals: distinct, carriers }
+  Numbering { terminals: distinct, carriers, routes: RouteAxis.new(atlas, airport) }
 }
+
+pub spec fn Numbering.hub(self) -> Hub { @routes.hub }
 
 pub spec fn Numbering.knows_carriers(self, conditions: Conditions) -> Bool {
   (if conditions.inbound.carrier is some(code) { @carriers.has(code) })
@@ -50,22 +78,22 @@ pub spec fn Numbering.point(self, trip: Trip) -> Point {
     trip.inbound.number,
     trip.outbound.number,
     trip.date.day_number(),
+    @routes.number(trip.inbound.route),
+    @routes.number(trip.outbound.route),
   ]
 }
 
 // Whether the trip is at this airport, matches the conditions, and is numbered as this point.
 pub spec fn Numbering.places(self, trip: Trip, conditions: Conditions, point: Point) -> Bool {
-  trip.is_within(@terminals) and trip.matches(conditions) and @point(trip) == point
+  trip.can_exist(@hub()) and trip.matches(conditions) and @point(trip) == point
 }
 
-pub fn Numbering.region(self, conditions: Conditions) -> Region fails UnknownTerminal {
-  claim fails == names_unlisted_terminal(conditions, @terminals)
+pub fn Numbering.region(self, conditions: Conditions) -> Region fails BadCondition {
+  claim succeeds == @hub().allows(conditions)
 
   // The region has the point of each trip that matches, and no other points.
   claim every trip: Trip {
-    if succeeds and trip.is_within(@terminals) and trip.matches(conditions) {
-      result.has(@point(trip))
-    }
+    if succeeds and trip.can_exist(@hub()) and trip.matches(conditions) { result.has(@point(trip)) }
   }
 
   claim every point: Point {
@@ -74,10 +102,10 @@ pub fn Numbering.region(self, conditions: Conditions) -> Region fails UnknownTer
     }
   }
 
-  // Trips only share a point if no entry names their carriers.
+  // Trips only share a point if no entry can tell them apart.
   claim every trip: Trip {
     if succeeds and @knows_carriers(conditions) and result.has(@point(trip)) {
-      trip.is_within(@terminals) and trip.matches(conditions)
+      trip.can_exist(@hub()) and trip.matches(conditions)
     }
   }
 
@@ -90,6 +118,8 @@ pub fn Numbering.region(self, conditions: Conditions) -> Region fails UnknownTer
       flight_span(conditions.inbound.numbers else all_flights),
       flight_span(conditions.outbound.numbers else all_flights),
       date_span(conditions.dates else all_dates),
+      @route_span(:origin, conditions.inbound.route),
+      @route_span(:destination, conditions.outbound.route),
     ],
   }
 
@@ -104,13 +134,14 @@ pub fn Numbering.region(self, conditions: Conditions) -> Region fails UnknownTer
 
 // Returns the region of all the airport's connections.
 pub fn Numbering.whole(self) -> Region {
-  @region(Conditions {}) catch _ { panic("no terminal was named") }
+  @region(Conditions {}) catch _ { panic("nothing was named") }
 }
 
-// Returns what a number on a field's axis stands for.
-pub fn Numbering.value(self, field: Field, number: Int) -> Text {
+// Returns what a number on a field's axis stands for, or none for a country or a status in a book
+// without countries.
+pub fn Numbering.value(self, field: Field, number: Int) -> Text? {
   proved require any trip: Trip {
-    trip.is_within(@terminals) and @point(trip)[Int(field)] == number
+    trip.can_exist(@hub()) and @point(trip)[axis_of(field)] == number
   }
 
   claim never panics
@@ -126,6 +157,9 @@ pub fn Numbering.value(self, field: Field, number: Int) -> Text {
     :inbound_terminal | :outbound_terminal => @terminals[number]
     :inbound_flight | :outbound_flight => "{number}"
     :date => "{Date.from_day_number(number)}"
+    :origin | :destination => @routes.airport_text(number)
+    :origin_country | :destination_country => @routes.country_text(number)
+    :inbound_status | :outbound_status => @routes.status_text(number)
   }
 }
 
@@ -135,10 +169,14 @@ fn Numbering.carrier_span(self, carrier: Code?) -> Span {
   Span { first: number, last: number }
 }
 
-fn Numbering.terminal_span(self, terminal: Code?) -> Span fails UnknownTerminal {
+fn Numbering.terminal_span(self, terminal: Code?) -> Span fails BadCondition {
   code = terminal else return Span { first: 0, last: @terminals.size - 1 }
-  number = @terminals.find(code) else fail UnknownTerminal { terminal: code }
+  number = @terminals.find(code) else fail :terminal(code)
   Span { first: number, last: number }
+}
+
+fn Numbering.route_span(self, end: End, conditions: RouteConditions) -> Span fails BadCondition {
+  @routes.span(conditions) catch fault { fail :route(end, fault) }
 }
 
 fn flight_span(range: FlightRange) -> Span { Span { first: range.first, last: range.last } }

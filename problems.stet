@@ -1,5 +1,7 @@
 // Why a book was refused, or a question about a connection couldn't be answered.
 
+pub type End = origin | destination
+
 // What's wrong with the conditions on an origin or a destination.
 pub type RouteFault =
   | unlisted_airport(airport: Text)
@@ -7,6 +9,17 @@ pub type RouteFault =
   | unlisted_country(country: Text)
   | no_countries
   | contradiction
+
+fn RouteFault.complaint(self, end: End) -> Text {
+  match self {
+    :unlisted_airport(airport) => "names {end.name} {airport}, which isn't listed"
+    :own_airport(airport) => "names {end.name} {airport}, which is its own airport"
+    :unlisted_country(country) =>
+      "names {end.name}_country {country}, which no listed airport is in"
+    :no_countries => "names a status, but the airports have no countries"
+    :contradiction => "has conditions on the {end.name} that contradict each other"
+  }
+}
 
 pub type LoadError =
   | bad_importance
@@ -20,6 +33,8 @@ pub type LoadError =
   | unlisted_airport(entry: Text, airport: Text)
   | no_connections(entry: Text, airport: Text)
   | unlisted_terminal(entry: Text, terminal: Text)
+  | bad_route(entry: Text, end: End, fault: RouteFault)
+  | unranked_field(entry: Text, field: Text)
   | not_an_exception(entry: Text, target: Text)
   | cancels_nothing(entry: Text, target: Text)
   | tie(first: Text, second: Text, example: Text)
@@ -27,7 +42,8 @@ pub type LoadError =
 pub LoadError is Shown {
   fn text(self) -> Text {
     match self {
-      :bad_importance => "the order of importance has to list each of the seven fields once"
+      :bad_importance =>
+        "the order of importance has to list each of the seven fields once, and no field twice"
       :bad_table(name, line, reason) => "{name}, line {line}: {reason}"
       :repeated_airport(airport) => "airport {airport} is listed twice"
       :no_country(airport) => "airport {airport} has no country, though others have one"
@@ -40,6 +56,9 @@ pub LoadError is Shown {
       :no_connections(entry, airport) => "entry {entry} is for {airport}, which has no terminals"
       :unlisted_terminal(entry, terminal) =>
         "entry {entry} names terminal {terminal}, which its airport doesn't have"
+      :bad_route(entry, end, fault) => "entry {entry} {fault.complaint(end)}"
+      :unranked_field(entry, field) =>
+        "entry {entry} names {field}, which isn't in the order of importance"
       :not_an_exception(entry, target) =>
         "entry {entry} cancels {target}, which isn't an exception at the same airport"
       :cancels_nothing(entry, target) =>

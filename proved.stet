@@ -86,7 +86,7 @@ pub proof fn verdict_is_that_of_every_possibility(
 // A passenger is only given less time than an entry asks for if a more important entry says so. In
 // particular, the ids that settle a tie never change the time.
 pub proof fn no_entry_is_overlooked(listing: Listing, entry: Entry, trip: Trip) {
-  require listing.is_sound(), trip.is_within(listing.terminals)
+  require listing.is_sound(), trip.can_exist(listing.hub)
   require listing.local.has(entry), is_in_force(listing.local, entry, trip)
   claim if listing.governing(trip) is some(winner) {
     winner.effect == entry.effect or outranks(listing.order, winner.conditions, entry.conditions)

@@ -18,7 +18,7 @@ pub data Connection {
 
 // Whether the connection could turn out to be this trip, once its missing details are filled in.
 pub spec fn Connection.could_be(self, trip: Trip, listing: Listing) -> Bool {
-  trip.is_within(listing.terminals)
+  trip.can_exist(listing.hub)
     and @inbound.could_be(trip.inbound)
     and @outbound.could_be(trip.outbound)
     and (@date is none or @date == trip.date)

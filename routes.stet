@@ -10,11 +10,16 @@
 // No flight comes from the airport itself, so its own number stands for the unlisted airports at
 // home. Each number is then a route that can exist, which keeps impossible ones out of any search.
 
-import ./atlas { Atlas }
+part proofs/routes
+
+import ./atlas { Atlas, Place }
 import ./core/regions { Span }
 import ./entries { Airport, Code, RouteConditions, Status }
 import ./meaning { Hub, Route }
 import ./problems { RouteFault }
+import ./proofs/codes { unused_code }
+
+const unlisted = "(one that isn't listed)"
 
 pub type RouteAxis { atlas: Frozen<Atlas>, home: Span, own: Size, pub readonly hub: ProofOnly<Hub> }
 
@@ -59,6 +64,30 @@ pub fn RouteAxis.span(self, conditions: RouteConditions) -> Span fails RouteFaul
 
 pub fn RouteAxis.whole(self) -> Span {
   Span { first: @home.first + 1, last: @elsewhere() + @home.first }
+}
+
+// These three describe a number, for the example in a tie's error.
+pub fn RouteAxis.airport_text(self, number: Int) -> Text {
+  if @place_at(number).airport is some(code) { code } else { unlisted }
+}
+
+pub fn RouteAxis.country_text(self, number: Int) -> Text? {
+  if not @has_countries() { return none }
+  if @place_at(number).country is some(code) { code } else { unlisted }
+}
+
+pub fn RouteAxis.status_text(self, number: Int) -> Text? {
+  if @has_countries() { @status_at(number).name } else { none }
+}
+
+fn RouteAxis.status_at(self, number: Int) -> Status {
+  if number <= @home.last { :domestic } else { :international }
+}
+
+fn RouteAxis.place_at(self, number: Int) -> Place {
+  if number == @elsewhere() { return Place { airport: none, country: none } }
+  place = @atlas.places[if number > @elsewhere() { number - @elsewhere() - 1 } else { number }]
+  if number == @own { Place { ..place, airport: none } } else { place }
 }
 
 // The number of all the airports in unlisted countries.

@@ -3,6 +3,7 @@
 import time { Date }
 import ./entries {
   Airport, Code, Conditions, DateRange, Entry, FlightConditions, FlightNumber, FlightRange, Minutes,
+  RouteConditions,
 }
 
 pub const zza = Airport { code: "ZZA", terminals: ["1", "2", "3"] }
@@ -35,6 +36,14 @@ pub fn from_terminal(terminal: Code) -> Conditions {
 
 pub fn from_flights(first: FlightNumber, last: FlightNumber) -> Conditions {
   Conditions { inbound: FlightConditions { numbers: FlightRange { first, last } } }
+}
+
+pub fn coming(route: RouteConditions) -> Conditions {
+  Conditions { inbound: FlightConditions { route } }
+}
+
+pub fn going(route: RouteConditions) -> Conditions {
+  Conditions { outbound: FlightConditions { route } }
 }
 
 pub fn march(day: Int) -> Date {

@@ -19,7 +19,7 @@ pub fn drawn(sketch: Sketch) -> Region {
   rectangle((sketch.x.0, sketch.x.1), (sketch.y.0, sketch.y.1))
 }
 
-pub fn all_points() -> List<Point> { List.filled_by(16, i => [i / 4, 0, 0, 0, 0, 0, i % 4]) }
+pub fn all_points() -> List<Point> { List.filled_by(16, i => [i / 4, 0, 0, 0, 0, 0, i % 4, 0, 0]) }
 
 pub fn is_inside(point: Point, region: Region) -> Bool {
   [0, 6].all(axis => region.spans[axis].first <= point[axis] <= region.spans[axis].last)

@@ -13,7 +13,7 @@ test "a hole is a gap until something else covers it" {
 test "one gap is found among thousands of narrow covers" {
   covers = List.filled_by(9999, x => Area { region: rectangle((x, x), (0, 0)) })
   expect find_gap(rectangle((0, 9998), (0, 0)), covers) is none
-  expect find_gap(rectangle((0, 9999), (0, 0)), covers) == [9999, 0, 0, 0, 0, 0, 0]
+  expect find_gap(rectangle((0, 9999), (0, 0)), covers) == [9999, 0, 0, 0, 0, 0, 0, 0, 0]
 }
 
 test "a gap is found exactly when there is one" (outline: Sketch, sketches: [AreaSketch]) {

@@ -1,8 +1,8 @@
-// Sets of connections, as geometry. Each of a connection's seven details is numbered along an axis,
+// Sets of connections, as geometry. Each of a connection's nine details is numbered along an axis,
 // so a fully known connection is a point. An entry's conditions are a box, and so is a connection
 // that has details missing.
 
-pub const axis_count = 7
+pub const axis_count = 9
 
 pub type Axis = Int where 0 <= it < axis_count
 pub type Point = [Int; axis_count]
@@ -65,6 +65,8 @@ spec fn Region.far_corner(self) -> Point {
     @spans[4].last,
     @spans[5].last,
     @spans[6].last,
+    @spans[7].last,
+    @spans[8].last,
   ]
 }
 

@@ -7,7 +7,7 @@ fn strip(minutes: Int, x: (Int, Int), holes: [(Int, Int)] = []) -> Rule {
 
 test "an overlap is a tie until cancellations take up all of it" {
   partly = find_tie([strip(30, (0, 2), [(1, 1)]), strip(40, (1, 3))])
-  expect partly?.point == [2, 0, 0, 0, 0, 0, 0]
+  expect partly?.point == [2, 0, 0, 0, 0, 0, 0, 0, 0]
   expect find_tie([strip(30, (0, 2), [(1, 1)]), strip(40, (1, 3), [(2, 2)])]) is none
 }
 

@@ -5,7 +5,7 @@ part of compile
 spec fn is_region_for(region: Region, entry: Entry, numbering: Numbering) -> Bool {
   (every trip: Trip {
     region.has(numbering.point(trip))
-      == (trip.is_within(numbering.terminals) and trip.matches(entry.conditions))
+      == (trip.can_exist(numbering.hub()) and trip.matches(entry.conditions))
   })
     and every point: Point {
       if region.has(point) {
@@ -22,7 +22,7 @@ proof fn regions_meet_at_a_trip(
   numbering: Numbering,
 ) {
   require is_region_for(a, a_entry, numbering), is_region_for(b, b_entry, numbering)
-  claim a.meets(b) == can_both_match(a_entry, b_entry, numbering.terminals)
+  claim a.meets(b) == can_both_match(a_entry, b_entry, numbering.hub())
 
   if a.intersection(b) is some(both) { prove a.has(both.corner()) and b.has(both.corner()) }
 }
@@ -48,7 +48,7 @@ spec fn are_holes_for(
 ) -> Bool {
   every entry in local {
     every trip: Trip {
-      if trip.is_within(numbering.terminals) and trip.matches(entry.conditions) {
+      if trip.can_exist(numbering.hub()) and trip.matches(entry.conditions) {
         has_hole(holes, entry.id, numbering.point(trip)) == is_canceled(done, entry.id, trip)
       }
     }
@@ -68,7 +68,7 @@ spec fn is_rule_for(
     and rule.rank == importance.rank_of(entry.conditions)
     and is_region_for(rule.area.region, entry, numbering)
     and every trip: Trip {
-      if trip.is_within(numbering.terminals) {
+      if trip.can_exist(numbering.hub()) {
         rule.area.has(numbering.point(trip)) == is_in_force(local, entry, trip)
       }
     }
@@ -100,9 +100,9 @@ proof fn rules_agree_with_entries(
 ) {
   require listing.order == importance.fields, have_distinct_ids(listing.local)
   require are_rules_for(set.rules, importance, listing.local, numbering)
-  require trip.is_within(numbering.terminals)
+  require trip.can_exist(numbering.hub())
   require any entry in listing.local { is_default(entry) }
-  require references_hold(listing.local, numbering.terminals)
+  require references_hold(listing.local, numbering.hub())
   claim agree_about(set, numbering.point(trip), listing, trip)
 
   local = listing.local
@@ -135,7 +135,7 @@ proof fn rules_conflict_as_entries_do(
 ) {
   require is_rule_for(a, a_entry, importance, listing.local, numbering)
   require is_rule_for(b, b_entry, importance, listing.local, numbering)
-  require every code: Code { numbering.terminals.has(code) == listing.terminals.has(code) }
+  require numbering.hub() == listing.hub
 
   about is_rule_for(a, a_entry, importance, listing.local, numbering),
     is_rule_for(b, b_entry, importance, listing.local, numbering)
@@ -151,7 +151,7 @@ proof fn conflicts_correspond(
   listing: Listing,
 ) {
   require are_rules_for(compiled, importance, listing.local, numbering)
-  require every code: Code { numbering.terminals.has(code) == listing.terminals.has(code) }
+  require numbering.hub() == listing.hub
   claim every a in compiled {
     every b in compiled {
       ties.never_conflict(a, b) or listing.has_conflict_between(a.id, b.id)

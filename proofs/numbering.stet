@@ -2,28 +2,6 @@
 
 part of numbering
 
-spec fn numeric_code(n: Int) -> Code {
-  require 0 <= n <= 1 << 48
-  claim result.parse_digits(10) == n
-
-  number_reads_back(n, 0)
-  decimal(n)
-}
-
-// However many carriers the entries name, there's one that they don't.
-spec fn unnamed_carrier(carriers: Map<Code, Size>) -> Code {
-  opaque
-
-  claim not carriers.has(result)
-
-  tries = range_list(0, carriers.size + 1)
-  if tries.first_where(n => not carriers.has(numeric_code(n))) is some(n) { return numeric_code(n) }
-
-  // There were more tries than carriers, so this can't be reached.
-  pigeonhole(tries, n => numeric_code(n), carriers.keys())
-  "0"
-}
-
 spec fn Numbering.carrier_at(self, number: Int) -> Code {
   opaque
 
@@ -33,7 +11,7 @@ spec fn Numbering.carrier_at(self, number: Int) -> Code {
   if number < @carriers.size {
     @carriers.entry_list()[number].key
   } else {
-    unnamed_carrier(@carriers)
+    unused_code(@carriers.keys())
   }
 }
 
@@ -45,6 +23,8 @@ spec fn Numbering.is_on_axes(self, point: Point) -> Bool {
     and 1 <= point[4] <= 9999
     and 1 <= point[5] <= 9999
     and epoch_day(all_dates.first) <= point[6] <= epoch_day(all_dates.last)
+    and @routes.has(point[7])
+    and @routes.has(point[8])
 }
 
 // Many carriers can share a point, so this prefers the ones that the conditions name.
@@ -58,11 +38,13 @@ spec fn Numbering.trip_at(self, point: Point, conditions: Conditions) -> Trip {
       carrier: conditions.inbound.carrier else @carrier_at(point[0]),
       terminal: @terminals[point[2]],
       number: point[4],
+      route: @routes.route_at(point[7]),
     },
     outbound: Leg {
       carrier: conditions.outbound.carrier else @carrier_at(point[1]),
       terminal: @terminals[point[3]],
       number: point[5],
+      route: @routes.route_at(point[8]),
     },
     date: Date.from_day_number(point[6]),
   }
