@@ -4,7 +4,7 @@ import csv
 import time { Date }
 import ./entries {
   Airport, Code, Conditions, DateRange, Effect, Entry, FlightConditions, FlightNumber, FlightRange,
-  Minutes, all_dates,
+  Minutes, RouteConditions, Status, all_dates,
 }
 import ./problems { LoadError }
 
@@ -28,6 +28,12 @@ data EntryRow {
   outbound_flight: Text?,
   first_date: Date?,
   last_date: Date?,
+  origin: Text?,
+  origin_country: Text?,
+  inbound_status: Text?,
+  destination: Text?,
+  destination_country: Text?,
+  outbound_status: Text?,
 }
 
 EntryRow is csv.Csv
@@ -115,16 +121,37 @@ fn entry_of(row: EntryRow) -> Entry fails BadRow {
       carrier: row.inbound_carrier,
       terminal: row.inbound_terminal,
       numbers: flight_range("inbound_flight", row.inbound_flight),
+      route: RouteConditions {
+        airport: route_code(row.id, "origin", row.origin),
+        country: route_code(row.id, "origin_country", row.origin_country),
+        status: route_status(row.id, "inbound_status", row.inbound_status),
+      },
     },
     outbound: FlightConditions {
       carrier: row.outbound_carrier,
       terminal: row.outbound_terminal,
       numbers: flight_range("outbound_flight", row.outbound_flight),
+      route: RouteConditions {
+        airport: route_code(row.id, "destination", row.destination),
+        country: route_code(row.id, "destination_country", row.destination_country),
+        status: route_status(row.id, "outbound_status", row.outbound_status),
+      },
     },
     dates: date_range(row.first_date, row.last_date),
   }
 
   Entry { id: row.id, airport: row.airport, effect, conditions }
+}
+
+// A route's cells are checked here and not by their types, so that the error can name the entry.
+fn route_code(id: Str, column: Str, cell: Text?) -> Code? fails BadRow {
+  Code.of(try cell)
+    else fail BadRow { reason: "{column} of entry {id} has to be capital letters and digits" }
+}
+
+fn route_status(id: Str, column: Str, cell: Text?) -> Status? fails BadRow {
+  Status.from_name(try cell)
+    else fail BadRow { reason: "{column} of entry {id} has to be domestic or international" }
 }
 
 // Reads a cell such as "100-199" or "150".

@@ -33,6 +33,31 @@ test "each column goes to its own condition" {
   ]
 }
 
+test "each of a route's columns goes to its own condition" {
+  text = """
+    id,airport,minutes,origin,destination,origin_country,destination_country,inbound_status,outbound_status
+    a,ZZA,5,ZZP,ZZB,XB,XA,international, domestic
+    """
+  found = read_entries(text)[0].conditions
+  expect found.inbound.route
+    == RouteConditions { airport: "ZZP", country: "XB", status: :international }
+  expect found.outbound.route
+    == RouteConditions { airport: "ZZB", country: "XA", status: :domestic }
+}
+
+test "a malformed route is refused, with its entry" {
+  column = each("origin", "destination", "origin_country", "destination_country")
+  expect refusal("id,airport,minutes,{column}\ntypo,ZZA,5,zzp")
+    == "entries, line 2: {column} of entry typo has to be capital letters and digits"
+}
+
+test "a status is domestic or international" {
+  column = each("inbound_status", "outbound_status")
+  cell = each("intl", "Domestic", "0")
+  expect refusal("id,airport,minutes,{column}\ntypo,ZZA,5,{cell}")
+    == "entries, line 2: {column} of entry typo has to be domestic or international"
+}
+
 test "a range of dates may be open at either end" {
   found = read_entries(
     "id,airport,minutes,first_date,last_date\na,ZZA,5,2027-03-02,\nb,ZZA,5,,2027-03-02"
