@@ -9,10 +9,11 @@ import ./core/regions { Point, Region }
 import ./core/rules { Rule }
 import ./entries {
   Airport, Code, Conditions, DateRange, Entry, Field, FlightConditions, FlightNumber, FlightRange,
+  RouteConditions,
 }
 import ./importance { Importance }
-import ./meaning { Leg, Listing, Source, Trip, is_listed, is_unlisted }
-import ./problems { LoadError, LookupError }
+import ./meaning { Hub, Listing, Source, Trip, is_listed, is_unlisted }
+import ./problems { End, LoadError, LookupError }
 import ./questions { Connection, Flight, Question }
 import ./tables
 
@@ -122,7 +123,14 @@ pub spec fn Book.objection(self, connection: Connection) -> LookupError? {
     return :unknown_terminal(connection.airport, terminal)
   }
 
-  none
+  end_objection(listing.hub, :origin, connection.origin)
+    else end_objection(listing.hub, :destination, connection.destination)
+}
+
+spec fn end_objection(hub: Hub, end: End, airport: Code?) -> LookupError? {
+  code = try airport
+  if not is_listed(hub.listed, code) { return :unknown_end(end, code) }
+  if code == hub.airport.code { :same_airport(end, code) } else { none }
 }
 
 // Whether this is the ruling for some trip that the connection could be.
@@ -225,15 +233,17 @@ fn possibilities(airport: CompiledAirport, connection: Connection) -> Region fai
   claim if succeeds { has_same_rulings(airport, result, connection) }
 
   known = Conditions {
-    inbound: known_details(connection.inbound),
-    outbound: known_details(connection.outbound),
+    inbound: known_details(connection.inbound, connection.origin),
+    outbound: known_details(connection.outbound, connection.destination),
     dates: connection.date.map(date => DateRange { first: date, last: date }),
   }
 
   region = airport.numbering.region(known) catch e {
     match e {
       :terminal(terminal) => fail :unknown_terminal(connection.airport, terminal)
-      :route(_, _) => panic("a question names no route")
+      :route(end, :unlisted_airport(code)) => fail :unknown_end(end, code)
+      :route(end, :own_airport(code)) => fail :same_airport(end, code)
+      :route(_, _) => panic("a question names no country or status")
     }
   }
 
@@ -241,11 +251,12 @@ fn possibilities(airport: CompiledAirport, connection: Connection) -> Region fai
   region
 }
 
-fn known_details(flight: Flight) -> FlightConditions {
+fn known_details(flight: Flight, far_end: Code?) -> FlightConditions {
   FlightConditions {
     carrier: flight.carrier,
     terminal: flight.terminal,
     numbers: flight.number.map(number => FlightRange { first: number, last: number }),
+    route: RouteConditions { airport: far_end },
   }
 }
 

@@ -1,6 +1,6 @@
 import ./samples {
-  cancellation, default_of, exception, from_carrier, from_flights, from_terminal, in_march, march,
-  world, zza,
+  cancellation, coming, default_of, exception, from_carrier, from_flights, from_terminal, going,
+  in_march, march, world, zza,
 }
 
 fn book_of(all: [Entry]) -> Book { Book.new(Field.all, [zza], all) }
@@ -78,6 +78,27 @@ test "an unknown airport or terminal doesn't get the default" {
 test "nobody connects at an airport without terminals" {
   book = Book.new(Field.all, world, [default_of(60)])
   expect book.requirement(Connection { airport: "ZZP" }) fails :no_connections("ZZP")
+}
+
+test "an origin or a destination has to be another listed airport" {
+  book = Book.new(Field.all[..each(7, 13)], each(world, [zza]), [default_of(60)])
+  here = Connection { airport: "ZZA" }
+  expect book.requirement(Connection { ..here, origin: "ZZX" }) fails :unknown_end(:origin, "ZZX")
+  back = Connection { ..here, destination: "ZZA" }
+  expect book.requirement(back) fails :same_airport(:destination, "ZZA")
+}
+
+test "an airport settles its flight's country and status" {
+  book = Book.new(Field.all, world, [
+    default_of(60),
+    exception("xb", 120, coming(RouteConditions { country: "XB" })),
+    exception("home", 40, going(RouteConditions { status: :domestic })),
+  ])
+  from_zzr = Connection { airport: "ZZA", origin: "ZZR" }
+  expect book.requirement(Connection { airport: "ZZA", origin: "ZZQ" }) == exactly("xb", 120)
+  expect book.requirement(Connection { ..from_zzr, destination: "ZZB" }) == exactly("home", 40)
+  expect book.requirement(Connection { ..from_zzr, destination: "ZZR" }) == exactly("default", 60)
+  expect book.requirement(from_zzr) == ranging(("home", 40), ("default", 60))
 }
 
 test "where an exception is canceled, the next best entry governs" {

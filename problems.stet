@@ -79,6 +79,8 @@ pub table Detail    | form: Str {
   inbound_flight    | "from 1 to 9999"
   outbound_flight   | "from 1 to 9999"
   date              | "a day on the calendar, in a year from 0 to 9999"
+  origin            | "capital letters and digits"
+  destination       | "capital letters and digits"
 }
 
 pub type LookupError =
@@ -86,6 +88,8 @@ pub type LookupError =
   | unknown_airport(airport: Text)
   | no_connections(airport: Text)
   | unknown_terminal(airport: Text, terminal: Text)
+  | unknown_end(end: End, airport: Text)
+  | same_airport(end: End, airport: Text)
 
 pub LookupError is Shown {
   fn text(self) -> Text {
@@ -94,6 +98,8 @@ pub LookupError is Shown {
       :unknown_airport(airport) => "there's no airport {airport}"
       :no_connections(airport) => "{airport} has no terminals, so nobody can connect there"
       :unknown_terminal(airport, terminal) => "{airport} has no terminal {terminal}"
+      :unknown_end(end, airport) => "the {end.name} {airport} isn't listed"
+      :same_airport(end, airport) => "the {end.name} {airport} is the connecting airport"
     }
   }
 }

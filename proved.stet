@@ -17,6 +17,8 @@ pub spec fn fills_in(later: Connection, earlier: Connection) -> Bool {
     and fills_in_flight(later.inbound, earlier.inbound)
     and fills_in_flight(later.outbound, earlier.outbound)
     and (earlier.date is none or later.date == earlier.date)
+    and (earlier.origin is none or later.origin == earlier.origin)
+    and (earlier.destination is none or later.destination == earlier.destination)
 }
 
 pub proof fn details_stay_within_bounds(book: Book, earlier: Connection, later: Connection) {
@@ -54,6 +56,7 @@ spec fn is_fully_known(flight: Flight) -> Bool {
 
 pub proof fn full_details_give_one_entry(book: Book, connection: Connection) {
   require is_fully_known(connection.inbound), is_fully_known(connection.outbound)
+  require connection.origin is not none, connection.destination is not none
   require connection.date is not none, book.objection(connection) is none
   claim book.requirement(connection) is :exact(_)
 }

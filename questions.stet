@@ -8,12 +8,15 @@ import ./problems { Detail, LookupError }
 // A detail that's none isn't known yet.
 pub data Flight { carrier: Code? = none, number: FlightNumber? = none, terminal: Code? = none }
 
-// The date is the day on which the inbound flight arrives, in the airport's local time.
+// The date is the day on which the inbound flight arrives, in the airport's local time. That flight
+// comes from the origin, and the outbound flight goes to the destination.
 pub data Connection {
   airport: Code,
   inbound: Flight = Flight {},
   outbound: Flight = Flight {},
   date: Date? = none,
+  origin: Code? = none,
+  destination: Code? = none,
 }
 
 // Whether the connection could turn out to be this trip, once its missing details are filled in.
@@ -22,6 +25,8 @@ pub spec fn Connection.could_be(self, trip: Trip, listing: Listing) -> Bool {
     and @inbound.could_be(trip.inbound)
     and @outbound.could_be(trip.outbound)
     and (@date is none or @date == trip.date)
+    and (@origin is none or @origin == trip.inbound.route.airport)
+    and (@destination is none or @destination == trip.outbound.route.airport)
 }
 
 spec fn Flight.could_be(self, leg: Leg) -> Bool {
@@ -38,6 +43,8 @@ pub data Question {
   inbound: RawFlight = RawFlight {},
   outbound: RawFlight = RawFlight {},
   date: RawDate? = none,
+  origin: List<u8>? = none,
+  destination: List<u8>? = none,
 }
 
 pub data RawFlight { carrier: List<u8>? = none, number: Int? = none, terminal: List<u8>? = none }
@@ -46,6 +53,8 @@ pub data RawDate { year: Int, month: Int, day: Int }
 // Whether the question gives just this connection's details, each in its own place.
 pub spec fn Question.spells(self, connection: Connection) -> Bool {
   spells_code(@airport, connection.airport)
+    and spells_code(@origin, connection.origin)
+    and spells_code(@destination, connection.destination)
     and @inbound.spells(connection.inbound)
     and @outbound.spells(connection.outbound)
     and match connection.date {
@@ -74,6 +83,8 @@ pub spec fn Question.is_malformed(self, detail: Detail) -> Bool {
     :inbound_flight => @inbound.number is some(number) and not 1 <= number <= 9999
     :outbound_flight => @outbound.number is some(number) and not 1 <= number <= 9999
     :date => @date is some(date) and Date.of(date.year, date.month, date.day) is none
+    :origin => is_bad_code(@origin)
+    :destination => is_bad_code(@destination)
   }
 }
 
@@ -96,6 +107,8 @@ pub fn Question.connection(self) -> Connection fails LookupError {
       terminal: checked_code(@outbound.terminal, :outbound_terminal),
     },
     date: checked_date(@date),
+    origin: checked_code(@origin, :origin),
+    destination: checked_code(@destination, :destination),
   }
 }
 

@@ -8,6 +8,8 @@ fn full_question() -> Question {
     inbound: RawFlight { carrier: raw("QX"), number: 1, terminal: raw("1") },
     outbound: RawFlight { carrier: raw("ZB"), number: 9999, terminal: raw("2") },
     date: RawDate { year: 2027, month: 3, day: 31 },
+    origin: raw("ZZP"),
+    destination: raw("ZZB"),
   }
 }
 
@@ -22,6 +24,8 @@ test "each detail goes to its own place, and a missing one stays missing" {
     inbound: Flight { carrier: "QX", number: 1, terminal: "1" },
     outbound: Flight { carrier: "ZB", number: 9999, terminal: "2" },
     date: march(31),
+    origin: "ZZP",
+    destination: "ZZB",
   }
 }
 
@@ -29,6 +33,8 @@ test "a malformed code is named" {
   full = full_question()
   bad: List<u8> = each(raw("qx"), raw("QX "), [], [0xff])
   expect_malformed(Question { ..full, airport: bad }, :airport)
+  expect_malformed(Question { ..full, origin: bad }, :origin)
+  expect_malformed(Question { ..full, destination: bad }, :destination)
   expect_malformed(Question { ..full, inbound: RawFlight { carrier: bad } }, :inbound_carrier)
   expect_malformed(Question { ..full, outbound: RawFlight { carrier: bad } }, :outbound_carrier)
   expect_malformed(Question { ..full, inbound: RawFlight { terminal: bad } }, :inbound_terminal)

@@ -28,6 +28,14 @@ const (
 	InboundFlight    Field = C.connections_Field_inbound_flight
 	OutboundFlight   Field = C.connections_Field_outbound_flight
 	ArrivalDate      Field = C.connections_Field_date
+
+	// An order may leave these out, if no entry names them.
+	Origin             Field = C.connections_Field_origin
+	Destination        Field = C.connections_Field_destination
+	OriginCountry      Field = C.connections_Field_origin_country
+	DestinationCountry Field = C.connections_Field_destination_country
+	InboundStatus      Field = C.connections_Field_inbound_status
+	OutboundStatus     Field = C.connections_Field_outbound_status
 )
 
 const (
@@ -45,7 +53,8 @@ type Book struct {
 	memory *arena[C.connections_BookOrLoadError]
 }
 
-// Load compiles a book from two CSV tables. importance lists every Field, most important first.
+// Load compiles a book from two CSV tables. importance lists each Field once, most important first.
+// It may leave out a route's fields that no entry names.
 func Load(importance []Field, airportsCSV, entriesCSV []byte) (*Book, error) {
 	memory := newArena[C.connections_BookOrLoadError]()
 	order := C.connections_FieldSlice{
@@ -148,6 +157,8 @@ func toQuestion(pinner *runtime.Pinner, connection Connection) C.connections_Que
 			is_some: date != Date{},
 			value:   C.connections_RawDate{year: C.int64_t(date.Year), month: C.int64_t(date.Month), day: C.int64_t(date.Day)},
 		},
+		origin:      toCode(pinner, connection.Origin),
+		destination: toCode(pinner, connection.Destination),
 	}
 }
 
@@ -195,6 +206,8 @@ var lookupErrors = [...]error{
 	C.connections_LookupError_unknown_airport:  ErrUnknownAirport,
 	C.connections_LookupError_no_connections:   ErrBadRoute,
 	C.connections_LookupError_unknown_terminal: ErrUnknownTerminal,
+	C.connections_LookupError_unknown_end:      ErrUnknownAirport,
+	C.connections_LookupError_same_airport:     ErrBadRoute,
 }
 
 func lookupError(heap *C.connections_Heap, failure *C.connections_LookupError) error {

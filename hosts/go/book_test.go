@@ -27,7 +27,9 @@ date,ZZA,77,,,,,,,2027-03-04,2027-03-04
 instant,ZZB,0,,,,,,,,
 `
 
-var plain = Connection{"ZZA", Flight{"ZB", 1, "1"}, Flight{"ZB", 2, "1"}, Date{2027, time.April, 3}}
+var plain = Connection{
+	Airport: "ZZA", Inbound: Flight{"ZB", 1, "1"}, Outbound: Flight{"ZB", 2, "1"}, Date: Date{2027, time.April, 3},
+}
 
 func load(t *testing.T, importance []Field) *Book {
 	t.Helper()
@@ -177,6 +179,8 @@ func TestAMalformedDetailIsNamed(t *testing.T) {
 		{"outbound_flight", func(c *Connection) { c.Outbound.Number = 10000 }},
 		{"date", func(c *Connection) { c.Date = Date{2027, time.February, 30} }},
 		{"date", func(c *Connection) { c.Date = Date{Year: 2027} }},
+		{"origin", func(c *Connection) { c.Origin = "zzb" }},
+		{"destination", func(c *Connection) { c.Destination = "ZZB " }},
 	} {
 		connection := plain
 		each.change(&connection)

@@ -41,6 +41,10 @@ type Connection struct {
 	Inbound  Flight
 	Outbound Flight
 	Date     Date // when the inbound flight arrives, in the airport's local time
+
+	// The airports that the inbound flight comes from and the outbound flight goes to. One that's
+	// empty may be anywhere.
+	Origin, Destination string
 }
 
 // A Ruling is an entry's id, and the minutes that it requires.
@@ -87,7 +91,8 @@ var (
 	ErrUnknownTerminal = errors.New("unknown terminal")
 	ErrClosed          = errors.New("the book is closed")
 
-	// ErrBadRoute means that the connection is at an airport that has no terminals.
+	// ErrBadRoute means that the connection is at an airport that has no terminals, or that's its
+	// own origin or destination.
 	ErrBadRoute = errors.New("bad route")
 
 	// ErrMalformed means that a detail of a question is malformed, such as a lower-case code or

@@ -100,7 +100,10 @@ func (m *model) drawQuestion(rng *rand.Rand) Connection {
 			maybe(rng, known, pick(rng, airport.terminals)),
 		}
 	}
-	return Connection{airport.code, drawSide(), drawSide(), maybe(rng, known, dateOfNumber(drawEnd(m.dateBlocks)))}
+	return Connection{
+		Airport: airport.code, Inbound: drawSide(), Outbound: drawSide(),
+		Date: maybe(rng, known, dateOfNumber(drawEnd(m.dateBlocks))),
+	}
 }
 
 func (m *model) tables(rng *rand.Rand) (airportsCSV, entriesCSV string) {

@@ -118,7 +118,7 @@ func (m *model) completions(airport modelAirport, c Connection) (found []Connect
 	for _, inbound := range flights(c.Inbound) {
 		for _, outbound := range flights(c.Outbound) {
 			for _, date := range choices(c.Date, dates) {
-				found = append(found, Connection{airport.code, inbound, outbound, date})
+				found = append(found, Connection{Airport: airport.code, Inbound: inbound, Outbound: outbound, Date: date})
 			}
 		}
 	}

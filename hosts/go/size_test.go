@@ -18,7 +18,10 @@ func drawFlight(rng *rand.Rand) Flight {
 }
 
 func drawConnection(rng *rand.Rand) Connection {
-	return Connection{"HUB", drawFlight(rng), drawFlight(rng), Date{2027, time.Month(1 + rng.Intn(12)), 1 + rng.Intn(28)}}
+	return Connection{
+		Airport: "HUB", Inbound: drawFlight(rng), Outbound: drawFlight(rng),
+		Date: Date{2027, time.Month(1 + rng.Intn(12)), 1 + rng.Intn(28)},
+	}
 }
 
 // hubEntries makes one airport's entries, with every mix of fields. Ranges are whole blocks of flights
