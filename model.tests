@@ -6,6 +6,7 @@ import time { Date }
 import ./connections { Book, Requirement }
 import ./entries {
   Airport, Code, Conditions, DateRange, Entry, Field, FlightConditions, FlightNumber, FlightRange,
+  RouteConditions, Status,
 }
 import ./questions { Connection, Flight }
 import ./samples { cancellation, default_of, exception, march }
@@ -15,6 +16,30 @@ const carriers: List<Code> = ["AA", "BB", "CC"]
 const terminals: List<Code> = ["1", "2"]
 const numbers: List<FlightNumber> = [1, 2, 9999]
 const dates: List<Date> = [march(1), march(2), march(31)]
+
+// Where flights come from and go to, from ZZA in XA. Only the airports that begin with Z are
+// listed.
+const countries: Map<Code, Code> = Map.of_pairs([
+  ("ZZB", "XA"),
+  ("ZZP", "XB"),
+  ("ZZQ", "XB"),
+  ("ZZR", "XC"),
+  ("YYA", "XA"),
+  ("YYB", "XB"),
+  ("YYC", "XC"),
+  ("YYZ", "XZ"),
+])
+
+const far_ends: List<Code> = countries.keys()
+const listed_ends: List<Code> = far_ends.filter(code => code.starts_with("Z"))
+
+fn route_matches(conditions: RouteConditions, airport: Code?) -> Bool {
+  code = airport else panic("the route is fully known")
+  country = countries.get(code) else panic("the airport is in the model")
+  (conditions.airport is none or conditions.airport == code)
+    and (conditions.country is none or conditions.country == country)
+    and (conditions.status is none or (conditions.status == :domestic) == (country == "XA"))
+}
 
 fn flight_matches(conditions: FlightConditions, flight: Flight) -> Bool {
   number = flight.number else panic("the flight is fully known")
@@ -27,6 +52,8 @@ fn matches(entry: Entry, connection: Connection) -> Bool {
   date = connection.date else panic("the connection is fully known")
   flight_matches(entry.conditions.inbound, connection.inbound)
     and flight_matches(entry.conditions.outbound, connection.outbound)
+    and route_matches(entry.conditions.inbound.route, connection.origin)
+    and route_matches(entry.conditions.outbound.route, connection.destination)
     and (entry.conditions.dates.map(range => range.first <= date <= range.last) else true)
 }
 
@@ -85,12 +112,20 @@ fn flight_completions(flight: Flight) -> List<Flight> {
   found
 }
 
-fn completions(connection: Connection) -> List<Connection> {
+// A missing origin or destination is filled in with each of `ends`.
+fn completions(connection: Connection, ends: [Code]) -> List<Connection> {
+  origins = ends.filter(each => connection.origin is none or connection.origin == each)
+  destinations =
+    ends.filter(each => connection.destination is none or connection.destination == each)
   var found = List<Connection>()
   for inbound in flight_completions(connection.inbound) {
     for outbound in flight_completions(connection.outbound) {
       for date in dates.filter(each => connection.date is none or connection.date == each) {
-        found.push(Connection { airport: "ZZA", inbound, outbound, date })
+        for origin in origins {
+          for destination in destinations {
+            found.push(Connection { airport: "ZZA", inbound, outbound, date, origin, destination })
+          }
+        }
       }
     }
   }
@@ -98,10 +133,11 @@ fn completions(connection: Connection) -> List<Connection> {
   found
 }
 
-// Whether loading should fail: a cancellation misses its target, or entries tie and disagree.
-fn is_faulty(order: [Field], all: [Entry]) -> Bool {
-  world = completions(Connection { airport: "ZZA" })
+// Whether loading should fail: an entry contradicts itself, a cancellation misses its target, or
+// entries tie and disagree.
+fn is_faulty(order: [Field], all: [Entry], world: [Connection]) -> Bool {
   for entry in all {
+    if not world.any(each => matches(entry, each)) { return true }
     target = all.first_where(other => entry.effect == :cancels(other.id)) else continue
     if not world.any(each => matches(entry, each) and matches(target, each)) { return true }
   }
@@ -136,13 +172,33 @@ fn draw_conditions(edit rng: random.Rng) -> Conditions {
   Conditions { inbound: sides[0], outbound: sides[1], dates: maybe(edit rng, 20, periods) }
 }
 
-fn draw_entries(edit rng: random.Rng) -> List<Entry> {
+// These leave out carriers, flights and dates, so that there's time to try every pair of routes.
+fn draw_route_conditions(edit rng: random.Rng) -> Conditions {
+  sides = List.filled_by(2, _ => {
+    // The conditions mostly describe one airport, or nearly every book would have a contradiction.
+    ends = if rng.below(8) == 0 { listed_ends } else { [listed_ends[rng.below(listed_ends.size)]] }
+    nations = ends.filter_map(code => countries.get(code))
+    statuses: List<Status> =
+      nations.map(each => if each == "XA" { :domestic } else { :international })
+    route = RouteConditions {
+      airport: maybe(edit rng, 25, ends),
+      country: maybe(edit rng, 25, nations),
+      status: maybe(edit rng, 30, statuses),
+    }
+
+    FlightConditions { terminal: maybe(edit rng, 20, terminals), route }
+  })
+
+  Conditions { inbound: sides[0], outbound: sides[1] }
+}
+
+fn draw_entries(edit rng: random.Rng, draw: fn(edit random.Rng) -> Conditions) -> List<Entry> {
   var all: List<Entry> = [default_of(10 * rng.below(6))]
   for at in 0..rng.below(14) {
-    conditions = draw_conditions(edit rng)
+    conditions = draw(edit rng)
     all.push(exception("e{at}", 10 * rng.below(6), conditions))
     while conditions != Conditions {} and rng.below(4) == 0 {
-      all.push(cancellation("c{all.size}", "e{at}", draw_conditions(edit rng)))
+      all.push(cancellation("c{all.size}", "e{at}", draw(edit rng)))
     }
   }
 
@@ -165,8 +221,14 @@ fn draw_connection(edit rng: random.Rng) -> Connection {
   }
 }
 
-fn expect_agreement(book: Book, order: [Field], all: [Entry], connection: Connection) {
-  possible = Set.of(completions(connection).map(each => governing(order, all, each))).keys()
+fn expect_agreement(
+  book: Book,
+  order: [Field],
+  all: [Entry],
+  connection: Connection,
+  ends: [Code],
+) {
+  possible = Set.of(completions(connection, ends).map(each => governing(order, all, each))).keys()
   answer = book.requirement(connection)
   (shortest, longest) = match answer {
     :exact(only) => (only, only)
@@ -188,28 +250,69 @@ fn expect_agreement(book: Book, order: [Field], all: [Entry], connection: Connec
 test "random books agree with the model, in whatever order their entries are listed" {
   set_time_limit(120s)
   airports = [Airport { code: "ZZA", terminals }]
+  ends = far_ends[..1]  // These entries treat every route alike.
+  world = completions(Connection { airport: "ZZA" }, ends)
   var rng = random.new(1), loaded = 0, refused = 0
   for _ in 0..1500 {
-    var order = copy Field.all[..], all = draw_entries(edit rng)
+    var order = copy Field.all[..7], all = draw_entries(edit rng, draw_conditions)
     rng.shuffle(edit order)
     book = Book.new(order, airports, all) catch e {
       expect e is :tie(_, _, _) | :cancels_nothing(_, _)
-      expect is_faulty(order, all)
+      expect is_faulty(order, all, world)
       refused += 1
       continue
     }
 
-    expect not is_faulty(order, all)
+    expect not is_faulty(order, all, world)
     loaded += 1
     rng.shuffle(edit all)
     shuffled = Book.new(order, airports, all)
     for _ in 0..12 {
       connection = draw_connection(edit rng)
-      expect_agreement(book, order, all, connection)
+      expect_agreement(book, order, all, connection, ends)
       expect shuffled.requirement(connection) == book.requirement(connection)
     }
   }
 
   // The comparison would show little if the books that are drawn were nearly all of one kind.
+  expect loaded >= 400 and refused >= 400
+}
+
+test "random books with routes agree with the model, in whatever order their airports are listed" {
+  set_time_limit(120s)
+  var airports =
+    listed_ends.map(code => Airport { code, terminals: [], country: countries.get(code) })
+  airports.push(Airport { code: "ZZA", terminals, country: "XA" })
+  flight = Flight { carrier: "AA", number: 1 }
+  plain = Connection { airport: "ZZA", inbound: flight, outbound: flight, date: march(1) }
+  world = completions(plain, far_ends)
+  var rng = random.new(2), loaded = 0, refused = 0
+  for _ in 0..1500 {
+    var order = copy Field.all[..]
+    rng.shuffle(edit order)
+    rng.shuffle(edit airports)
+    all = draw_entries(edit rng, draw_route_conditions)
+    book = Book.new(order, airports, all) catch e {
+      expect e is :tie(_, _, _) | :cancels_nothing(_, _) | :bad_route(_, _, :contradiction)
+      expect is_faulty(order, all, world)
+      refused += 1
+      continue
+    }
+
+    expect not is_faulty(order, all, world)
+    loaded += 1
+    for _ in 0..12 {
+      connection = Connection {
+        ..plain,
+        inbound: Flight { ..flight, terminal: maybe(edit rng, 50, terminals) },
+        outbound: Flight { ..flight, terminal: maybe(edit rng, 50, terminals) },
+        origin: maybe(edit rng, 50, listed_ends),
+        destination: maybe(edit rng, 50, listed_ends),
+      }
+
+      expect_agreement(book, order, all, connection, far_ends)
+    }
+  }
+
   expect loaded >= 400 and refused >= 400
 }

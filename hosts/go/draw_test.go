@@ -13,6 +13,7 @@ import (
 var (
 	modelAirports  = []string{"ZZA", "ZZB", "ZZ", "007"}
 	modelTerminals = []string{"1", "10", "01", "2", "N"}
+	modelCountries = []string{"XA", "XB", "ZZ"}
 )
 
 const firstDate, lastDate = 101, 99991231
@@ -45,20 +46,66 @@ func drawModel(rng *rand.Rand) *model {
 		}),
 	}
 	for _, code := range shuffled(rng, modelAirports)[:1+rng.Intn(3)] {
-		airport := modelAirport{code: code}
-		for range 1 + rng.Intn(4) {
-			airport.terminals = append(airport.terminals, pick(rng, modelTerminals))
+		m.addEntries(rng, m.addAirport(rng, code, "", 1+rng.Intn(4)))
+	}
+	return m
+}
+
+// drawModelWithRoutes has fewer blocks and terminals, so that there's time to try every pair of routes.
+func drawModelWithRoutes(rng *rand.Rand) *model {
+	m := &model{
+		order:        shuffled(rng, slices.Concat(order, routeFields)),
+		hasRoutes:    true,
+		numberBlocks: []span{{1, 9999}},
+		dateBlocks:   []span{{firstDate, 20271231}, {20280101, lastDate}},
+	}
+	hasCountries := rng.Intn(5) > 0
+	for at, code := range shuffled(rng, modelAirports)[:1+rng.Intn(4)] {
+		if hasCountries {
+			m.addAirport(rng, code, pick(rng, modelCountries), max(1-at, rng.Intn(3)))
+		} else {
+			m.addAirport(rng, code, "", 1+rng.Intn(2))
 		}
-		m.airports = append(m.airports, airport)
-		m.entries = append(m.entries, &modelEntry{id: code + " default", airport: code, minutes: 15 * rng.Int63n(5)})
-		for range rng.Intn(8) {
-			exception := m.addEntry(rng, airport)
-			for slices.ContainsFunc(order, exception.names) && rng.Intn(4) == 0 {
-				m.addEntry(rng, airport).cancels = exception.id
-			}
+	}
+	m.airports = shuffled(rng, m.airports)
+	for _, airport := range m.airports {
+		if len(airport.terminals) > 0 {
+			m.addEntries(rng, airport)
 		}
 	}
 	return m
+}
+
+func (m *model) addAirport(rng *rand.Rand, code, country string, terminals int) modelAirport {
+	airport := modelAirport{code: code, country: country}
+	for range terminals {
+		airport.terminals = append(airport.terminals, pick(rng, modelTerminals))
+	}
+	m.airports = append(m.airports, airport)
+	return airport
+}
+
+func (m *model) addEntries(rng *rand.Rand, airport modelAirport) {
+	m.entries = append(m.entries, &modelEntry{id: airport.code + " default", airport: airport.code, minutes: 15 * rng.Int63n(5)})
+	for range rng.Intn(8) {
+		exception := m.addEntry(rng, airport)
+		for slices.ContainsFunc(m.order, exception.names) && rng.Intn(4) == 0 {
+			m.addEntry(rng, airport).cancels = exception.id
+		}
+	}
+}
+
+// drawRoute describes part of a route that can exist, and now and then takes the rest from another.
+func (m *model) drawRoute(rng *rand.Rand, hub modelAirport) modelRoute {
+	if !m.hasRoutes {
+		return modelRoute{}
+	}
+	route := pick(rng, m.routes(hub))
+	if other := pick(rng, m.routes(hub)); rng.Intn(10) == 0 {
+		route.country, route.status = pick(rng, []string{route.country, other.country}), other.status
+	}
+	cell := func(value string) string { return maybe(rng, 30, strings.TrimPrefix(value, unlisted)) }
+	return modelRoute{cell(route.airport), cell(route.country), cell(route.status)}
 }
 
 func (m *model) addEntry(rng *rand.Rand, airport modelAirport) *modelEntry {
@@ -69,6 +116,7 @@ func (m *model) addEntry(rng *rand.Rand, airport modelAirport) *modelEntry {
 	drawSide := func() modelFlight {
 		return modelFlight{
 			maybe(rng, 30, pick(rng, modelCarriers[:2])), maybe(rng, 30, pick(rng, airport.terminals)), drawRange(m.numberBlocks),
+			m.drawRoute(rng, airport),
 		}
 	}
 	entry := &modelEntry{
@@ -89,6 +137,9 @@ func (m *model) drawQuestion(rng *rand.Rand) Connection {
 	case 1:
 		airport.terminals = modelTerminals
 	}
+	if len(airport.terminals) == 0 {
+		airport.terminals = modelTerminals
+	}
 	known := pick(rng, []int{30, 70, 100})
 	drawEnd := func(blocks []span) int {
 		block := pick(rng, blocks)
@@ -100,20 +151,32 @@ func (m *model) drawQuestion(rng *rand.Rand) Connection {
 			maybe(rng, known, pick(rng, airport.terminals)),
 		}
 	}
+	drawFarEnd := func() string {
+		if !m.hasRoutes {
+			return ""
+		} else if rng.Intn(20) == 0 {
+			return pick(rng, modelAirports)
+		}
+		return maybe(rng, known, strings.TrimPrefix(pick(rng, m.routes(airport)).airport, unlisted))
+	}
 	return Connection{
 		Airport: airport.code, Inbound: drawSide(), Outbound: drawSide(),
-		Date: maybe(rng, known, dateOfNumber(drawEnd(m.dateBlocks))),
+		Date:   maybe(rng, known, dateOfNumber(drawEnd(m.dateBlocks))),
+		Origin: drawFarEnd(), Destination: drawFarEnd(),
 	}
 }
 
 func (m *model) tables(rng *rand.Rand) (airportsCSV, entriesCSV string) {
-	airportRows := [][]string{{"airport", "terminals", "note"}}
+	airportRows := [][]string{{"airport", "country", "terminals", "note"}}
 	for _, airport := range m.airports {
-		airportRows = append(airportRows, []string{airport.code, strings.Join(airport.terminals, " "), maybe(rng, 30, "a, b")})
+		airportRows = append(airportRows, []string{
+			airport.code, airport.country, strings.Join(airport.terminals, " "), maybe(rng, 30, "a, b"),
+		})
 	}
 	entryRows := [][]string{{
 		"id", "airport", "minutes", "cancels", "inbound_carrier", "outbound_carrier", "inbound_terminal",
 		"outbound_terminal", "inbound_flight", "outbound_flight", "first_date", "last_date", "note",
+		"origin", "origin_country", "inbound_status", "destination", "destination_country", "outbound_status",
 	}}
 	for _, e := range shuffled(rng, m.entries) {
 		minutes := ""
@@ -121,10 +184,12 @@ func (m *model) tables(rng *rand.Rand) (airportsCSV, entriesCSV string) {
 			minutes = fmt.Sprint(e.minutes)
 		}
 		first, last := dateCells(e.dates)
+		from, to := e.inbound.route, e.outbound.route
 		entryRows = append(entryRows, []string{
 			e.id, e.airport, minutes, e.cancels, e.inbound.carrier, e.outbound.carrier, e.inbound.terminal,
 			e.outbound.terminal, flightCell(e.inbound.numbers), flightCell(e.outbound.numbers), first, last,
 			maybe(rng, 10, "two\nlines"),
+			from.airport, from.country, from.status, to.airport, to.country, to.status,
 		})
 	}
 	return writeCSV(rng, airportRows), writeCSV(rng, entryRows)

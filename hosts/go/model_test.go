@@ -20,9 +20,24 @@ type span struct{ first, last int }
 
 func (s span) allows(n int) bool { return s == span{} || s.first <= n && n <= s.last }
 
+// A modelRoute is a flight's far end, or the conditions on one.
+type modelRoute struct{ airport, country, status string }
+
+func (m modelRoute) matches(route modelRoute) bool {
+	return (m.airport == "" || m.airport == route.airport) && (m.country == "" || m.country == route.country) &&
+		(m.status == "" || m.status == route.status)
+}
+
+// A trip is a connection with every detail known.
+type trip struct {
+	Connection
+	from, to modelRoute
+}
+
 type modelFlight struct {
 	carrier, terminal string
 	numbers           span
+	route             modelRoute
 }
 
 func (m modelFlight) matches(flight Flight) bool {
@@ -37,8 +52,9 @@ type modelEntry struct {
 	dates                span // as numbers such as 20270701
 }
 
-func (e *modelEntry) matches(c Connection) bool {
+func (e *modelEntry) matches(c trip) bool {
 	return e.airport == c.Airport && e.inbound.matches(c.Inbound) && e.outbound.matches(c.Outbound) &&
+		e.inbound.route.matches(c.from) && e.outbound.route.matches(c.to) &&
 		e.dates.allows(c.Date.Year*10000+int(c.Date.Month)*100+c.Date.Day)
 }
 
@@ -48,18 +64,22 @@ func (e *modelEntry) names(field Field) bool {
 		InboundTerminal: e.inbound.terminal != "", OutboundTerminal: e.outbound.terminal != "",
 		InboundFlight: e.inbound.numbers != span{}, OutboundFlight: e.outbound.numbers != span{},
 		ArrivalDate: e.dates != span{},
+		Origin:      e.inbound.route.airport != "", Destination: e.outbound.route.airport != "",
+		OriginCountry: e.inbound.route.country != "", DestinationCountry: e.outbound.route.country != "",
+		InboundStatus: e.inbound.route.status != "", OutboundStatus: e.outbound.route.status != "",
 	}[field]
 }
 
 type modelAirport struct {
-	code      string
-	terminals []string
+	code, country string
+	terminals     []string
 }
 
 type model struct {
-	order    []Field
-	airports []modelAirport
-	entries  []*modelEntry
+	order     []Field
+	airports  []modelAirport
+	entries   []*modelEntry
+	hasRoutes bool
 
 	// Every range is made of whole blocks, so one value can stand for the rest of its block.
 	numberBlocks, dateBlocks []span
@@ -68,7 +88,7 @@ type model struct {
 // Entries never name the last of these, so it stands for all other carriers.
 var modelCarriers = []string{"QX", "7Q", "Q"}
 
-func (m *model) inForce(c Connection) (found []*modelEntry) {
+func (m *model) inForce(c trip) (found []*modelEntry) {
 	for _, entry := range m.entries {
 		cancelsIt := func(other *modelEntry) bool { return other.cancels == entry.id && other.matches(c) }
 		if entry.cancels == "" && entry.matches(c) && !slices.ContainsFunc(m.entries, cancelsIt) {
@@ -98,12 +118,53 @@ func choices[T comparable](known T, all []T) []T {
 	return []T{known}
 }
 
-func (m *model) completions(airport modelAirport, c Connection) (found []Connection) {
+const unlisted = "(one that isn't listed)"
+
+// routes returns each other airport, and an unlisted one in each country and in an unlisted country.
+func (m *model) routes(hub modelAirport) (found []modelRoute) {
+	add := func(airport, country string) {
+		route := modelRoute{airport, country, "international"}
+		if hub.country == "" {
+			route = modelRoute{airport: airport}
+		} else if country == hub.country {
+			route.status = "domestic"
+		}
+		if airport != hub.code && !slices.Contains(found, route) {
+			found = append(found, route)
+		}
+	}
+	add(unlisted, unlisted)
+	if m.hasRoutes {
+		for _, airport := range m.airports {
+			add(airport.code, airport.country)
+			add(unlisted, airport.country)
+		}
+	}
+	return found
+}
+
+func (m *model) completions(airport modelAirport, c Connection) (found []trip) {
+	routes, connections := m.routes(airport), m.completionsButRoutes(airport, c)
+	for _, from := range routes {
+		for _, to := range routes {
+			if (modelRoute{airport: c.Origin}).matches(from) && (modelRoute{airport: c.Destination}).matches(to) {
+				for _, connection := range connections {
+					found = append(found, trip{connection, from, to})
+				}
+			}
+		}
+	}
+	return found
+}
+
+func (m *model) completionsButRoutes(airport modelAirport, c Connection) (found []Connection) {
 	var numbers []int
 	var dates []Date
-	for at := range m.numberBlocks {
-		numbers = append(numbers, m.numberBlocks[at].first)
-		dates = append(dates, dateOfNumber(m.dateBlocks[at].first))
+	for _, block := range m.numberBlocks {
+		numbers = append(numbers, block.first)
+	}
+	for _, block := range m.dateBlocks {
+		dates = append(dates, dateOfNumber(block.first))
 	}
 	flights := func(known Flight) (all []Flight) {
 		for _, carrier := range choices(known.Carrier, modelCarriers) {
@@ -132,8 +193,11 @@ func (m *model) refusal() error {
 	for _, airport := range m.airports {
 		world := m.completions(airport, Connection{})
 		for _, entry := range m.entries {
+			if entry.airport == airport.code && !slices.ContainsFunc(world, entry.matches) {
+				return ErrBadData
+			}
 			for _, target := range m.entries {
-				matchesBoth := func(c Connection) bool { return entry.matches(c) && target.matches(c) }
+				matchesBoth := func(c trip) bool { return entry.matches(c) && target.matches(c) }
 				if entry.airport == airport.code && entry.cancels == target.id && !slices.ContainsFunc(world, matchesBoth) {
 					return ErrBadData
 				}
@@ -179,9 +243,19 @@ func (m *model) expectAgreement(t *testing.T, book *Book, c Connection) string {
 	if at < 0 {
 		return expectRefusal(ErrUnknownAirport)
 	}
+	if len(m.airports[at].terminals) == 0 {
+		return expectRefusal(ErrBadRoute)
+	}
 	for _, terminal := range []string{c.Inbound.Terminal, c.Outbound.Terminal} {
 		if terminal != "" && !slices.Contains(m.airports[at].terminals, terminal) {
 			return expectRefusal(ErrUnknownTerminal)
+		}
+	}
+	for _, end := range []string{c.Origin, c.Destination} {
+		if end == c.Airport {
+			return expectRefusal(ErrBadRoute)
+		} else if end != "" && !slices.ContainsFunc(m.airports, func(each modelAirport) bool { return each.code == end }) {
+			return expectRefusal(ErrUnknownAirport)
 		}
 	}
 
@@ -214,7 +288,7 @@ func (m *model) expectAgreement(t *testing.T, book *Book, c Connection) string {
 var tieMessage = regexp.MustCompile(`entries (.+) and (.+) are equally important, and disagree about (.+)`)
 
 // readExample reads the details in a tie's error, such as "inbound_terminal 3, date 2027-03-10".
-func readExample(example string) Connection {
+func readExample(example string) trip {
 	details := map[string]string{}
 	for _, detail := range strings.Split(example, ", ") {
 		name, value, _ := strings.Cut(detail, " ")
@@ -227,10 +301,15 @@ func readExample(example string) Connection {
 	flight := func(side string) Flight {
 		return Flight{details[side+"_carrier"], number(side + "_flight"), details[side+"_terminal"]}
 	}
-	return Connection{Inbound: flight("inbound"), Outbound: flight("outbound"), Date: dateOfNumber(number("date"))}
+	return trip{
+		Connection{Inbound: flight("inbound"), Outbound: flight("outbound"), Date: dateOfNumber(number("date"))},
+		modelRoute{details["origin"], details["origin_country"], details["inbound_status"]},
+		modelRoute{details["destination"], details["destination_country"], details["outbound_status"]},
+	}
 }
 
-// isTrueTie says whether the entries in an error tie and disagree about every connection that fits its example.
+// isTrueTie says whether the entries in an error tie and disagree about every connection that fits its example,
+// and such a connection can exist.
 func (m *model) isTrueTie(message string) bool {
 	parts := tieMessage.FindStringSubmatch(message)
 	entry := func(id string) *modelEntry {
@@ -238,19 +317,29 @@ func (m *model) isTrueTie(message string) bool {
 	}
 	a, b := entry(parts[1]), entry(parts[2])
 	at := slices.IndexFunc(m.airports, func(each modelAirport) bool { return each.code == a.airport })
-	for _, connection := range m.completions(m.airports[at], readExample(parts[3])) {
+	example := readExample(parts[3])
+	fitting := slices.DeleteFunc(m.completions(m.airports[at], example.Connection), func(each trip) bool {
+		return !example.from.matches(each.from) || !example.to.matches(each.to)
+	})
+	for _, connection := range fitting {
 		if found := m.inForce(connection); !slices.Contains(found, a) || !slices.Contains(found, b) {
 			return false
 		}
 	}
-	return a.minutes != b.minutes && m.precedence(a, b) == 0
+	return len(fitting) > 0 && a.minutes != b.minutes && m.precedence(a, b) == 0
 }
 
-func TestRandomBooksAgreeWithTheModel(t *testing.T) {
+func TestRandomBooksAgreeWithTheModel(t *testing.T) { compareRandomBooks(t, drawModel) }
+
+func TestRandomBooksWithRoutesAgreeWithTheModel(t *testing.T) {
+	compareRandomBooks(t, drawModelWithRoutes, "bad route")
+}
+
+func compareRandomBooks(t *testing.T, draw func(*rand.Rand) *model, moreKinds ...string) {
 	seen := map[string]int{}
 	for seed := range int64(400) {
 		rng := rand.New(rand.NewSource(seed))
-		m := drawModel(rng)
+		m := draw(rng)
 		airportsCSV, entriesCSV := m.tables(rng)
 		book, err := Load(m.order, []byte(airportsCSV), []byte(entriesCSV))
 		if want := m.refusal(); !errors.Is(err, want) {
@@ -273,7 +362,7 @@ func TestRandomBooksAgreeWithTheModel(t *testing.T) {
 
 	// The comparison would show little if what's drawn were nearly all of one kind.
 	t.Log(seen)
-	for _, kind := range []string{"bad data", "conflicting tie", "unknown airport", "unknown terminal", "exact", "bounds"} {
+	for _, kind := range append(moreKinds, "bad data", "conflicting tie", "unknown airport", "unknown terminal", "exact", "bounds") {
 		if seen[kind] < 40 {
 			t.Errorf("only %d of the outcomes were %q", seen[kind], kind)
 		}
