@@ -4,7 +4,7 @@
 // list. Each node begins a run of nodes and holds a hull around them all, so a search skips the
 // whole run if it misses the hull.
 
-import ./regions { Region }
+import ./regions { Axis, Region }
 
 type Node { position: Size, hull: Region, run_end: Size }
 
@@ -27,9 +27,16 @@ pub fn Index.new(take items: List<Region>) -> Index {
   Index { items, nodes }
 }
 
+// The routes' axes come first. Behind ranges of flights or dates, which can all differ, they would
+// never bring one route's regions together.
+const sort_order: [Axis; regions.axis_count] = [7, 8, 0, 1, 2, 3, 4, 5, 6]
+
 fn sort_key(region: Region) -> [(Int, Int); regions.axis_count] {
   var key = [(0, 0); regions.axis_count]
-  for axis, span in region.spans { key[axis] = (span.first, span.last) }
+  for at, axis in sort_order {
+    key[at] = (region.spans[axis].first, region.spans[axis].last)
+  }
+
   key
 }
 

@@ -73,24 +73,19 @@ func timedLoad(t *testing.T, entries []byte) *Book {
 	return book
 }
 
-func TestAHubWithAHundredThousandEntries(t *testing.T) {
-	book := timedLoad(t, hubEntries(100_000))
+type lookups struct {
+	name   string
+	rounds int
+	forget func(*Connection)
+}
+
+// timeLookups also checks that forgetting some details gives bounds around the exact answer.
+func timeLookups(t *testing.T, book *Book, draw func(*rand.Rand) Connection, kinds []lookups) {
 	rng := rand.New(rand.NewSource(2))
-	for _, each := range []struct {
-		name   string
-		rounds int
-		forget func(*Connection)
-	}{
-		{"nothing", 2000, func(c *Connection) {}},
-		{"terminals", 2000, func(c *Connection) { c.Inbound.Terminal, c.Outbound.Terminal = "", "" }},
-		{"all but carriers", 100, func(c *Connection) {
-			*c = Connection{Airport: "HUB", Inbound: Flight{Carrier: c.Inbound.Carrier}, Outbound: Flight{Carrier: c.Outbound.Carrier}}
-		}},
-		{"everything", 1, func(c *Connection) { *c = Connection{Airport: "HUB"} }},
-	} {
+	for _, each := range kinds {
 		var spent time.Duration
 		for range each.rounds {
-			connection := drawConnection(rng)
+			connection := draw(rng)
 			known, err := book.Requirement(connection)
 			if err != nil || !known.Exact {
 				t.Fatalf("%v: got %v, %v", connection, known, err)
@@ -105,6 +100,18 @@ func TestAHubWithAHundredThousandEntries(t *testing.T) {
 		}
 		t.Logf("%s missing: %v a call", each.name, spent/time.Duration(each.rounds))
 	}
+}
+
+func TestAHubWithAHundredThousandEntries(t *testing.T) {
+	book := timedLoad(t, hubEntries(100_000))
+	timeLookups(t, book, drawConnection, []lookups{
+		{"nothing", 2000, func(c *Connection) {}},
+		{"terminals", 2000, func(c *Connection) { c.Inbound.Terminal, c.Outbound.Terminal = "", "" }},
+		{"all but carriers", 100, func(c *Connection) {
+			*c = Connection{Airport: "HUB", Inbound: Flight{Carrier: c.Inbound.Carrier}, Outbound: Flight{Carrier: c.Outbound.Carrier}}
+		}},
+		{"everything", 1, func(c *Connection) { *c = Connection{Airport: "HUB"} }},
+	})
 }
 
 // Ruling out the default takes every one of the exceptions, and ruling out a tie takes every one of
@@ -123,5 +130,96 @@ func TestAnEntryForEveryFlightNumber(t *testing.T) {
 	t.Logf("everything missing: %v", time.Since(start))
 	if want := (Requirement{Ruling{"e0001", 30}, Ruling{"e9999", 39}, false}); err != nil || got != want {
 		t.Errorf("got %v, %v, want %v", got, err, want)
+	}
+}
+
+// The hub is one of 4,000 airports, 20 in each of 200 countries.
+func worldAirports() string {
+	var table strings.Builder
+	table.WriteString("airport,country,terminals\n")
+	for n := range 3999 {
+		fmt.Fprintf(&table, "A%d,N%d,\n", n, n%200)
+	}
+	return table.String() + "HUB,N199,1 2 3 4 5 6\n"
+}
+
+// A mix says what percent of a hub's entries name each kind of field.
+type mix struct{ airport, country, status, carrier, terminal, flights, dates int }
+
+// routedEntries has ranges that overlap freely. Entries that name the same fields have the same
+// minutes, so no tie is a conflict.
+func routedEntries(count int, percent mix) string {
+	rng := rand.New(rand.NewSource(1))
+	drawSide := func() []string {
+		flight, n, status := drawFlight(rng), rng.Intn(3999), "international"
+		if n%200 == 199 {
+			status = "domestic"
+		}
+		return []string{
+			maybe(rng, percent.airport, fmt.Sprint("A", n)), maybe(rng, percent.country, fmt.Sprint("N", n%200)),
+			maybe(rng, percent.status, status), maybe(rng, percent.carrier, flight.Carrier),
+			maybe(rng, percent.terminal, flight.Terminal),
+			maybe(rng, percent.flights, fmt.Sprintf("%d-%d", 1+rng.Intn(flight.Number), flight.Number)),
+		}
+	}
+
+	var table strings.Builder
+	table.WriteString("id,airport,minutes,cancels," +
+		"origin,origin_country,inbound_status,inbound_carrier,inbound_terminal,inbound_flight," +
+		"destination,destination_country,outbound_status,outbound_carrier,outbound_terminal,outbound_flight,first_date\n" +
+		"default,HUB,200,,,,,,,,,,,,,,\n")
+	seen, minutes := map[string]bool{",,,,,,,,,,,,": true}, map[[13]bool]int{}
+	for len(seen) < count {
+		start := time.Date(2027, time.January, 1+rng.Intn(365), 0, 0, 0, 0, time.UTC).Format(time.DateOnly)
+		cells := append(append(drawSide(), drawSide()...), maybe(rng, percent.dates, start))
+		conditions := strings.Join(cells, ",")
+		if seen[conditions] {
+			continue
+		}
+		seen[conditions] = true
+		var named [13]bool
+		for at, cell := range cells {
+			named[at] = cell != ""
+		}
+		if minutes[named] == 0 {
+			minutes[named] = 20 + rng.Intn(160)
+		}
+		fmt.Fprintf(&table, "e%d,HUB,%d,,%s\n", len(seen), minutes[named], conditions)
+		if len(seen)%10 == 0 {
+			fmt.Fprintf(&table, "c%d,HUB,,e%d,,,,,,,,,,,,,2027-07-01\n", len(seen), len(seen))
+		}
+	}
+	return table.String()
+}
+
+func TestAHubWithAHundredThousandEntriesForRoutes(t *testing.T) {
+	for name, percent := range map[string]mix{
+		"no routes":           {carrier: 90, terminal: 40, flights: 30, dates: 20},
+		"few routes":          {5, 5, 10, 90, 40, 30, 20},
+		"every field":         {40, 30, 30, 70, 40, 30, 20},
+		"mostly routes":       {60, 50, 30, 5, 30, 2, 2},
+		"statuses":            {status: 70, carrier: 95, terminal: 40},
+		"countries":           {country: 90, status: 30, terminal: 70},
+		"airports and ranges": {airport: 100, flights: 100, dates: 100},
+	} {
+		t.Run(name, func(t *testing.T) {
+			tables := source{routed.order, worldAirports(), routedEntries(100_000, percent)}
+			start := time.Now()
+			book := tables.load(t)
+			t.Logf("loading: %v", time.Since(start))
+
+			draw := func(rng *rand.Rand) Connection {
+				c := drawConnection(rng)
+				c.Origin, c.Destination = fmt.Sprint("A", rng.Intn(3999)), fmt.Sprint("A", rng.Intn(3999))
+				return c
+			}
+			timeLookups(t, book, draw, []lookups{
+				{"terminals", 1000, func(c *Connection) { c.Inbound.Terminal, c.Outbound.Terminal = "", "" }},
+				{"the route", 10, func(c *Connection) { c.Origin, c.Destination = "", "" }},
+				{"all but the route", 1, func(c *Connection) {
+					*c = Connection{Airport: "HUB", Origin: c.Origin, Destination: c.Destination}
+				}},
+			})
+		})
 	}
 }
