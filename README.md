@@ -8,14 +8,16 @@ You need Stet, Go and a C compiler.
     stet release connections.stet --lib c -o hosts/go/lib
     go run -C hosts/go ./booking
 
-That runs [a small caller](hosts/go/booking/main.go) on two made-up airports:
+That runs [a small caller](hosts/go/booking/main.go) on some made-up airports. Passengers from abroad go through passport control, unless they cleared it before boarding at ZZP:
 
-    ARRIVES  FROM      TO        LAYOVER  VERDICT    NEEDS
-    Jun 30   QX101 T1  QX202 T2  35       approved   35 (qx-express)
-    Jul 1    QX103 T1  QX204 T2  35       too short  60 (zza-default)
-    Jun 30   QX810 T1  QX206 T2  70       too short  75 (qx-long-haul)
-    Jun 30   ZB310 T1  QX206 T?  70       depends    60 (zza-default) to 90 (bus-to-3)
-    Jun 30   ZB310 T1  QX208 T?  90       approved   60 (zza-default) to 90 (bus-to-3)
+    ARRIVES  FROM          TO            LAYOVER  VERDICT    NEEDS
+    Jun 30   ZZB QX101 T1  ZZC QX202 T2  35       approved   35 (qx-express)
+    Jul 1    ZZB QX103 T1  ZZC QX204 T2  35       too short  60 (zza-default)
+    Jun 30   ZZQ QX810 T1  ZZC QX206 T2  70       too short  100 (passports)
+    Jun 30   ZZP QX820 T1  ZZC QX206 T2  70       approved   35 (qx-express)
+    Jun 30   ??? QX830 T1  ZZC QX206 T2  70       depends    35 (qx-express) to 100 (passports)
+    Jun 30   ZZB ZB310 T1  ZZC QX206 T?  70       depends    60 (zza-default) to 90 (bus-to-3)
+    Jun 30   ZZB ZB310 T1  ZZC QX208 T?  90       approved   60 (zza-default) to 90 (bus-to-3)
 
 `test/hosts.sh` builds the library and runs the Go tests.
 

@@ -2,6 +2,7 @@
 package main
 
 import (
+	"cmp"
 	_ "embed"
 	"fmt"
 	"io"
@@ -20,6 +21,7 @@ var airports []byte
 var entries []byte
 
 var importance = []connections.Field{
+	connections.Origin, connections.InboundStatus,
 	connections.InboundFlight, connections.OutboundFlight,
 	connections.InboundCarrier, connections.OutboundCarrier,
 	connections.InboundTerminal, connections.OutboundTerminal,
@@ -28,9 +30,9 @@ var importance = []connections.Field{
 
 // An itinerary is what the site's own flight search finds. Its times are in the airport's zone.
 type itinerary struct {
-	airport           string
-	inbound, outbound connections.Flight
-	arrives, departs  time.Time
+	origin, airport, destination string
+	inbound, outbound            connections.Flight
+	arrives, departs             time.Time
 }
 
 func search() []itinerary {
@@ -41,11 +43,13 @@ func search() []itinerary {
 		return connections.Flight{Carrier: carrier, Number: number, Terminal: terminal}
 	}
 	return []itinerary{
-		{"ZZA", flight("QX", 101, "1"), flight("QX", 202, "2"), june, june.Add(35 * time.Minute)},
-		{"ZZA", flight("QX", 103, "1"), flight("QX", 204, "2"), july, july.Add(35 * time.Minute)},
-		{"ZZA", flight("QX", 810, "1"), flight("QX", 206, "2"), june, june.Add(70 * time.Minute)},
-		{"ZZA", flight("ZB", 310, "1"), flight("QX", 206, ""), june, june.Add(70 * time.Minute)},
-		{"ZZA", flight("ZB", 310, "1"), flight("QX", 208, ""), june, june.Add(90 * time.Minute)},
+		{"ZZB", "ZZA", "ZZC", flight("QX", 101, "1"), flight("QX", 202, "2"), june, june.Add(35 * time.Minute)},
+		{"ZZB", "ZZA", "ZZC", flight("QX", 103, "1"), flight("QX", 204, "2"), july, july.Add(35 * time.Minute)},
+		{"ZZQ", "ZZA", "ZZC", flight("QX", 810, "1"), flight("QX", 206, "2"), june, june.Add(70 * time.Minute)},
+		{"ZZP", "ZZA", "ZZC", flight("QX", 820, "1"), flight("QX", 206, "2"), june, june.Add(70 * time.Minute)},
+		{"", "ZZA", "ZZC", flight("QX", 830, "1"), flight("QX", 206, "2"), june, june.Add(70 * time.Minute)},
+		{"ZZB", "ZZA", "ZZC", flight("ZB", 310, "1"), flight("QX", 206, ""), june, june.Add(70 * time.Minute)},
+		{"ZZB", "ZZA", "ZZC", flight("ZB", 310, "1"), flight("QX", 208, ""), june, june.Add(90 * time.Minute)},
 	}
 }
 
@@ -61,26 +65,24 @@ func run(out io.Writer) error {
 	for _, trip := range search() {
 		layover := trip.departs.Sub(trip.arrives)
 		decision, err := book.Check(connections.Connection{
-			Airport:  trip.airport,
-			Inbound:  trip.inbound,
-			Outbound: trip.outbound,
-			Date:     connections.DateOf(trip.arrives),
+			Airport:     trip.airport,
+			Inbound:     trip.inbound,
+			Outbound:    trip.outbound,
+			Date:        connections.DateOf(trip.arrives),
+			Origin:      trip.origin,
+			Destination: trip.destination,
 		}, layover)
 		if err != nil {
 			return err
 		}
-		fmt.Fprintf(table, "%s\t%s\t%s\t%.0f\t%s\t%s\n", trip.arrives.Format("Jan 2"), label(trip.inbound),
-			label(trip.outbound), layover.Minutes(), decision.Verdict, needs(decision.Requirement))
+		fmt.Fprintf(table, "%s\t%s\t%s\t%.0f\t%s\t%s\n", trip.arrives.Format("Jan 2"), label(trip.origin, trip.inbound),
+			label(trip.destination, trip.outbound), layover.Minutes(), decision.Verdict, needs(decision.Requirement))
 	}
 	return table.Flush()
 }
 
-func label(flight connections.Flight) string {
-	terminal := flight.Terminal
-	if terminal == "" {
-		terminal = "?"
-	}
-	return fmt.Sprintf("%s%d T%s", flight.Carrier, flight.Number, terminal)
+func label(farEnd string, flight connections.Flight) string {
+	return fmt.Sprintf("%s %s%d T%s", cmp.Or(farEnd, "???"), flight.Carrier, flight.Number, cmp.Or(flight.Terminal, "?"))
 }
 
 func needs(r connections.Requirement) string {
