@@ -13,7 +13,7 @@ import ./meaning {
   have_distinct_ids, hits_target, is_canceled, is_default, is_exception, is_in_force, is_listed,
   is_ranked, precedes, references_hold,
 }
-import ./numbering { Numbering, axis_of }
+import ./numbering { Numbering, a_default_is_allowed, axis_of }
 import ./problems { LoadError }
 
 pub type CompiledAirport {
@@ -58,10 +58,15 @@ pub fn compile(importance: Importance, airports: [Airport], all: [Entry]) -> Com
   var compiled = Map<Code, CompiledAirport>()
   for at, airport in airports {
     invariant every done in airports[..at] {
-      listing_in(compiled, done.code) == source.listing(done.code)
+      if not done.terminals.is_empty() {
+        listing_in(compiled, done.code) == source.listing_of(done)
+      }
     }
 
-    invariant every code, _ in compiled { by_airport.has(code) }
+    invariant every done in airports[..at] { source.is_sound_at(done) }
+    invariant every code, _ in compiled {
+      any done in airports { done.code == code and not done.terminals.is_empty() }
+    }
 
     local = by_airport.get(airport.code) else panic("each airport was given a list")
     if airport.terminals.is_empty() and airport.country is not none {
@@ -174,6 +179,7 @@ fn rules_of(importance: Importance, local: [Entry], numbering: Numbering) -> Lis
     fails LoadError {
   proved require have_distinct_ids(local)
   proved require every entry in local { numbering.knows_carriers(entry.conditions) }
+  proved require every entry in local { is_ranked(importance.fields, entry.conditions) }
   claim if succeeds { are_rules_for(result, importance, local, numbering) }
   claim if succeeds { result.all_distinct(rule => rule.id) }
   claim succeeds == references_hold(local, numbering.hub())
@@ -229,6 +235,7 @@ fn cancellations(local: [Entry], numbering: Numbering) -> Map<Text, List<Region>
       hits_target(done, local, numbering.hub()) and numbering.hub().allows(done.conditions)
     }
 
+    proof a_default_is_allowed(numbering)
     :cancels(target) = entry.effect else continue
     canceled = exceptions.get(target) else fail :not_an_exception(entry.id, target)
 

@@ -33,6 +33,7 @@ pub fn Importance.of(fields: [Field]) -> Importance? {
   }
 
   if not required_fields.all(field => fields.has(field)) { return none }
+  proof pigeonhole_in_range(fields, field => Int(field), 0, Field.all.size)
   Importance { fields: copy fields }
 }
 

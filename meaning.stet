@@ -105,6 +105,7 @@ pub spec fn is_valid_order(order: [Field]) -> Bool {
 }
 
 pub spec fn is_ranked(order: [Field], conditions: Conditions) -> Bool {
+  opaque
   every field: Field {
     if has_condition(conditions, field) { order.has(field) }
   }

@@ -104,8 +104,11 @@ pub fn Numbering.region(self, conditions: Conditions) -> Region fails BadConditi
 
   // Trips only share a point if no entry can tell them apart.
   claim every trip: Trip {
-    if succeeds and @knows_carriers(conditions) and result.has(@point(trip)) {
-      trip.can_exist(@hub()) and trip.matches(conditions)
+    if succeeds
+        and @knows_carriers(conditions)
+        and trip.can_exist(@hub())
+        and result.has(@point(trip)) {
+      trip.matches(conditions)
     }
   }
 
@@ -123,10 +126,26 @@ pub fn Numbering.region(self, conditions: Conditions) -> Region fails BadConditi
     ],
   }
 
+  prove every trip: Trip {
+    if trip.can_exist(@hub()) and trip.matches(conditions) { region.has(@point(trip)) }
+  } by {
+    region_has_matches(self, region, conditions, trip)
+  }
+
+  prove every trip: Trip {
+    if @knows_carriers(conditions) and trip.can_exist(@hub()) and region.has(@point(trip)) {
+      trip.matches(conditions)
+    }
+  } by {
+    region_has_matches(self, region, conditions, trip)
+  }
+
   prove every point: Point {
     if region.has(point) {
-      @is_on_axes(point) and @places(@trip_at(point, conditions), conditions, point)
+      any trip: Trip { @places(trip, conditions, point) }
     }
+  } by {
+    point_is_a_trip(self, region, conditions, point)
   }
 
   region

@@ -15,13 +15,17 @@ part proofs/routes
 import ./atlas { Atlas, Place }
 import ./core/regions { Span }
 import ./entries { Airport, Code, RouteConditions, Status }
-import ./meaning { Hub, Route }
+import ./meaning { Hub, Route, is_listed }
 import ./problems { RouteFault }
 import ./proofs/codes { unused_code }
 
 const unlisted = "(one that isn't listed)"
 
 pub type RouteAxis { atlas: Frozen<Atlas>, home: Span, own: Size, pub readonly hub: ProofOnly<Hub> }
+  claim @hub.listed == @atlas.listed and @atlas.listed.has(@hub.airport)
+  claim @atlas.blocks.get(@hub.airport.country) == @home
+  claim @atlas.numbers.get(@hub.airport.code) == @own
+  claim 0 <= @home.first < @own <= @home.last < @atlas.places.size
 
 pub fn RouteAxis.new(take atlas: Frozen<Atlas>, airport: Airport) -> RouteAxis {
   proved require atlas.listed.has(airport)
@@ -43,26 +47,40 @@ pub spec fn RouteAxis.number(self, route: Route) -> Int {
   @turned(block.first)
 }
 
-pub fn RouteAxis.span(self, conditions: RouteConditions) -> Span fails RouteFault {
-  claim succeeds == @hub.allows_route(conditions)
-
-  // The span has the number of each route that can exist and matches, and no other numbers.
-  claim every route: Route {
-    if succeeds and route.can_exist(@hub) {
-      (result.first <= @number(route) <= result.last) == route.matches(conditions)
+// Whether the span has the number of each route that can exist and matches, and no other numbers.
+pub spec fn RouteAxis.is_span_for(self, span: Span, conditions: RouteConditions) -> Bool {
+  @has(span.first) and @has(span.last) and every route: Route {
+    if route.can_exist(@hub) {
+      (span.first <= @number(route) <= span.last) == route.matches(conditions)
     }
   }
+}
 
-  claim if succeeds { @whole().contains(result) }
+pub fn RouteAxis.span(self, conditions: RouteConditions) -> Span fails RouteFault {
+  claim succeeds == @hub.allows_route(conditions)
+  claim if succeeds { @is_span_for(result, conditions) }
+  claim if conditions.country is none and conditions.status is none {
+    if conditions.airport is some(code) and not is_listed(@hub.listed, code) {
+      fails :unlisted_airport(code)
+    } else if conditions.airport is some(code) and code == @hub.airport.code {
+      fails :own_airport(code)
+    } else {
+      succeeds
+    }
+  }
 
   by_airport = if conditions.airport is some(code) { @airport_span(code) } else { @whole() }
   by_country = if conditions.country is some(code) { @country_span(code) } else { @whole() }
   by_status = if conditions.status is some(status) { @status_span(status) } else { @whole() }
   by_place = by_airport.intersection(by_country) else fail :contradiction
-  by_place.intersection(by_status) else fail :contradiction
+  span = by_place.intersection(by_status) else fail :contradiction
+  prove @route_at(span.first).matches(conditions)
+  span
 }
 
 pub fn RouteAxis.whole(self) -> Span {
+  claim @is_span_for(result, RouteConditions {})
+
   Span { first: @home.first + 1, last: @elsewhere() + @home.first }
 }
 
@@ -99,18 +117,27 @@ fn RouteAxis.turned(self, number: Int) -> Int {
 }
 
 fn RouteAxis.airport_span(self, code: Code) -> Span fails RouteFault {
+  claim if succeeds { @is_span_for(result, RouteConditions { airport: code }) }
+
   number = @atlas.numbers.get(code) else fail :unlisted_airport(code)
   if number == @own { fail :own_airport(code) }
   Span { first: @turned(number), last: @turned(number) }
 }
 
 fn RouteAxis.country_span(self, code: Code) -> Span fails RouteFault {
+  claim if succeeds { @is_span_for(result, RouteConditions { country: code }) }
+
   block = @atlas.blocks.get(code) else fail :unlisted_country(code)
   if block == @home { return @status_span(:domestic) }
+  prove @atlas.places[@home.first].country == @hub.airport.country
+  prove block.last < @home.first or @home.first < block.first
   Span { first: @turned(block.first), last: @turned(block.last) }
 }
 
 fn RouteAxis.status_span(self, status: Status) -> Span fails RouteFault {
+  claim succeeds == (@hub.airport.country is not none)
+  claim if succeeds { @is_span_for(result, RouteConditions { status }) }
+
   if not @has_countries() { fail :no_countries }
 
   match status {

@@ -13,6 +13,7 @@ spec fn numeric_code(n: Int) -> Code {
 pub spec fn unused_code(used: [Code]) -> Code {
   opaque
 
+  require used.size <= 1 << 48
   claim not used.has(result)
 
   tries = range_list(0, used.size + 1)

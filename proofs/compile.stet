@@ -4,12 +4,15 @@ part of compile
 
 spec fn is_region_for(region: Region, entry: Entry, numbering: Numbering) -> Bool {
   (every trip: Trip {
-    region.has(numbering.point(trip))
-      == (trip.can_exist(numbering.hub()) and trip.matches(entry.conditions))
+    if trip.can_exist(numbering.hub()) {
+      region.has(numbering.point(trip)) == trip.matches(entry.conditions)
+    }
   })
     and every point: Point {
       if region.has(point) {
-        any trip: Trip { numbering.point(trip) == point }
+        any trip: Trip {
+          trip.can_exist(numbering.hub()) and numbering.point(trip) == point
+        }
       }
     }
 }
@@ -65,6 +68,7 @@ spec fn is_rule_for(
   rule.id == entry.id
     and entry.effect is :requires(minutes)
     and rule.minutes == minutes
+    and is_ranked(importance.fields, entry.conditions)
     and rule.rank == importance.rank_of(entry.conditions)
     and is_region_for(rule.area.region, entry, numbering)
     and every trip: Trip {

@@ -49,3 +49,62 @@ spec fn Numbering.trip_at(self, point: Point, conditions: Conditions) -> Trip {
     date: Date.from_day_number(point[6]),
   }
 }
+
+pub proof fn a_default_is_allowed(numbering: Numbering) {
+  claim numbering.hub().allows(Conditions {})
+
+  routes.some_route_can_exist(numbering.routes)
+}
+
+spec fn Numbering.has_spans_for(self, region: Region, conditions: Conditions) -> Bool {
+  opaque
+  region.spans[0] == @carrier_span(conditions.inbound.carrier)
+    and region.spans[1] == @carrier_span(conditions.outbound.carrier)
+    and @terminal_span(conditions.inbound.terminal) returns inbound
+    and region.spans[2] == inbound
+    and @terminal_span(conditions.outbound.terminal) returns outbound
+    and region.spans[3] == outbound
+    and region.spans[4] == flight_span(conditions.inbound.numbers else all_flights)
+    and region.spans[5] == flight_span(conditions.outbound.numbers else all_flights)
+    and region.spans[6] == date_span(conditions.dates else all_dates)
+    and @routes.is_span_for(region.spans[7], conditions.inbound.route)
+    and @routes.is_span_for(region.spans[8], conditions.outbound.route)
+}
+
+proof fn region_has_matches(
+  numbering: Numbering,
+  region: Region,
+  conditions: Conditions,
+  trip: Trip,
+) {
+  require numbering.has_spans_for(region, conditions), trip.can_exist(numbering.hub())
+  claim if trip.matches(conditions) { region.has(numbering.point(trip)) }
+  claim if numbering.knows_carriers(conditions) and region.has(numbering.point(trip)) {
+    trip.matches(conditions)
+  }
+
+  point = numbering.point(trip)
+  prove trip.inbound.route.matches(conditions.inbound.route)
+    == (region.spans[7].first <= point[7] <= region.spans[7].last)
+  prove trip.outbound.route.matches(conditions.outbound.route)
+    == (region.spans[8].first <= point[8] <= region.spans[8].last)
+}
+
+proof fn point_is_a_trip(
+  numbering: Numbering,
+  region: Region,
+  conditions: Conditions,
+  point: Point,
+) {
+  require numbering.has_spans_for(region, conditions), region.has(point)
+  claim any trip: Trip { numbering.places(trip, conditions, point) }
+
+  prove numbering.is_on_axes(point)
+
+  found = numbering.trip_at(point, conditions)
+  prove found.can_exist(numbering.hub())
+  prove found.inbound.route.matches(conditions.inbound.route)
+  prove found.outbound.route.matches(conditions.outbound.route)
+  prove found.matches(conditions)
+  prove numbering.point(found) == point
+}

@@ -19,3 +19,9 @@ pub spec fn RouteAxis.route_at(self, number: Int) -> Route {
     status: @status_at(number),
   }
 }
+
+pub proof fn some_route_can_exist(axis: RouteAxis) {
+  claim axis.hub.allows_route(RouteConditions {})
+
+  prove axis.route_at(axis.own).matches(RouteConditions {})
+}
