@@ -1,8 +1,8 @@
 // Laws about several calls, in a passenger's terms. This file is only here for its proofs.
 
 import ./connections { Book }
-import ./entries { Airport, Code, Entry, Field }
-import ./meaning { Listing, Source, Trip, is_in_force, outranks }
+import ./entries { Airport, Code, Entry, Field, RouteConditions }
+import ./meaning { Hub, Listing, Route, Source, Trip, is_in_force, outranks }
 import ./questions { Connection, Flight }
 
 spec fn fills_in_flight(later: Flight, earlier: Flight) -> Bool {
@@ -83,6 +83,56 @@ pub proof fn verdict_is_that_of_every_possibility(
           if connection.could_be(trip, listing) { not is_enough(layover, listing, trip) }
         })
     }
+  }
+}
+
+// Bounds and ties rest only on routes that can exist, and none of those is domestic from abroad, or
+// international from home.
+pub proof fn no_flight_has_the_wrong_status(hub: Hub, far_end: Airport, route: Route) {
+  require hub.listed.has(far_end), far_end.country is not none, hub.airport.country is not none
+  require route.can_exist(hub), route.airport == far_end.code
+  claim (route.status == :domestic) == (far_end.country == hub.airport.country)
+}
+
+// An approval is for every route that can exist, and those include any unlisted airport, in any
+// country.
+pub proof fn unlisted_airports_count(hub: Hub, airport: Code, country: Code) {
+  require hub.listed.has(hub.airport), every listed in hub.listed { listed.code != airport }
+  claim Route { airport, country, status: :domestic }.can_exist(hub)
+    or Route { airport, country, status: :international }.can_exist(hub)
+}
+
+pub proof fn a_misspelled_route_gets_no_time(
+  book: Book,
+  source: Source,
+  connection: Connection,
+  typo: Code,
+  layover: Duration,
+) {
+  require book.is_from(source), every airport in source.airports { airport.code != typo }
+  require connection.origin == typo or connection.destination == typo
+  claim book.check(connection, layover) fails
+}
+
+pub proof fn a_misspelled_entry_never_loads(
+  order: [Field],
+  airports: [Airport],
+  all: [Entry],
+  entry: Entry,
+  route: RouteConditions,
+) {
+  require all.has(entry)
+  require route == entry.conditions.inbound.route or route == entry.conditions.outbound.route
+  require (route.airport is some(typo) and every airport in airports { airport.code != typo })
+    or (route.country is some(typo) and every airport in airports { airport.country != typo })
+  claim Book.new(order, airports, all) fails
+
+  source = Source { order, airports, all }
+  prove every airport in airports {
+    if airport.code == entry.airport { not source.is_sound_at(airport) }
+  } by {
+    prove meaning.entries_at(all, airport.code).has(entry)
+    prove not Hub { airport, listed: airports }.allows(entry.conditions)
   }
 }
 
