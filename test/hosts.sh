@@ -5,7 +5,10 @@ set -eu
 stet build connections.stet --lib c -o hosts/go/lib
 cd hosts/go
 go vet ./...
-GOEXPERIMENT=cgocheck2 go test -race -count=1 ./...
+GOEXPERIMENT=cgocheck2 go test -race -count=1 -skip EntriesForRoutes ./...
+
+# This has one goroutine, and writing its tables is slow under the race detector.
+go test -count=1 -run EntriesForRoutes .
 
 # The caller has to build in a module of its own too, from a vendored copy of the package.
 package=$PWD
