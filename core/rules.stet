@@ -4,6 +4,9 @@ import ./gaps
 import ./index { Index }
 import ./regions { Area, Point, Region }
 
+// Scanning up to this many candidates is faster than searching a large index again.
+const max_scanned_candidates = 2048
+
 // A higher rank wins. The area's holes are where the entry is canceled.
 pub data Rule { id: Text, minutes: Int, rank: Int, area: Area }
 
@@ -40,18 +43,26 @@ pub spec fn RuleSet.governs_some_of(self, at: Int, region: Region) -> Bool {
   any point: Point { region.has(point) and @governs(at, point) }
 }
 
-fn RuleSet.can_govern(self, at: Size, region: Region) -> Bool {
-  proved require at < @rules.size
+// Whether the positions include each rule that comes before `at` and may apply in the region.
+spec fn RuleSet.has_rivals_in(self, positions: [Size], at: Int, region: Region) -> Bool {
+  opaque
+  (every position in positions { position < @rules.size }) and every earlier, rule in @rules {
+    if earlier < at and rule.area.region.meets(region) { positions.has(earlier) }
+  }
+}
+
+fn RuleSet.can_govern(self, at: Size, region: Region, candidates: [Size]) -> Bool {
+  proved require at < @rules.size, @has_rivals_in(candidates, at, region)
   claim result == @governs_some_of(at, region)
 
   own = @rules[at].area.within(region) else return false
-  covers = own.holes.map(hole => Area { region: hole }) + @rivals(at, own.region)
+  covers = own.holes.map(hole => Area { region: hole }) + @rivals(at, own.region, candidates)
   gaps.find_gap(own.region, covers) is not none
 }
 
 // Returns the areas of the rules that come before a position and may apply in the region.
-fn RuleSet.rivals(self, at: Size, region: Region) -> List<Area> {
-  proved require at < @rules.size
+fn RuleSet.rivals(self, at: Size, region: Region, candidates: [Size]) -> List<Area> {
+  proved require at < @rules.size, @has_rivals_in(candidates, at, region)
   claim every area in result {
     any earlier in 0..at { area == @rules[earlier].area }
   }
@@ -60,12 +71,18 @@ fn RuleSet.rivals(self, at: Size, region: Region) -> List<Area> {
     if @rules[earlier].area.region.meets(region) { result.has(@rules[earlier].area) }
   }
 
-  @index.overlapping(region).filter(rival => rival < at).map(rival => @rules[rival].area)
+  found = if candidates.size <= max_scanned_candidates {
+    candidates.filter(rival => rival < at and @rules[rival].area.region.overlaps(region))
+  } else {
+    @index.overlapping(region).filter(rival => rival < at)
+  }
+
+  found.map(rival => @rules[rival].area)
 }
 
 // Returns the positions of the rules that overlap the region, up to the first that fills it.
 fn RuleSet.candidates(self, region: Region) -> List<Size> {
-  claim every at in result { at < @rules.size }
+  claim every at in result { at < @rules.size and @has_rivals_in(result, at, region) }
   claim every at in 0..@rules.size {
     if @governs_some_of(at, region) { result.has(at) }
   }
@@ -97,17 +114,20 @@ pub fn RuleSet.extremes(self, region: Region) -> Extremes? {
 
   var candidates = @candidates(region)
   candidates.sort_by(at => (@rules[at].minutes, at))
+  prove every at in candidates { at < @rules.size and @has_rivals_in(candidates, at, region) }
 
   // Searching from each end usually stops long before every candidate has been tried.
-  first = try candidates.find_where(at => @can_govern(at, region))
+  first = try candidates.find_where(at => @can_govern(at, region, candidates))
   shortest = candidates[first]
+  prove @governs_some_of(shortest, region)
+  prove every earlier in 0..first { not @governs_some_of(candidates[earlier], region) }
   for place in reverse first..candidates.size {
     invariant every later in place..candidates.size {
       candidates[later] == shortest or not @governs_some_of(candidates[later], region)
     }
 
     longest = candidates[place]
-    if longest != shortest and @can_govern(longest, region) {
+    if longest != shortest and @can_govern(longest, region, candidates) {
       return Extremes { shortest, longest }
     }
   }

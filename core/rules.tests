@@ -43,3 +43,11 @@ test "the extremes are those of trying every point" (sketches: [RuleSketch], que
   expect set.rules[found.longest].minutes == governing.map(rule => rule.minutes).max()
   expect (found.shortest == found.longest) == (governing.size == 1)
 }
+
+test "a hidden rule is ruled out, whether the candidates are scanned or the index is searched" {
+  count = max_scanned_candidates + each(-1, 0)
+  strips = List.filled_by(count, x => strip("{x}", 30 + x, 1, (x, x)))
+  set = RuleSet.new(strips + [strip("base", 10, 0, (0, count))])
+  expect set.extreme_ids(rectangle((0, count - 1), (0, 3))) == ("0", "{count - 1}")
+  expect set.extreme_ids(rectangle((0, count), (0, 3))) == ("base", "{count - 1}")
+}

@@ -193,17 +193,21 @@ func routedEntries(count int, percent mix) string {
 }
 
 func TestAHubWithAHundredThousandEntriesForRoutes(t *testing.T) {
-	for name, percent := range map[string]mix{
-		"no routes":           {carrier: 90, terminal: 40, flights: 30, dates: 20},
-		"few routes":          {5, 5, 10, 90, 40, 30, 20},
-		"every field":         {40, 30, 30, 70, 40, 30, 20},
-		"mostly routes":       {60, 50, 30, 5, 30, 2, 2},
-		"statuses":            {status: 70, carrier: 95, terminal: 40},
-		"countries":           {country: 90, status: 30, terminal: 70},
-		"airports and ranges": {airport: 100, flights: 100, dates: 100},
+	for name, each := range map[string]struct {
+		order   []Field
+		percent mix
+	}{
+		"no routes":           {routed.order, mix{carrier: 90, terminal: 40, flights: 30, dates: 20}},
+		"few routes":          {routed.order, mix{5, 5, 10, 90, 40, 30, 20}},
+		"every field":         {routed.order, mix{40, 30, 30, 70, 40, 30, 20}},
+		"mostly routes":       {routed.order, mix{60, 50, 30, 5, 30, 2, 2}},
+		"statuses":            {routed.order, mix{status: 70, carrier: 95, terminal: 40}},
+		"countries":           {routed.order, mix{country: 90, status: 30, terminal: 70}},
+		"airports and ranges": {routed.order, mix{airport: 100, flights: 100, dates: 100}},
+		"terminals first":     {routed.ledBy(OutboundTerminal).ledBy(InboundTerminal).order, mix{60, 50, 30, 5, 30, 2, 2}},
 	} {
 		t.Run(name, func(t *testing.T) {
-			tables := source{routed.order, worldAirports(), routedEntries(100_000, percent)}
+			tables := source{each.order, worldAirports(), routedEntries(100_000, each.percent)}
 			start := time.Now()
 			book := tables.load(t)
 			t.Logf("loading: %v", time.Since(start))
