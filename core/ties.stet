@@ -27,15 +27,15 @@ pub fn find_tie(rules: [Rule]) -> Tie? {
   }
 
   // Each rank gets an index of its own, since a broad rule may overlap most of the other ranks.
-  ranks = Set.of(rules.map(rule => rule.rank)).keys()
-  for at, rank in ranks {
+  by_rank = rules.group_by(rule => rule.rank)
+  for _, peers in by_rank {
     invariant every a in rules {
       every b in rules {
-        if ranks[..at].has(a.rank) { never_conflict(a, b) }
+        if not _rest.has(a.rank) { never_conflict(a, b) }
       }
     }
 
-    if find_tie_among(rules.filter(rule => rule.rank == rank)) is some(tie) { return tie }
+    if find_tie_among(peers) is some(tie) { return tie }
   }
 
   none
