@@ -35,18 +35,23 @@ import (
 	mct "example.com/connections"
 )
 
-const airports = `airport,terminals
-ZZA,1 2 3`
+const airports = `airport,country,terminals
+ZZA,XA,1 2 3
+ZZB,XA,
+ZZP,XB,
+ZZQ,XB,`
 
-const entries = `id,airport,minutes,outbound_terminal
-zza-default,ZZA,60,
-bus-to-3,ZZA,90,3`
+const entries = `id,airport,minutes,outbound_terminal,inbound_status,origin
+zza-default,ZZA,60,,,
+bus-to-3,ZZA,90,3,,
+passports,ZZA,80,,international,
+precleared,ZZA,65,,,ZZP`
 
 func main() {
-	// All seven fields, with the most important first.
+	// The most important field is first.
 	book, err := mct.Load([]mct.Field{
 		mct.InboundFlight, mct.OutboundFlight, mct.InboundCarrier, mct.OutboundCarrier,
-		mct.InboundTerminal, mct.OutboundTerminal, mct.ArrivalDate,
+		mct.InboundTerminal, mct.OutboundTerminal, mct.Origin, mct.InboundStatus, mct.ArrivalDate,
 	}, []byte(airports), []byte(entries))
 	if err != nil {
 		log.Fatal(err)
@@ -54,26 +59,45 @@ func main() {
 	defer book.Close()
 
 	decision, err := book.Check(mct.Connection{
-		Airport:  "ZZA",
-		Inbound:  mct.Flight{Carrier: "ZB", Number: 310, Terminal: "1"},
-		Outbound: mct.Flight{Carrier: "QX", Number: 206}, // Its terminal isn't known yet.
-		Date:     mct.Date{Year: 2027, Month: time.June, Day: 30},
+		Airport:     "ZZA",
+		Origin:      "ZZP",
+		Destination: "ZZB",
+		Inbound:     mct.Flight{Carrier: "ZB", Number: 310, Terminal: "1"},
+		Outbound:    mct.Flight{Carrier: "QX", Number: 206}, // Its terminal isn't known yet.
+		Date:        mct.Date{Year: 2027, Month: time.June, Day: 30},
 	}, 70*time.Minute)
 	if err != nil {
 		log.Fatal(err)
 	}
 
-	// Prints: false {zza-default 60} {bus-to-3 90}
+	// Prints: false {precleared 65} {bus-to-3 90}
 	fmt.Println(decision.Verdict == mct.Approved, decision.Shortest, decision.Longest)
 }
 ```
 
 Sell a connection only if it's `Approved`. `Depends` means that the layover is enough for only some of the possibilities, and `TooShort` for none. `book.Requirement` gives the times without a layover. Any detail but the airport may be left out. Goroutines can share a book.
 
+Give the route, and the library works out the rest. A flight is domestic if its two airports share a country, and otherwise international. A missing origin or destination may be any other airport in the world, listed or not, in any country, listed or not.
+
+**A misspelled carrier isn't an error, and misses its exceptions,** since there's no list of carriers. A question about XQ in place of QX may be approved with too little time, and an entry for XQ never applies to QX.
+
+A question's error says what's at fault, and wraps one of these:
+
+| Error | Cause |
+|-|-|
+| `ErrMalformed` | A detail is malformed, such as origin `zzp`, flight 10000 or February 30 |
+| `ErrUnknownAirport` | The connecting airport, the origin or the destination isn't listed |
+| `ErrUnknownTerminal` | The airport has no such terminal |
+| `ErrBadRoute` | The connecting airport has no terminals, or is also the origin or the destination |
+| `ErrClosed` | The book is closed |
+| `ErrStopped` | The library itself failed |
+
 ## The tables
 Both are CSV in UTF-8, with a header row, and may have a `note` column. Codes are capital letters and digits.
 
-The airports table has the columns `airport` and `terminals`, with spaces between the terminals. The entries table has `id` and `airport`, and whichever of the others it uses:
+The airports table has the columns `airport` and `terminals`, with spaces between the terminals, and may have `country`, which is a code. Either every airport has a country or none has. An airport with a country may have no terminals, and flights then only come from it or go to it. It can have no entries.
+
+The entries table has `id` and `airport`, and whichever of the others it uses:
 
 | Column | What it holds |
 |-|-|
@@ -83,20 +107,26 @@ The airports table has the columns `airport` and `terminals`, with spaces betwee
 | `inbound_terminal`, `outbound_terminal` | One of the airport's terminals |
 | `inbound_flight`, `outbound_flight` | A number from 1 to 9999, or a range such as `100-199` |
 | `first_date`, `last_date` | Dates such as `2027-07-01`, of the inbound flight's local arrival. Either may be empty |
+| `origin`, `destination` | A listed airport other than the entry's own |
+| `origin_country`, `destination_country` | The country of some listed airport |
+| `inbound_status`, `outbound_status` | `domestic` or `international`, in a book with countries |
 
-An empty condition matches anything, and ranges include both ends. Each airport needs a default, which is an entry with minutes and no conditions.
+An empty condition matches anything, and ranges include both ends. Each airport with terminals needs a default, which is an entry with minutes and no conditions. An entry is refused if its conditions contradict each other, such as an origin abroad with the status `domestic`.
 
-Between two entries that match, the most important field that only one of them names decides. If they name the same fields and have different minutes, `Load` fails with `ErrConflictingTie`, their ids and a connection that shows the conflict.
+The order lists the seven fields for carriers, terminals, flights and the date, once each. It may also list `Origin`, `Destination`, `OriginCountry`, `DestinationCountry`, `InboundStatus` and `OutboundStatus`, once each and anywhere. An exception or a cancellation that names a field outside the order is refused. Naming an origin doesn't count as naming its country or status.
+
+Between two entries that match, the most important field that only one of them names decides. If they name the same fields and have different minutes, `Load` fails with `ErrConflictingTie`, their ids and a connection that shows the conflict, with its route where that matters.
 
 ## What's proved
-The proofs run from the airports and entries that were read from the CSV to the answer that's handed to Go. [meaning.stet](meaning.stet) defines which entry governs a fully known connection, and which books are sound, without calling any of the library's functions. Read it as part of the claims: it follows NOTES.md, including the answers to the open questions there.
+The proofs run from the airports and entries that were read from the CSV to the answer that's handed to Go. [meaning.stet](meaning.stet) defines which entry governs a fully known connection, and which books are sound, without calling any of the library's functions. Read it as part of the claims: it follows NOTES.md. A connection or a possibility below is always one that can exist. No flight is domestic from abroad or international from home, and unlisted airports count, in any country.
 
 **Loading**
-- A book loads exactly when it's sound. The order lists each field once. No airport or id is repeated, and no id is blank. Each airport has terminals and a default, and entries name only listed airports and terminals. Each cancellation shares some connection with the exception that it names. No two entries tie and disagree about a connection.
+- A book loads exactly when it's sound. The order has the seven required fields and any that an entry names, and no repeats. No airport or id is repeated, and no id is blank. All the airports have countries, or none has. Each has terminals and a default, or else a country and no entries. Entries name only listed airports, countries and terminals, a status only in a book with countries, and only routes that can exist. Each cancellation shares some connection with the exception that it names. No two entries tie and disagree about a connection.
 - The two entries that a tie's error names really do tie and disagree.
 
 **Answers**
-- A question with a listed airport, and no terminal that the airport lacks, gets an answer. Any other is refused, with the airport or terminal at fault.
+- A question with a malformed detail is refused, and the error names a detail that's malformed. Otherwise each detail is looked up just as it was given.
+- It then gets an answer if its airport is listed and has terminals, any terminal is one of those, and any origin or destination is another listed airport. Any other is refused, with the airport or terminal at fault.
 - With every detail known, the answer is the id and minutes of the entry that governs. That's the most important of the airport's entries that match and aren't canceled there, in whatever order they were listed. Among tied entries, which then agree on the minutes, it's the one whose id sorts first.
 - With details missing, each bound comes from an entry that governs some possibility, and no possibility is outside the bounds. The answer is exact just when one entry governs them all.
 - A layover is approved exactly when it's enough for every possibility, and too short exactly when it's enough for none. Exactly the minimum is enough.
@@ -105,17 +135,17 @@ The proofs run from the airports and entries that were read from the CSV to the 
 Loading a book, from any bytes at all, and answering a question always end, and never panic. That leaves out running out of memory or stack, and sets no limit on the time. All the proofs take Stet's own library on trust.
 
 ## What's only tested
-- Which CSV is accepted and what it's read as, and the Go package. 400 random books of up to three airports are written as CSV, loaded and asked from Go, and compared with a model that tries every kind of connection. Another 1,500 are compared with a model in Stet. Neither model uses meaning.stet, so they also guard against a slip there.
-- Which codes, flight numbers and minutes are well formed, since the claims share those types with the code.
+- Which CSV is accepted and what it's read as, and the Go package. 800 random books of up to four airports, half of them with routes, are written as CSV, loaded and asked from Go, and compared with a model that tries every kind of connection. Another 3,000 are compared with a model in Stet. Neither model uses meaning.stet, so they also guard against a slip there.
+- Which codes, flight numbers, dates and minutes are well formed, since the claims share those types with the code.
 - Sharing a book between goroutines, and closing it while they use it.
-- Which fault a refused book reports, the wording of errors, and the connection that's given as an example of a tie.
+- Which fault a refused book reports, the wording of errors, and the connection that's given as an example of a tie, including its route.
 - That the order of the entries doesn't change which one a bound names, where several with the same minutes could govern.
 - That a book of 100,000 entries fits in the stack and in memory, and that hundreds of cancellations of one exception don't stall a lookup.
 
-Codes, flight numbers and dates are checked on every call. If one is malformed, Go gets `ErrStopped`, and no approval.
-
 ## Speed
-One airport with 100,000 entries loads in 0.4 s. From Go, a lookup there takes about 10 µs, or 40 µs with both terminals unknown, or 0.1 s with nothing known but the airport.
+One airport with 100,000 entries loads in 0.5 s. From Go, a lookup there takes about 10 µs, or 30 µs with both terminals unknown, or 0.15 s with nothing known but the airport.
+
+With 4,000 airports in 200 countries, and 100,000 entries for routes at one hub, loading takes under 1 s. A lookup that lacks only its terminals takes up to 50 µs, or 0.3 ms if the terminals lead the order. Give the route there, since a lookup without its origin or destination can take 50 ms. One without its carriers, flights and date can too.
 
 Some books that were built to be awkward take far longer, and a call can't be interrupted:
 
@@ -123,17 +153,19 @@ Some books that were built to be awkward take far longer, and a call can't be in
 |-|-|-|
 | 4,000 entries for inbound flights, which together hide 4,000 for outbound flights | A lookup with neither flight number | 15 s |
 | 100 overlapping exceptions, with 10 cancellations each | A lookup with only the airport | Up to 10 s |
+| 100,000 entries, many with overlapping ranges of flights and dates | A lookup with only the airport, or little more | Up to 25 s |
 | 16,000 tied entries that all overlap and agree | Loading | 4 s |
 | One exception that's canceled to make room for each of 32,000 others | Loading | 4 s |
 
-In each case, twice the entries take about four times as long, or worse.
+Twice the entries can take four times as long, or worse.
 
 ## Where things are
 | Path | What it has |
 |-|-|
 | connections.stet | The book, and the calls that Go makes |
-| entries.stet, tables.stet, problems.stet | The input, its CSV form, and the errors |
+| entries.stet, tables.stet, questions.stet, problems.stet | The entries, their CSV form, the questions, and the errors |
 | compile.stet, importance.stet, numbering.stet | Checking entries, ranking them and turning them into regions |
+| atlas.stet, routes.stet | Numbering the airports, so that a country or a status is a range of them |
 | core/ | Regions, the index, and the searches for bounds and ties |
 | meaning.stet, proved.stet | What the tables mean, and the laws in a passenger's terms |
 | proofs/ | The lemmas that tie the code to that meaning |
