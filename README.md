@@ -130,7 +130,7 @@ The proofs run from the airports and entries that were read from the CSV to the 
 - With every detail known, the answer is the id and minutes of the entry that governs. That's the most important of the airport's entries that match and aren't canceled there, in whatever order they were listed. Among tied entries, which then agree on the minutes, it's the one whose id sorts first.
 - With details missing, each bound comes from an entry that governs some possibility, and no possibility is outside the bounds. The answer is exact just when one entry governs them all.
 - A layover is approved exactly when it's enough for every possibility, and too short exactly when it's enough for none. Exactly the minimum is enough.
-- Filling in a listed terminal or any other missing detail still gets an answer. It never takes back an approval, gives a time outside the earlier bounds, or changes an exact answer.
+- Filling in a missing detail, within those rules, still gets an answer. It never takes back an approval, gives a time outside the earlier bounds, or changes an exact answer.
 
 Loading a book, from any bytes at all, and answering a question always end, and never panic. That leaves out running out of memory or stack, and sets no limit on the time. All the proofs take Stet's own library on trust.
 

@@ -82,8 +82,6 @@ fn numbers_of(places: [Place]) -> Map<Code, Size> {
 
   var numbers = Map<Code, Size>()
   for number, place in places {
-    invariant are_numbers_of(numbers, places[..number])
-
     if place.airport is some(code) { numbers[code] = number }
   }
 

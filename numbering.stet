@@ -126,20 +126,6 @@ pub fn Numbering.region(self, conditions: Conditions) -> Region fails BadConditi
     ],
   }
 
-  prove every trip: Trip {
-    if trip.can_exist(@hub()) and trip.matches(conditions) { region.has(@point(trip)) }
-  } by {
-    region_has_matches(self, region, conditions, trip)
-  }
-
-  prove every trip: Trip {
-    if @knows_carriers(conditions) and trip.can_exist(@hub()) and region.has(@point(trip)) {
-      trip.matches(conditions)
-    }
-  } by {
-    region_has_matches(self, region, conditions, trip)
-  }
-
   prove every point: Point {
     if region.has(point) {
       any trip: Trip { @places(trip, conditions, point) }

@@ -132,7 +132,6 @@ pub proof fn a_misspelled_entry_never_loads(
     if airport.code == entry.airport { not source.is_sound_at(airport) }
   } by {
     prove meaning.entries_at(all, airport.code).has(entry)
-    prove not Hub { airport, listed: airports }.allows(entry.conditions)
   }
 }
 

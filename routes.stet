@@ -131,6 +131,14 @@ fn RouteAxis.country_span(self, code: Code) -> Span fails RouteFault {
   if block == @home { return @status_span(:domestic) }
   prove @atlas.places[@home.first].country == @hub.airport.country
   prove block.last < @home.first or @home.first < block.first
+  prove every route: Route {
+    if route.can_exist(@hub) {
+      (@turned(block.first) <= @number(route) <= @turned(block.last)) == (route.country == code)
+    }
+  } by {
+    block_has_its_country(self, code, block, route)
+  }
+
   Span { first: @turned(block.first), last: @turned(block.last) }
 }
 

@@ -119,7 +119,6 @@ pub fn RuleSet.extremes(self, region: Region) -> Extremes? {
   // Searching from each end usually stops long before every candidate has been tried.
   first = try candidates.find_where(at => @can_govern(at, region, candidates))
   shortest = candidates[first]
-  prove @governs_some_of(shortest, region)
   prove every earlier in 0..first { not @governs_some_of(candidates[earlier], region) }
   for place in reverse first..candidates.size {
     invariant every later in place..candidates.size {

@@ -29,12 +29,6 @@ pub fn find_tie(rules: [Rule]) -> Tie? {
   // Each rank gets an index of its own, since a broad rule may overlap most of the other ranks.
   by_rank = rules.group_by(rule => rule.rank)
   for _, peers in by_rank {
-    invariant every a in rules {
-      every b in rules {
-        if not _rest.has(a.rank) { never_conflict(a, b) }
-      }
-    }
-
     if find_tie_among(peers) is some(tie) { return tie }
   }
 

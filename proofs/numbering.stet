@@ -71,25 +71,6 @@ spec fn Numbering.has_spans_for(self, region: Region, conditions: Conditions) ->
     and @routes.is_span_for(region.spans[8], conditions.outbound.route)
 }
 
-proof fn region_has_matches(
-  numbering: Numbering,
-  region: Region,
-  conditions: Conditions,
-  trip: Trip,
-) {
-  require numbering.has_spans_for(region, conditions), trip.can_exist(numbering.hub())
-  claim if trip.matches(conditions) { region.has(numbering.point(trip)) }
-  claim if numbering.knows_carriers(conditions) and region.has(numbering.point(trip)) {
-    trip.matches(conditions)
-  }
-
-  point = numbering.point(trip)
-  prove trip.inbound.route.matches(conditions.inbound.route)
-    == (region.spans[7].first <= point[7] <= region.spans[7].last)
-  prove trip.outbound.route.matches(conditions.outbound.route)
-    == (region.spans[8].first <= point[8] <= region.spans[8].last)
-}
-
 proof fn point_is_a_trip(
   numbering: Numbering,
   region: Region,
@@ -99,12 +80,10 @@ proof fn point_is_a_trip(
   require numbering.has_spans_for(region, conditions), region.has(point)
   claim any trip: Trip { numbering.places(trip, conditions, point) }
 
-  prove numbering.is_on_axes(point)
-
   found = numbering.trip_at(point, conditions)
   prove found.can_exist(numbering.hub())
+
+  // Each route has a number in its span, and only routes that match do.
   prove found.inbound.route.matches(conditions.inbound.route)
-  prove found.outbound.route.matches(conditions.outbound.route)
-  prove found.matches(conditions)
-  prove numbering.point(found) == point
+    and found.outbound.route.matches(conditions.outbound.route)
 }

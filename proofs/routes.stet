@@ -25,3 +25,22 @@ pub proof fn some_route_can_exist(axis: RouteAxis) {
 
   prove axis.route_at(axis.own).matches(RouteConditions {})
 }
+
+proof fn block_has_its_country(axis: RouteAxis, code: Code, block: Span, route: Route) {
+  require axis.atlas.blocks.get(code) == block, block != axis.home, route.can_exist(axis.hub)
+  require block.last < axis.home.first or axis.home.first < block.first
+  claim (axis.turned(block.first) <= axis.number(route) <= axis.turned(block.last))
+    == (route.country == code)
+
+  prove axis.hub.airport.country is some(home) and home != code
+
+  if axis.atlas.listed.first_where(each => each.code == route.airport) is some(airport)
+      and axis.atlas.numbers.get(route.airport) is some(number) {
+    prove airport.country == route.country
+    prove axis.atlas.places[number].country == route.country
+    prove (block.first <= number <= block.last) == (route.country == code)
+  } else if axis.atlas.blocks.get(route.country) is some(other) {
+    prove axis.atlas.places[other.first].country == route.country
+    prove axis.atlas.places[axis.own].country == axis.hub.airport.country
+  }
+}
