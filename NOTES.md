@@ -1,21 +1,21 @@
 # Notes
 
 ## Open questions
-None.
+1. What's the verdict when details are missing, and a `never` entry governs only some of the possibilities? The ticket on `never` says that the other three verdicts go by the shortest and longest times, which would approve a long layover that may turn out to be forbidden. Rule 1 outranks that. So for now it's "too short" below the shortest time, and otherwise "depends", however long the layover.
 
 ## Rules that must always hold
-1. No passenger is sold a connection that's too short. With a terminal or another detail unknown, it's approved only if it works for every possibility. With an origin or a destination missing, that's wherever the flights come from and go to.
+1. No passenger is sold a connection that's too short, or that a `never` entry governs, however long the layover. With a terminal or another detail unknown, it's approved only if it works for every possibility. With an origin or a destination missing, that's wherever the flights come from and go to.
 2. Exactly the minimum time is enough.
 3. Of the entries that match, the one that names the more important field governs, in whatever order the entries were listed.
 4. A canceled exception never governs where it's canceled, and still applies everywhere else.
-5. The bounds are honest: no possibility is outside them, and each is the time of a real possibility. They stay exact even where an awkward book makes that slow.
-6. Entries that tie and disagree about some connection are refused at loading, even if a more important entry hides the tie.
+5. The bounds are honest: they come only from entries that have minutes, no possibility that has minutes is outside them, and each is the time of a real possibility. They stay exact even where an awkward book makes that slow.
+6. Entries that tie and disagree about some connection are refused at loading, even if a more important entry hides the tie. `never` agrees only with `never`.
 7. A misspelled airport, terminal, origin, destination or entry's country is an error, and never gets the default time.
-8. No bound and no refused tie rests on an impossible flight, such as a domestic one from abroad.
+8. No bound, no `never` in an answer and no refused tie rests on an impossible flight, such as a domestic one from abroad.
 
 ## Other rules
 - The date that counts is the day on which the inbound flight arrives, in the airport's local time.
-- A cancellation only switches its exception off, wherever the cancellation's own conditions match and whatever the importance of their fields. The next best entry then governs. It never forbids a connection. A default or another cancellation can't be canceled.
+- A cancellation only switches its exception off, wherever the cancellation's own conditions match and whatever the importance of their fields. The next best entry then governs. It doesn't itself forbid a connection, though that next entry may. A default or another cancellation can't be canceled.
 - A narrower range doesn't beat a wider one. Only which fields an entry names counts, so flights 100-199 and flights 150-159 tie. Cancel the wide entry for 150-159 to make room for the narrow one.
 - There's no list of carriers, so any well-formed code is a carrier.
 - A missing origin or destination may be any other airport, listed or not, in any country, listed or not. So every country has unlisted airports, the connecting airport's own included.
@@ -24,8 +24,11 @@ None.
 - A question with several faults is refused for one of them, and a malformed detail comes before any other. An empty connecting airport is malformed.
 - A missing carrier may be any carrier, a missing flight number any from 1 to 9999, and a missing date any day. In Go, the date of a zero `time.Time` is missing.
 - A range of flights with no carrier applies to every carrier's flights.
-- If tied entries agree on the minutes, the one whose id sorts first is reported.
-- An answer is exact only if a single entry can govern. If several can and they have the same minutes, it has equal bounds and isn't exact.
+- If tied entries agree on the minutes, or all say `never`, the one whose id sorts first is reported.
+- A connection is "forbidden" only if `never` entries govern every possibility, and it then has no times. If they govern just some, the answer has the times of the others, and names a `never` entry too.
+- If several `never` entries could govern, the most important is named, and among tied ones the id that sorts first.
+- `never` with no conditions is refused even if its airport has a default with a number.
+- An answer is exact only if a single entry can govern. If several can and they have the same minutes, it has equal bounds and isn't exact. `never` entries count among them.
 - A cancellation is refused if no connection that can exist could match both it and its target.
 - A layover is never rounded up, and one that's negative is too short.
 - An unknown or repeated CSV column is refused, since skipping it would drop a condition. Spaces around a cell's text are ignored, in the header too. As in any strict CSV, nothing may stand outside a cell's quotes.
