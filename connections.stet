@@ -6,7 +6,7 @@ import time { Date }
 import ./atlas { Atlas }
 import ./compile { CompiledAirport }
 import ./core/regions { Point, Region }
-import ./core/rules { Rule }
+import ./core/rules { RuleSet, Timed }
 import ./entries {
   Airport, Code, Conditions, DateRange, Entry, Field, FlightConditions, FlightNumber, FlightRange,
   RouteConditions,
@@ -168,10 +168,11 @@ export fn Book.requirement(self, connection: Connection) -> Requirement fails Lo
   if not @atlas.numbers.has(connection.airport) { fail :unknown_airport(connection.airport) }
   airport = @airports.get(connection.airport) else fail :no_connections(connection.airport)
   region = possibilities(airport, connection)
-  found = airport.set.extremes(region) else panic("a default applies wherever nothing else does")
-  shortest = ruling(airport.set.rules[found.shortest])
+  survey = airport.set.survey(region) else panic("a default applies wherever nothing else does")
+  :timed(found, none) = survey else panic("every entry has minutes")
+  shortest = ruling(airport.set, found.shortest)
   if found.shortest == found.longest { return :exact(shortest) }
-  :between(shortest, ruling(airport.set.rules[found.longest]))
+  :between(shortest, ruling(airport.set, found.longest))
 }
 
 // The layover runs from the inbound flight's arrival to the outbound flight's departure.
@@ -260,4 +261,6 @@ fn known_details(flight: Flight, far_end: Code?) -> FlightConditions {
   }
 }
 
-fn ruling(rule: Rule) -> Ruling { Ruling { entry: rule.id, minutes: rule.minutes } }
+fn ruling(set: RuleSet, timed: Timed) -> Ruling {
+  Ruling { entry: set.rules[timed.at].id, minutes: timed.minutes }
+}

@@ -197,7 +197,7 @@ pub spec fn Listing.minutes(self, trip: Trip) -> Int? {
 }
 
 // Whether the entry that governs the trip has this id, and requires these minutes.
-pub spec fn Listing.says(self, trip: Trip, id: Text, minutes: Int) -> Bool {
+pub spec fn Listing.says(self, trip: Trip, id: Text, minutes: Int?) -> Bool {
   @governing(trip) is some(entry) and entry.id == id and @minutes(trip) == minutes
 }
 

@@ -36,12 +36,12 @@ pub fn drawn_area(sketch: AreaSketch) -> Area {
   Area { region: drawn(sketch.outline), holes: sketch.holes.first_items(2).map(drawn) }
 }
 
-pub data RuleSketch { minutes: Coordinate, rank: Coordinate, area: AreaSketch }
+pub data RuleSketch { minutes: Coordinate?, rank: Coordinate, area: AreaSketch }
 
 pub fn drawn_rules(sketches: [RuleSketch]) -> List<Rule> {
   List.filled_by(sketches.size, at => Rule {
     id: "{at}",
-    minutes: sketches[at].minutes,
+    minutes: sketches[at].minutes.map(minutes => Int(minutes)),
     rank: sketches[at].rank,
     area: drawn_area(sketches[at].area),
   })

@@ -7,8 +7,9 @@ import ./regions { Area, Point, Region }
 // Scanning up to this many candidates is faster than searching a large index again.
 const max_scanned_candidates = 2048
 
-// A higher rank wins. The area's holes are where the entry is canceled.
-pub data Rule { id: Text, minutes: Int, rank: Int, area: Area }
+// A higher rank wins. The area's holes are where the entry is canceled. A rule without minutes is a
+// ban, for which no time is enough.
+pub data Rule { id: Text, minutes: Int?, rank: Int, area: Area }
 
 // The rules are in order of precedence.
 pub type RuleSet { pub readonly rules: List<Rule>, index: Index }
@@ -80,56 +81,116 @@ fn RuleSet.rivals(self, at: Size, region: Region, candidates: [Size]) -> List<Ar
   found.map(rival => @rules[rival].area)
 }
 
+spec fn RuleSet.are_candidates(self, positions: [Size], region: Region) -> Bool {
+  (every at in positions { at < @rules.size and @has_rivals_in(positions, at, region) })
+    and every at in 0..@rules.size {
+      if @governs_some_of(at, region) { positions.has(at) }
+    }
+}
+
 // Returns the positions of the rules that overlap the region, up to the first that fills it.
 fn RuleSet.candidates(self, region: Region) -> List<Size> {
-  claim every at in result { at < @rules.size and @has_rivals_in(result, at, region) }
-  claim every at in 0..@rules.size {
-    if @governs_some_of(at, region) { result.has(at) }
-  }
+  claim @are_candidates(result, region)
 
   nearby = @index.overlapping(region)
   last = nearby.filter(at => @rules[at].area.fills(region)).min() else return nearby
   nearby.filter(at => at <= last)
 }
 
-// The positions of two rules. They're the same only if no other rule can govern.
-pub data Extremes { shortest: Size, longest: Size }
+// A rule's position, and its minutes.
+pub data Timed { at: Size, minutes: Int }
 
-// Finds the rules with the least and the most minutes, of those that govern some of the region.
-// Returns none if no rule does.
-pub fn RuleSet.extremes(self, region: Region) -> Extremes? {
+// These are the same only if no other rule with minutes can govern.
+pub data Extremes { shortest: Timed, longest: Timed }
+
+// What governs a region. Each `ban` is the position of the first ban that governs some of it.
+pub type Survey =
+  | timed(extremes: Extremes, ban: Size?)
+  // Only bans govern.
+  | banned(ban: Size, is_alone: Bool)
+
+// Returns none if no rule governs any of the region.
+pub fn RuleSet.survey(self, region: Region) -> Survey? {
   claim terminates
   claim never panics except ["deep recursion"]
-  claim if result is some(found) {
-    @governs_some_of(found.shortest, region) and @governs_some_of(found.longest, region)
+  claim match result {
+    some(:timed(extremes, ban)) => @are_extremes(extremes, region) and @is_first_ban(ban, 0, region)
+    some(:banned(ban, is_alone)) => @are_extremes(none, region)
+      and @is_first_ban(ban, 0, region)
+      and is_alone == @is_first_ban(none, ban + 1, region)
+    none => @are_extremes(none, region) and @is_first_ban(none, 0, region)
   }
 
-  claim every at, rule in @rules {
-    if @governs_some_of(at, region) {
-      result is some(found)
-        and @rules[found.shortest].minutes <= rule.minutes <= @rules[found.longest].minutes
-        and (found.shortest != found.longest or at == found.shortest)
+  candidates = @candidates(region)
+  ban = @first_ban(0, region, candidates)
+  if @extremes(region, candidates) is some(extremes) { return :timed(extremes, ban) }
+
+  first = try ban
+  :banned(first, @first_ban(first + 1, region, candidates) is none)
+}
+
+// Whether these have the least and the most minutes, of the rules that govern some of the region.
+// They have to be none just if no such rule has minutes.
+pub spec fn RuleSet.are_extremes(self, extremes: Extremes?, region: Region) -> Bool {
+  (if extremes is some(found) {
+    @is_possible(found.shortest, region) and @is_possible(found.longest, region)
+  })
+    and every at, rule in @rules {
+      if @governs_some_of(at, region) and rule.minutes is some(minutes) {
+        extremes is some(found)
+          and found.shortest.minutes <= minutes <= found.longest.minutes
+          and (found.shortest.at != found.longest.at or at == found.shortest.at)
+      }
     }
-  }
+}
 
-  var candidates = @candidates(region)
-  candidates.sort_by(at => (@rules[at].minutes, at))
-  prove every at in candidates { at < @rules.size and @has_rivals_in(candidates, at, region) }
+spec fn RuleSet.is_possible(self, timed: Timed, region: Region) -> Bool {
+  @governs_some_of(timed.at, region) and @rules[timed.at].minutes == timed.minutes
+}
+
+fn RuleSet.extremes(self, region: Region, candidates: [Size]) -> Extremes? {
+  proved require @are_candidates(candidates, region)
+  claim @are_extremes(result, region)
+
+  var timed = candidates.filter_map(at => Timed { at, minutes: try @rules[at].minutes })
+  timed.sort_by(each => (each.minutes, each.at))
 
   // Searching from each end usually stops long before every candidate has been tried.
-  first = try candidates.find_where(at => @can_govern(at, region, candidates))
-  shortest = candidates[first]
-  prove every earlier in 0..first { not @governs_some_of(candidates[earlier], region) }
-  for place in reverse first..candidates.size {
-    invariant every later in place..candidates.size {
-      candidates[later] == shortest or not @governs_some_of(candidates[later], region)
+  first = try timed.find_where(each => @can_govern(each.at, region, candidates))
+  shortest = timed[first]
+  prove every earlier in 0..first { not @governs_some_of(timed[earlier].at, region) }
+  for place in reverse first..timed.size {
+    invariant every later in place..timed.size {
+      timed[later].at == shortest.at or not @governs_some_of(timed[later].at, region)
     }
 
-    longest = candidates[place]
-    if longest != shortest and @can_govern(longest, region, candidates) {
+    longest = timed[place]
+    if longest.at != shortest.at and @can_govern(longest.at, region, candidates) {
       return Extremes { shortest, longest }
     }
   }
 
   Extremes { shortest, longest: shortest }
+}
+
+// Whether this is the first ban from `start` on that governs some of the region. It has to be none
+// just if there's no such ban.
+pub spec fn RuleSet.is_first_ban(self, ban: Size?, start: Int, region: Region) -> Bool {
+  (if ban is some(at) {
+    start <= at and @governs_some_of(at, region) and @rules[at].minutes is none
+  })
+    and every at, rule in @rules {
+      if start <= at and @governs_some_of(at, region) and rule.minutes is none {
+        ban is some(first) and first <= at
+      }
+    }
+}
+
+fn RuleSet.first_ban(self, start: Int, region: Region, candidates: [Size]) -> Size? {
+  proved require @are_candidates(candidates, region)
+  claim @is_first_ban(result, start, region)
+
+  var bans = candidates.filter(at => start <= at and @rules[at].minutes is none)
+  bans.sort()
+  bans.first_where(at => @can_govern(at, region, candidates))
 }

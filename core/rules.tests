@@ -2,13 +2,13 @@ import ./fixtures {
   RuleSketch, Sketch, all_points, drawn, drawn_rules, is_covered, is_inside, rectangle,
 }
 
-fn strip(id: Str, minutes: Int, rank: Int, x: (Int, Int)) -> Rule {
+fn strip(id: Str, minutes: Int?, rank: Int, x: (Int, Int)) -> Rule {
   Rule { id, minutes, rank, area: Area { region: rectangle(x, (0, 3)) } }
 }
 
 fn RuleSet.extreme_ids(self, region: Region) -> (Text, Text)? {
-  found = try @extremes(region)
-  (@rules[found.shortest].id, @rules[found.longest].id)
+  :timed(found, none) = try @survey(region) else return none
+  (@rules[found.shortest.at].id, @rules[found.longest.at].id)
 }
 
 test "a rule that others hide between them isn't a possibility" {
@@ -22,7 +22,26 @@ test "a rule that others hide between them isn't a possibility" {
   expect set.extreme_ids(rectangle((0, 1), (0, 3))) == ("west", "west")
 }
 
-test "the extremes are those of trying every point" (sketches: [RuleSketch], query: Sketch) {
+test "a ban counts only where it governs, and is never an extreme" {
+  set = RuleSet.new([
+    strip("open", 30, 3, (0, 0)),
+    strip("west", none, 2, (0, 1)),
+    strip("east", none, 1, (1, 2)),
+    strip("base", 90, 0, (0, 3)),
+  ])
+  open = Timed { at: 0, minutes: 30 }
+  base = Timed { at: 3, minutes: 90 }
+  expect set.survey(rectangle((0, 0), (0, 3)))
+    == :timed(Extremes { shortest: open, longest: open }, none)
+  expect set.survey(rectangle((0, 2), (0, 3)))
+    == :timed(Extremes { shortest: open, longest: open }, 1)
+  expect set.survey(rectangle((2, 3), (0, 3)))
+    == :timed(Extremes { shortest: base, longest: base }, 2)
+  expect set.survey(rectangle((1, 1), (0, 3))) == :banned(1, true)
+  expect set.survey(rectangle((1, 2), (0, 3))) == :banned(1, false)
+}
+
+test "a survey is that of trying every point" (sketches: [RuleSketch], query: Sketch) {
   rules = drawn_rules(sketches)
   var governing = List<Rule>()
   for point in all_points().filter(point => is_inside(point, drawn(query))) {
@@ -33,15 +52,25 @@ test "the extremes are those of trying every point" (sketches: [RuleSketch], que
   }
 
   set = RuleSet.new(rules)
-  found = set.extremes(drawn(query)) else {
-    expect governing.is_empty()
-    return
-  }
+  times = governing.filter_map(rule => rule.minutes)
+  first_ban =
+    governing.filter(rule => rule.minutes is none).min_by(rule => (-rule.rank, rule.id[..]))?.id
+  match set.survey(drawn(query)) {
+    some(:timed(Extremes { shortest, longest }, ban)) => {
+      for bound in [shortest, longest] {
+        expect governing.has(set.rules[bound.at]) and set.rules[bound.at].minutes == bound.minutes
+      }
 
-  expect governing.has(set.rules[found.shortest]) and governing.has(set.rules[found.longest])
-  expect set.rules[found.shortest].minutes == governing.map(rule => rule.minutes).min()
-  expect set.rules[found.longest].minutes == governing.map(rule => rule.minutes).max()
-  expect (found.shortest == found.longest) == (governing.size == 1)
+      expect shortest.minutes == times.min() and longest.minutes == times.max()
+      expect (shortest == longest) == (times.size == 1)
+      expect ban.map(at => set.rules[at].id) == first_ban
+    }
+    some(:banned(ban, is_alone)) => {
+      expect times.is_empty() and set.rules[ban].id == first_ban
+      expect is_alone == (governing.size == 1)
+    }
+    none => expect governing.is_empty()
+  }
 }
 
 test "a hidden rule is ruled out, whether the candidates are scanned or the index is searched" {

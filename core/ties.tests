@@ -1,8 +1,8 @@
 import ./fixtures { RuleSketch, all_points, drawn_rules, is_covered, rectangle }
 
-fn strip(minutes: Int, x: (Int, Int), holes: [(Int, Int)] = []) -> Rule {
+fn strip(minutes: Int?, x: (Int, Int), holes: [(Int, Int)] = []) -> Rule {
   area = Area { region: rectangle(x, (0, 0)), holes: holes.map(hole => rectangle(hole, (0, 0))) }
-  Rule { id: "{minutes}", minutes, rank: 1, area }
+  Rule { id: "strip", minutes, rank: 1, area }
 }
 
 test "an overlap is a tie until cancellations take up all of it" {
@@ -13,6 +13,11 @@ test "an overlap is a tie until cancellations take up all of it" {
 
 test "rules that agree may overlap" {
   expect find_tie([strip(30, (0, 2)), strip(30, (1, 3))]) is none
+}
+
+test "a ban agrees only with a ban" {
+  expect find_tie([strip(none, (0, 2)), strip(none, (1, 3))]) is none
+  expect find_tie([strip(none, (0, 2)), strip(each(0, 999, Int.max_value()), (1, 3))]) is not none
 }
 
 test "a tie is found exactly when some point has one" (sketches: [RuleSketch]) {

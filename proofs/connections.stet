@@ -9,7 +9,8 @@ spec fn has_same_rulings(airport: CompiledAirport, region: Region, connection: C
   (any at in 0..set.rules.size { set.governs_some_of(at, region) })
     and (every at, rule in set.rules {
       if set.governs_some_of(at, region) {
-        Ruling { entry: rule.id, minutes: rule.minutes }.is_possible(connection, airport.listing)
+        rule.minutes is some(minutes)
+          and Ruling { entry: rule.id, minutes }.is_possible(connection, airport.listing)
       }
     })
     and every trip: Trip {
