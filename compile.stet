@@ -144,7 +144,7 @@ fn compile_airport(
   claim if fails :tie(first, second, _) { listing.has_conflict_between(first, second) }
 
   if airport.terminals.is_empty() { fail :no_terminals(airport.code) }
-  if not local.any(entry => entry.is_default()) { fail :no_default(airport.code) }
+  check_defaults(airport, local)
   check_fields(importance, local)
 
   numbering = Numbering.new(atlas, airport, local.map(entry => entry.conditions))
@@ -161,6 +161,19 @@ fn compile_airport(
   }
 
   CompiledAirport { numbering, set, listing: proof_only(listing) }
+}
+
+fn check_defaults(airport: Airport, local: [Entry]) fails LoadError {
+  claim succeeds == meaning.has_sound_defaults(local)
+  claim never fails :tie(_, _, _)
+
+  // This comes first, so that the error names the entry that was meant as the default.
+  if local.first_where(each => each.effect == :forbids and each.conditions.is_empty())
+      is some(entry) {
+    fail :forbidding_default(entry.id)
+  }
+
+  if not local.any(entry => entry.is_default()) { fail :no_default(airport.code) }
 }
 
 fn check_fields(importance: Importance, local: [Entry]) fails LoadError {
@@ -194,12 +207,17 @@ fn rules_of(importance: Importance, local: [Entry], numbering: Numbering) -> Lis
 
     // No entry has been dropped so far.
     invariant every done in local[..at] {
-      if done.effect is :requires(_) {
+      if done.effect is not :cancels(_) {
         any rule in rules { is_rule_for(rule, done, importance, local, numbering) }
       }
     }
 
-    :requires(minutes) = entry.effect else continue
+    minutes: Int? = match entry.effect {
+      :requires(needed) => needed
+      :forbids => none
+      :cancels(_) => continue
+    }
+
     area = Area { region: region_of(entry, numbering), holes: holes.get(entry.id) else [] }
     rule = Rule { id: entry.id, minutes, rank: importance.rank(entry.conditions), area }
     prove is_rule_for(rule, entry, importance, local, numbering)

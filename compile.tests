@@ -1,7 +1,7 @@
 import ./entries { Conditions, Field, RouteConditions }
 import ./samples {
-  cancellation, coming, default_of, exception, from_carrier, from_flights, from_terminal, going,
-  in_march, world, zza,
+  ban, cancellation, coming, default_of, exception, from_carrier, from_flights, from_terminal,
+  going, in_march, world, zza,
 }
 
 fn load(all: [Entry], airports: [Airport] = [zza], order: [Field] = Field.all) {
@@ -13,6 +13,12 @@ test "an airport is listed once, with terminals and a default" {
   expect load([default_of(60)], [zza, zza]) fails :repeated_airport("ZZA")
   expect load([default_of(60)], [Airport { code: "ZZA", terminals: [] }]) fails :no_terminals("ZZA")
   expect load([exception("qx", 30, from_carrier("QX"))]) fails :no_default("ZZA")
+}
+
+test "a default needs a number, even beside one that has it" {
+  others: List<Entry> = each([], [default_of(60)])
+  expect load(others + [ban("closed", Conditions {})]) fails :forbidding_default("closed")
+  expect load([ban("qx", from_carrier("QX"))]) fails :no_default("ZZA")
 }
 
 test "either every airport has a country or none has" {
@@ -91,6 +97,14 @@ test "a conflicting tie is refused, with a connection that shows it" {
 test "entries that agree, or that never meet, aren't a conflict" {
   load([default_of(60), exception("a", 30, in_march(1, 10)), exception("b", 30, in_march(10, 20))])
   load([default_of(60), exception("a", 30, in_march(1, 9)), exception("b", 40, in_march(10, 20))])
+}
+
+test "a ban ties with any number, and not with another ban" {
+  base: List<Entry> = [default_of(60), ban("a", in_march(1, 10))]
+  load(base + [ban("b", in_march(10, 20))])
+  rival = exception("b", each(0, 999, Int.max_value()), in_march(10, 20))
+  expect load(base + [rival]) fails :tie("a", "b", "date 2027-03-10")
+  load(base + [rival, cancellation("room", "a", in_march(10, 10))])
 }
 
 test "a narrow range ties with a wide one, unless cancellations make room for it" {

@@ -25,34 +25,51 @@ pub data Ruling { entry: Text, minutes: Int }
 pub type Requirement =
   // One entry governs, whatever any missing details turn out to be.
   | exact(Ruling)
-  // Several entries could govern. These two do for some choice of the missing details.
+  // Several entries could govern, and all have minutes. These two do for some choice of the missing
+  // details.
   | between(shortest: Ruling, longest: Ruling)
+  // The entry forbids some choice of the missing details. The times are those of the choices that
+  // aren't forbidden, and may come from a single entry.
+  | partly_forbidden(shortest: Ruling, longest: Ruling, entry: Text)
+  // Every choice is forbidden. The entry governs some of them, or all if the answer is exact.
+  | forbidden(entry: Text, is_exact: Bool)
 
-pub fn Requirement.shortest(self) -> read Ruling {
-  claim self == :exact(result) or (self is :between(first, _) and result == first)
+pub fn Requirement.shortest(self) -> read Ruling? {
+  claim if result is some(found) {
+    self is :exact(first) | :between(first, _) | :partly_forbidden(first, _, _) and found == first
+  } else {
+    self is :forbidden(_, _)
+  }
 
   match self {
-    :exact(only) => only
-    :between(shortest, _) => shortest
+    :exact(shortest) | :between(shortest, _) | :partly_forbidden(shortest, _, _) => shortest
+    :forbidden(_, _) => none
   }
 }
 
-pub fn Requirement.longest(self) -> read Ruling {
-  claim self == :exact(result) or (self is :between(_, second) and result == second)
+pub fn Requirement.longest(self) -> read Ruling? {
+  claim if result is some(found) {
+    self is :exact(last) | :between(_, last) | :partly_forbidden(_, last, _) and found == last
+  } else {
+    self is :forbidden(_, _)
+  }
 
   match self {
-    :exact(only) => only
-    :between(_, longest) => longest
+    :exact(longest) | :between(_, longest) | :partly_forbidden(_, longest, _) => longest
+    :forbidden(_, _) => none
   }
 }
 
 // Only an approved connection may be sold.
 pub type Verdict =
-  // There isn't enough time, whatever any missing details turn out to be.
+  // There isn't enough time for any choice of the missing details, though more would do for some.
   | too_short
-  // There's enough time for some choices of the missing details, and not for others.
+  // There's enough time for some choices of the missing details. Others need more, or are
+  // forbidden.
   | depends
   | approved
+  // No layover would do, whatever any missing details turn out to be.
+  | forbidden
 
 pub data Decision { verdict: Verdict, requirement: Requirement }
 
@@ -140,6 +157,13 @@ pub spec fn Ruling.is_possible(self, connection: Connection, listing: Listing) -
   }
 }
 
+// Whether this entry governs and forbids some trip that the connection could be.
+spec fn could_forbid(entry: Text, connection: Connection, listing: Listing) -> Bool {
+  any trip: Trip {
+    connection.could_be(trip, listing) and listing.forbids(trip) and listing.says(trip, entry, none)
+  }
+}
+
 pub spec fn Requirement.is_honest(self, connection: Connection, listing: Listing) -> Bool {
   match self {
     :exact(only) => only.is_possible(connection, listing) and every trip: Trip {
@@ -152,6 +176,21 @@ pub spec fn Requirement.is_honest(self, connection: Connection, listing: Listing
         if connection.could_be(trip, listing) {
           listing.minutes(trip) is some(needed) and shortest.minutes <= needed <= longest.minutes
         }
+      }
+    :partly_forbidden(shortest, longest, entry) => could_forbid(entry, connection, listing)
+      and shortest.is_possible(connection, listing)
+      and longest.is_possible(connection, listing)
+      and every trip: Trip {
+        if connection.could_be(trip, listing) and not listing.forbids(trip) {
+          listing.minutes(trip) is some(needed) and shortest.minutes <= needed <= longest.minutes
+        }
+      }
+    :forbidden(entry, is_exact) => could_forbid(entry, connection, listing)
+      and (every trip: Trip {
+        if connection.could_be(trip, listing) { listing.forbids(trip) }
+      })
+      and is_exact == every trip: Trip {
+        if connection.could_be(trip, listing) { listing.says(trip, entry, none) }
       }
   }
 }
@@ -168,11 +207,16 @@ export fn Book.requirement(self, connection: Connection) -> Requirement fails Lo
   if not @atlas.numbers.has(connection.airport) { fail :unknown_airport(connection.airport) }
   airport = @airports.get(connection.airport) else fail :no_connections(connection.airport)
   region = possibilities(airport, connection)
-  survey = airport.set.survey(region) else panic("a default applies wherever nothing else does")
-  :timed(found, none) = survey else panic("every entry has minutes")
-  shortest = ruling(airport.set, found.shortest)
-  if found.shortest == found.longest { return :exact(shortest) }
-  :between(shortest, ruling(airport.set, found.longest))
+  set = airport.set
+  survey = set.survey(region) else panic("a default applies wherever nothing else does")
+  match survey {
+    :timed(found, none) if found.shortest.at == found.longest.at =>
+      :exact(ruling(set, found.shortest))
+    :timed(found, none) => :between(ruling(set, found.shortest), ruling(set, found.longest))
+    :timed(found, some(ban)) =>
+      :partly_forbidden(ruling(set, found.shortest), ruling(set, found.longest), set.rules[ban].id)
+    :banned(ban, is_alone) => :forbidden(set.rules[ban].id, is_alone)
+  }
 }
 
 // The layover runs from the inbound flight's arrival to the outbound flight's departure.
@@ -188,15 +232,15 @@ pub fn Book.check(self, connection: Connection, layover: Duration) -> Decision f
 
   requirement = @requirement(connection)
   whole_minutes = layover.micros().floor_div(micros_per_minute)
-  verdict: Verdict = if whole_minutes >= requirement.longest().minutes {
-    :approved
-  } else if whole_minutes >= requirement.shortest().minutes {
-    :depends
-  } else {
-    :too_short
-  }
+  Decision { verdict: requirement.verdict(whole_minutes), requirement }
+}
 
-  Decision { verdict, requirement }
+fn Requirement.verdict(self, minutes: Int) -> Verdict {
+  (some(shortest), some(longest)) = (@shortest(), @longest()) else return :forbidden
+
+  // The longest time isn't enough for a possibility that's forbidden.
+  if minutes >= longest.minutes and self is not :partly_forbidden(_, _, _) { return :approved }
+  if minutes >= shortest.minutes { :depends } else { :too_short }
 }
 
 // Like `check`, but refuses a malformed detail by its name.
@@ -222,7 +266,9 @@ spec fn fair_verdict(requirement: Requirement, layover: Duration) -> Verdict {
   match requirement {
     :exact(only) if lasts(layover, only.minutes) => :approved
     :between(_, longest) if lasts(layover, longest.minutes) => :approved
-    :between(shortest, _) if lasts(layover, shortest.minutes) => :depends
+    :between(shortest, _) | :partly_forbidden(shortest, _, _) if lasts(layover, shortest.minutes) =>
+      :depends
+    :forbidden(_, _) => :forbidden
     else => :too_short
   }
 }

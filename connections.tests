@@ -1,6 +1,6 @@
 import ./samples {
-  cancellation, coming, default_of, exception, from_carrier, from_flights, from_terminal, going,
-  in_march, march, world, zza,
+  ban, cancellation, coming, default_of, exception, from_carrier, from_flights, from_terminal,
+  going, in_march, march, world, zza,
 }
 
 fn book_of(all: [Entry]) -> Book { Book.new(Field.all, [zza], all) }
@@ -168,6 +168,56 @@ test "with a terminal unknown, approval needs time for the worst one" {
   verdicts = [44m, 45m, 89m, 90m].map(layover => book.check(arriving(Flight {}), layover).verdict)
   expect verdicts == [:too_short, :depends, :depends, :approved]
   expect book.check(arriving(Flight { terminal: "1" }), 45m).verdict == :approved
+}
+
+test "no layover is enough where a ban governs, and it can be outranked or canceled" {
+  book = book_of([
+    default_of(60),
+    ban("t2", from_terminal("2")),
+    exception("qx", 40, from_carrier("QX")),
+    cancellation("charters", "t2", from_flights(9000, 9999)),
+  ])
+
+  flight = Flight { carrier: "ZB", number: 1, terminal: "2" }
+  expect book.check(arriving(flight), each(0m - 5m, 0m, 17h, Duration.from_ms(Int.max_value())))
+    == Decision { verdict: :forbidden, requirement: :forbidden("t2", true) }
+  expect book.requirement(arriving(Flight { ..flight, carrier: "QX" })) == exactly("qx", 40)
+  expect book.requirement(arriving(Flight { ..flight, number: 9000 })) == exactly("default", 60)
+}
+
+test "a connection that may be forbidden is never approved, and has the other entries' times" {
+  book = book_of([
+    default_of(45),
+    ban("t2", from_terminal("2")),
+    exception("t3", 90, from_terminal("3")),
+  ])
+
+  expect book.requirement(arriving(Flight {})) == :partly_forbidden(
+    Ruling { entry: "default", minutes: 45 },
+    Ruling { entry: "t3", minutes: 90 },
+    "t2",
+  )
+
+  verdicts = [44m, 45m, 90m, 720h].map(layover => book.check(arriving(Flight {}), layover).verdict)
+  expect verdicts == [:too_short, :depends, :depends, :depends]
+}
+
+test "bans that cover every possibility between them forbid it, and the most important is named" {
+  bans = zza.terminals.map(terminal => ban("t{terminal}", from_terminal(terminal)))
+  book = book_of(bans.reversed() + [default_of(60), ban("with-qx", from_carrier("QX"))])
+  expect book.requirement(arriving(Flight { carrier: "ZB" })) == :forbidden("t1", false)
+  expect book.requirement(arriving(Flight { carrier: "QX" })) == :forbidden("with-qx", true)
+  expect book.check(arriving(Flight {}), 17h)
+    == Decision { verdict: :forbidden, requirement: :forbidden("with-qx", false) }
+}
+
+test "a ban that's hidden everywhere doesn't stop an approval" {
+  book = book_of([
+    default_of(60),
+    ban("t2", from_terminal("2")),
+    exception("qx", 40, from_carrier("QX")),
+  ])
+  expect book.check(arriving(Flight { carrier: "QX" }), 40m).verdict == :approved
 }
 
 test "a book can be loaded from CSV" {

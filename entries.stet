@@ -88,6 +88,8 @@ pub fn Conditions.is_empty(self) -> Bool {
 
 pub type Effect =
   | requires(Minutes)
+  // No layover is long enough.
+  | forbids
   // Switches off the exception with this id, wherever this entry's conditions match.
   | cancels(Text)
 
@@ -95,7 +97,9 @@ pub data Entry { id: Text, airport: Code, effect: Effect, conditions: Conditions
 
 pub fn Entry.is_default(self) -> Bool { @effect is :requires(_) and @conditions.is_empty() }
 
-pub fn Entry.is_exception(self) -> Bool { @effect is :requires(_) and not @conditions.is_empty() }
+pub fn Entry.is_exception(self) -> Bool {
+  @effect is not :cancels(_) and not @conditions.is_empty()
+}
 
 // If an airport has no terminals, flights only come from it or go to it.
 pub data Airport { code: Code, terminals: List<Code>, country: Code? = none }

@@ -129,7 +129,14 @@ pub spec fn is_default(entry: Entry) -> Bool {
 }
 
 pub spec fn is_exception(entry: Entry) -> Bool {
-  entry.effect is :requires(_) and not is_default(entry)
+  entry.effect is :requires(_) | :forbids and entry.conditions != Conditions {}
+}
+
+// An airport needs a default, and that needs a number.
+pub spec fn has_sound_defaults(local: [Entry]) -> Bool {
+  (any entry in local { is_default(entry) }) and every entry in local {
+    if entry.effect == :forbids { is_exception(entry) }
+  }
 }
 
 pub spec fn is_canceled(local: [Entry], id: Text, trip: Trip) -> Bool {
@@ -139,7 +146,7 @@ pub spec fn is_canceled(local: [Entry], id: Text, trip: Trip) -> Bool {
 }
 
 pub spec fn is_in_force(local: [Entry], entry: Entry, trip: Trip) -> Bool {
-  entry.effect is :requires(_)
+  entry.effect is :requires(_) | :forbids
     and trip.matches(entry.conditions)
     and not is_canceled(local, entry.id, trip)
 }
@@ -196,7 +203,12 @@ pub spec fn Listing.minutes(self, trip: Trip) -> Int? {
   minutes
 }
 
-// Whether the entry that governs the trip has this id, and requires these minutes.
+pub spec fn Listing.forbids(self, trip: Trip) -> Bool {
+  @governing(trip) is some(entry) and entry.effect == :forbids
+}
+
+// Whether the entry that governs the trip has this id, and requires these minutes. They're none if
+// it forbids the trip.
 pub spec fn Listing.says(self, trip: Trip, id: Text, minutes: Int?) -> Bool {
   @governing(trip) is some(entry) and entry.id == id and @minutes(trip) == minutes
 }
@@ -229,7 +241,7 @@ pub spec fn Listing.has_conflict_between(self, first_id: Text, second_id: Text) 
 pub spec fn Listing.is_sound(self) -> Bool {
   not @hub.airport.terminals.is_empty()
     and (every entry in @local { is_ranked(@order, entry.conditions) })
-    and (any entry in @local { is_default(entry) })
+    and has_sound_defaults(@local)
     and references_hold(@local, @hub)
     and not @has_conflict()
 }

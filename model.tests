@@ -233,6 +233,7 @@ fn expect_agreement(
   (shortest, longest) = match answer {
     :exact(only) => (only, only)
     :between(low, high) => (low, high)
+    else => panic("the model draws no bans")
   }
 
   expect (answer is :exact(_)) == (possible.size == 1)

@@ -28,6 +28,7 @@ pub type LoadError =
   | no_country(airport: Text)
   | no_terminals(airport: Text)
   | no_default(airport: Text)
+  | forbidding_default(entry: Text)
   | blank_id(airport: Text)
   | repeated_id(entry: Text)
   | unlisted_airport(entry: Text, airport: Text)
@@ -50,6 +51,8 @@ pub LoadError is Shown {
       :no_terminals(airport) => "airport {airport} has no terminals"
       :no_default(airport) =>
         "airport {airport} has no default, which is an entry with no conditions"
+      :forbidding_default(entry) =>
+        "entry {entry} has no conditions, so it's a default, and needs a number in place of never"
       :blank_id(airport) => "an entry for {airport} has no id"
       :repeated_id(entry) => "two entries have the id {entry}"
       :unlisted_airport(entry, airport) => "entry {entry} is for {airport}, which isn't listed"

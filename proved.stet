@@ -26,14 +26,21 @@ pub proof fn details_stay_within_bounds(book: Book, earlier: Connection, later: 
   claim if book.requirement(earlier) returns before {
     if book.objection(later) is none {
       after = book.requirement(later)
-      before.shortest().minutes <= after.shortest().minutes
-        and after.longest().minutes <= before.longest().minutes
-        and (before is not :exact(_) or after == before)
+      (if after.shortest() is some(least) {
+        before.shortest() is some(bound) and bound.minutes <= least.minutes
+      })
+        and (if after.longest() is some(most) {
+          before.longest() is some(bound) and most.minutes <= bound.minutes
+        })
+        and (before is not :exact(_) | :forbidden(_, true) or after == before)
+        and (before is not :between(_, _) or after is :exact(_) | :between(_, _))
+        and (before is not :forbidden(_, _) or after is :forbidden(_, _))
     }
   }
 }
 
-// Nobody who was sold a connection learns that it's too short when the terminals are announced.
+// Nobody who was sold a connection learns that it's too short, or forbidden, when the terminals are
+// announced.
 pub proof fn approval_is_final(
   book: Book,
   earlier: Connection,
@@ -58,7 +65,7 @@ pub proof fn full_details_give_one_entry(book: Book, connection: Connection) {
   require is_fully_known(connection.inbound), is_fully_known(connection.outbound)
   require connection.origin is not none, connection.destination is not none
   require connection.date is not none, book.objection(connection) is none
-  claim book.requirement(connection) is :exact(_)
+  claim book.requirement(connection) is :exact(_) | :forbidden(_, true)
 }
 
 spec fn is_enough(layover: Duration, listing: Listing, trip: Trip) -> Bool {
@@ -79,9 +86,32 @@ pub proof fn verdict_is_that_of_every_possibility(
         and (decision.verdict == :approved) == (every trip: Trip {
           if connection.could_be(trip, listing) { is_enough(layover, listing, trip) }
         })
-        and (decision.verdict == :too_short) == (every trip: Trip {
+        and (decision.verdict == :forbidden) == (every trip: Trip {
+          if connection.could_be(trip, listing) { listing.forbids(trip) }
+        })
+        and (decision.verdict is :too_short | :forbidden) == (every trip: Trip {
           if connection.could_be(trip, listing) { not is_enough(layover, listing, trip) }
         })
+    }
+  }
+}
+
+// Nobody is sold a connection that could turn out to be forbidden, however long they'd wait.
+pub proof fn what_may_be_forbidden_is_never_approved(
+  book: Book,
+  source: Source,
+  connection: Connection,
+  trip: Trip,
+  layover: Duration,
+) {
+  require book.is_from(source)
+  claim if source.listing(connection.airport) is some(listing)
+      and connection.could_be(trip, listing)
+      and listing.governing(trip) is some(entry)
+      and entry.effect == :forbids {
+    if book.check(connection, layover) returns decision {
+      decision.verdict != :approved
+        and decision.requirement is :partly_forbidden(_, _, _) | :forbidden(_, _)
     }
   }
 }

@@ -22,6 +22,10 @@ pub fn exception(id: Str, minutes: Minutes, conditions: Conditions) -> Entry {
   Entry { id, airport: "ZZA", effect: :requires(minutes), conditions }
 }
 
+pub fn ban(id: Str, conditions: Conditions) -> Entry {
+  Entry { id, airport: "ZZA", effect: :forbids, conditions }
+}
+
 pub fn cancellation(id: Str, target: Str, conditions: Conditions) -> Entry {
   Entry { id, airport: "ZZA", effect: :cancels(target), conditions }
 }

@@ -66,8 +66,11 @@ spec fn is_rule_for(
   numbering: Numbering,
 ) -> Bool {
   rule.id == entry.id
-    and entry.effect is :requires(minutes)
-    and rule.minutes == minutes
+    and (if entry.effect is :requires(minutes) {
+      rule.minutes == minutes
+    } else {
+      entry.effect == :forbids and rule.minutes is none
+    })
     and is_ranked(importance.fields, entry.conditions)
     and rule.rank == importance.rank_of(entry.conditions)
     and is_region_for(rule.area.region, entry, numbering)
@@ -89,7 +92,7 @@ spec fn are_rules_for(
     any entry in local { is_rule_for(rule, entry, importance, local, numbering) }
   })
     and every entry in local {
-      if entry.effect is :requires(_) {
+      if entry.effect is not :cancels(_) {
         any rule in compiled { is_rule_for(rule, entry, importance, local, numbering) }
       }
     }

@@ -9,8 +9,10 @@ spec fn has_same_rulings(airport: CompiledAirport, region: Region, connection: C
   (any at in 0..set.rules.size { set.governs_some_of(at, region) })
     and (every at, rule in set.rules {
       if set.governs_some_of(at, region) {
-        rule.minutes is some(minutes)
-          and Ruling { entry: rule.id, minutes }.is_possible(connection, airport.listing)
+        any trip: Trip {
+          connection.could_be(trip, airport.listing)
+            and airport.listing.says(trip, rule.id, rule.minutes)
+        }
       }
     })
     and every trip: Trip {
