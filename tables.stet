@@ -1,6 +1,7 @@
 // Reads airports and entries from CSV. README.md describes the columns.
 
 import csv
+import format { Reader }
 import time { Date }
 import ./entries {
   Airport, Code, Conditions, DateRange, Effect, Entry, FlightConditions, FlightNumber, FlightRange,
@@ -15,10 +16,28 @@ const padding = ascii_set(" \t")
 data AirportRow { airport: Code, terminals: Text, country: Code? }
 AirportRow is csv.Csv
 
+type MinutesCell = number(Minutes) | forbids
+
+MinutesCell is csv.Csv {
+  fn put_to(self, edit out: csv.Out, depth: format.Levels) {
+    match self {
+      :number(minutes) => csv.Csv.put_to(minutes, edit out, depth)
+      :forbids => out.put_text("never")
+    }
+  }
+
+  // Any other cell is left to the CSV reader, which knows a spreadsheet's numbers, such as 45.0.
+  fn get_from<I: format.Reader of csv.In>(edit input: I, depth: format.Levels) -> MinutesCell? {
+    if try input.text() == "never" { return :forbids }
+    minutes: Minutes? = csv.Csv.get_from(edit input, depth)
+    :number(try minutes)
+  }
+}
+
 data EntryRow {
   id: Text,
   airport: Code,
-  minutes: Minutes?,
+  minutes: MinutesCell?,
   cancels: Text?,
   inbound_carrier: Code?,
   outbound_carrier: Code?,
@@ -111,7 +130,8 @@ fn airport_of(row: AirportRow) -> Airport fails BadRow {
 
 fn entry_of(row: EntryRow) -> Entry fails BadRow {
   effect: Effect = match (row.minutes, row.cancels) {
-    (some(minutes), none) => :requires(minutes)
+    (some(:number(minutes)), none) => :requires(minutes)
+    (some(:forbids), none) => :forbids
     (none, some(target)) => :cancels(target)
     else => fail BadRow { reason: "an entry has either minutes or cancels, and not both" }
   }

@@ -1,4 +1,4 @@
-import ./samples { cancellation, default_of, exception, from_flights, march, world, zza }
+import ./samples { ban, cancellation, default_of, exception, from_flights, march, world, zza }
 
 fn refusal(text: Str) -> Text {
   _ = read_entries(text) catch e { return "{e}" }
@@ -137,9 +137,26 @@ test "a bad row is refused, with its line and column" {
 }
 
 test "an entry has either minutes or a target" {
-  cells = each(",", "5,b")
+  cells = each(",", "5,b", "never,b")
   expect refusal("id,airport,minutes,cancels\na,ZZA,{cells}")
     == "entries, line 2: an entry has either minutes or cancels, and not both"
+}
+
+test "minutes may be never, in lower case" {
+  cell = each("never", " never\t", "\"never\"")
+  expect read_entries("id,airport,minutes,inbound_flight\na,ZZA,{cell},7")
+    == [ban("a", from_flights(7, 7))]
+}
+
+test "any other word for the minutes is refused" {
+  cell = each("Never", "NEVER", "never ever", "forbids", "soon", "1.5", "99999999999999999999")
+  expect refusal("id,airport,minutes\na,ZZA,{cell}")
+    == "entries, line 2: minutes must be a whole number"
+}
+
+test "a number of minutes is just a number, however a spreadsheet writes it" {
+  cell = each("999", "+999", "0999", "999.0", "\" 999 \"")
+  expect read_entries("id,airport,minutes\ndefault,ZZA,{cell}") == [default_of(999)]
 }
 
 test "a bad range of flights is refused" {
@@ -152,6 +169,8 @@ test "no cell causes a panic" (cell: Text) {
   column = each(csv.column_names<EntryRow>()[3..])
   _ = refusal("id,airport,minutes,{column}\na,ZZA,5,{cell}")
 }
+
+test "no minutes cause a panic" (cell: Text) { _ = refusal("id,airport,minutes\na,ZZA,{cell}") }
 
 test "a table in another encoding is refused, with the line" {
   latin1 = concat(["id,airport,minutes,note\na,ZZA,5,caf", [0xe9]])

@@ -41,9 +41,12 @@ const (
 const (
 	// TooShort is the zero Verdict, so the Decision beside an error approves nothing.
 	TooShort Verdict = C.connections_Verdict_too_short
-	// Depends means that there's enough time for only some choices of the missing details.
+	// Depends means that there's enough time for only some choices of the missing details. The
+	// others need more, or are forbidden.
 	Depends  Verdict = C.connections_Verdict_depends
 	Approved Verdict = C.connections_Verdict_approved
+	// Forbidden means that no layover would do, whatever the missing details turn out to be.
+	Forbidden Verdict = C.connections_Verdict_forbidden
 )
 
 // A Book holds the minimum connection times of many airports. Any number of goroutines may use it at
@@ -90,6 +93,7 @@ func (b *Book) Close() {
 }
 
 // Requirement returns the time that a connection needs, or its bounds if details are missing.
+// It also says whether the connection is forbidden, or may be.
 func (b *Book) Requirement(connection Connection) (Requirement, error) {
 	decision, err := b.Check(connection, 0)
 	return decision.Requirement, err

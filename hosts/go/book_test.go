@@ -42,7 +42,11 @@ func load(t *testing.T, importance []Field) *Book {
 }
 
 func exactly(entry string, minutes int64) Requirement {
-	return Requirement{Ruling{entry, minutes}, Ruling{entry, minutes}, true}
+	return Requirement{Shortest: Ruling{entry, minutes}, Longest: Ruling{entry, minutes}, Exact: true}
+}
+
+func between(shortest, longest Ruling) Requirement {
+	return Requirement{Shortest: shortest, Longest: longest}
 }
 
 func TestEachFieldReachesTheLibrary(t *testing.T) {
@@ -86,7 +90,7 @@ func TestVerdicts(t *testing.T) {
 	book := load(t, order)
 	noTerminal := plain
 	noTerminal.Outbound.Terminal = ""
-	bounds := Requirement{Ruling{"default", 60}, Ruling{"out-terminal", 94}, false}
+	bounds := between(Ruling{"default", 60}, Ruling{"out-terminal", 94})
 	for _, each := range []struct {
 		connection Connection
 		layover    time.Duration
@@ -97,7 +101,7 @@ func TestVerdicts(t *testing.T) {
 		{noTerminal, 59 * time.Minute, Decision{TooShort, bounds}},
 		{noTerminal, 93 * time.Minute, Decision{Depends, bounds}},
 		{noTerminal, 94 * time.Minute, Decision{Approved, bounds}},
-		{Connection{Airport: "ZZA"}, time.Hour, Decision{Depends, Requirement{Ruling{"in-flight", 25}, bounds.Longest, false}}},
+		{Connection{Airport: "ZZA"}, time.Hour, Decision{Depends, between(Ruling{"in-flight", 25}, bounds.Longest)}},
 		{Connection{Airport: "ZZB"}, 0, Decision{Approved, exactly("instant", 0)}},
 		{Connection{Airport: "ZZB"}, -1, Decision{TooShort, exactly("instant", 0)}},
 	} {
@@ -109,7 +113,7 @@ func TestVerdicts(t *testing.T) {
 
 func TestAnUnsetTimeIsAMissingDate(t *testing.T) {
 	book := load(t, order)
-	want := Decision{Depends, Requirement{Ruling{"default", 60}, Ruling{"date", 77}, false}}
+	want := Decision{Depends, between(Ruling{"default", 60}, Ruling{"date", 77})}
 	for _, hours := range []int{-12, 0, 14} {
 		var arrives time.Time
 		connection := plain

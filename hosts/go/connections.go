@@ -54,13 +54,22 @@ type Ruling struct {
 }
 
 // A Requirement holds the shortest and longest times that a connection could need. Each is the real
-// answer for some choice of the missing details.
+// answer for some choice of the missing details. They come only from entries that have minutes, so
+// they can't say whether a connection may be sold. Ask Check for that.
 type Requirement struct {
 	Shortest, Longest Ruling
 
 	// Exact is true if only one entry can govern, as it always is when no detail is missing.
 	// Shortest and Longest are then the same.
 	Exact bool
+
+	// Forbidden is true if the connection can't be sold, whatever its layover and missing details.
+	// It has no times, so Shortest and Longest are empty.
+	Forbidden bool
+
+	// ForbiddenBy is the id of an entry that says never, and governs some choice of the missing
+	// details. It's empty if there's no such entry, and only then can a layover be approved.
+	ForbiddenBy string
 }
 
 // A Verdict says whether a layover is long enough. Only an Approved connection may be sold.
@@ -72,6 +81,8 @@ func (v Verdict) String() string {
 		return "approved"
 	case Depends:
 		return "depends"
+	case Forbidden:
+		return "forbidden"
 	default:
 		return "too short"
 	}

@@ -106,10 +106,10 @@ func TestAnOriginIsAFieldApartFromItsCountryAndStatus(t *testing.T) {
 func TestAMissingRouteGivesBounds(t *testing.T) {
 	book, byStatus := routed.load(t), routed.ledBy(InboundStatus).load(t)
 	for _, connection := range []Connection{viaZZA("", "ZZB"), viaZZA("", "")} {
-		expectRequirement(t, book, connection, Requirement{Ruling{"dd", 40}, Ruling{"from-xb", 120}, false})
+		expectRequirement(t, book, connection, between(Ruling{"dd", 40}, Ruling{"from-xb", 120}))
 		expectVerdict(t, book, connection, 119*time.Minute, Depends)
 		expectVerdict(t, book, connection, 120*time.Minute, Approved)
-		expectRequirement(t, byStatus, connection, Requirement{Ruling{"dd", 40}, Ruling{"id", 90}, false})
+		expectRequirement(t, byStatus, connection, between(Ruling{"dd", 40}, Ruling{"id", 90}))
 	}
 }
 
@@ -118,7 +118,7 @@ func TestAnExceptionForARouteCanBeCanceled(t *testing.T) {
 	for terminal, want := range map[string]Requirement{
 		"2": exactly("precleared", 45),
 		"3": exactly("from-xb", 120),
-		"":  {Ruling{"precleared", 45}, Ruling{"from-xb", 120}, false},
+		"":  between(Ruling{"precleared", 45}, Ruling{"from-xb", 120}),
 	} {
 		connection := viaZZA("ZZP", "ZZB")
 		connection.Outbound.Terminal = terminal
@@ -134,7 +134,7 @@ func TestAMissingOriginMayBeInAnUnlistedCountry(t *testing.T) {
 		routeHeader + "base,ZZA,40,,,,,,,\nabroad,ZZA,90,,,,,international,,\n",
 	}.load(t)
 	expectRequirement(t, book, viaZZA("ZZB", ""), exactly("base", 40))
-	expectRequirement(t, book, viaZZA("", ""), Requirement{Ruling{"base", 40}, Ruling{"abroad", 90}, false})
+	expectRequirement(t, book, viaZZA("", ""), between(Ruling{"base", 40}, Ruling{"abroad", 90}))
 }
 
 func TestCancelingForACountryEndsATieAtItsAirport(t *testing.T) {

@@ -128,7 +128,7 @@ func TestAnEntryForEveryFlightNumber(t *testing.T) {
 	start := time.Now()
 	got, err := book.Requirement(Connection{Airport: "HUB"})
 	t.Logf("everything missing: %v", time.Since(start))
-	if want := (Requirement{Ruling{"e0001", 30}, Ruling{"e9999", 39}, false}); err != nil || got != want {
+	if want := between(Ruling{"e0001", 30}, Ruling{"e9999", 39}); err != nil || got != want {
 		t.Errorf("got %v, %v, want %v", got, err, want)
 	}
 }
