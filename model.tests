@@ -3,13 +3,13 @@
 
 import random
 import time { Date }
-import ./connections { Book, Requirement }
+import ./connections { Book, Ruling }
 import ./entries {
   Airport, Code, Conditions, DateRange, Entry, Field, FlightConditions, FlightNumber, FlightRange,
   RouteConditions, Status,
 }
 import ./questions { Connection, Flight }
-import ./samples { cancellation, default_of, exception, march }
+import ./samples { ban, cancellation, default_of, exception, march }
 
 // Entries never name CC, and treat every flight number and date after the second alike.
 const carriers: List<Code> = ["AA", "BB", "CC"]
@@ -57,14 +57,14 @@ fn matches(entry: Entry, connection: Connection) -> Bool {
     and (entry.conditions.dates.map(range => range.first <= date <= range.last) else true)
 }
 
-// `named` says whether the entry has a condition on each field, with the most important first.
-data Applicable { id: Text, minutes: Int, named: List<Bool> }
+// `named` says whether the entry has a condition on each field, with the most important first. An
+// entry that says never has no minutes.
+data Applicable { id: Text, minutes: Int?, named: List<Bool> }
 
 fn in_force(order: [Field], all: [Entry], connection: Connection) -> List<Applicable> {
   var found = List<Applicable>()
   for entry in all {
-    :requires(minutes) = entry.effect else continue
-    if not matches(entry, connection) { continue }
+    if entry.effect is :cancels(_) or not matches(entry, connection) { continue }
     if all.any(other => other.effect == :cancels(entry.id) and matches(other, connection)) {
       continue
     }
@@ -86,17 +86,17 @@ fn in_force(order: [Field], all: [Entry], connection: Connection) -> List<Applic
       :outbound_status => outbound.route.status is not none
     })
 
+    minutes: Int? = if entry.effect is :requires(needed) { needed } else { none }
     found.push(Applicable { id: entry.id, minutes, named })
   }
 
   found
 }
 
-fn governing(order: [Field], all: [Entry], connection: Connection) -> (Text, Int) {
+fn governing(order: [Field], all: [Entry], connection: Connection) -> Applicable {
   by_id = in_force(order, all, connection).sorted_by(each => each.id[..])
-  winner = by_id.first_where(each => by_id.all(other => other.named <= each.named))
+  by_id.first_where(each => by_id.all(other => other.named <= each.named))
     else panic("there's a default")
-  (winner.id, winner.minutes)
 }
 
 fn flight_completions(flight: Flight) -> List<Flight> {
@@ -133,11 +133,12 @@ fn completions(connection: Connection, ends: [Code]) -> List<Connection> {
   found
 }
 
-// Whether loading should fail: an entry contradicts itself, a cancellation misses its target, or
-// entries tie and disagree.
+// Whether loading should fail: an entry contradicts itself, a default says never, a cancellation
+// misses its target, or entries tie and disagree.
 fn is_faulty(order: [Field], all: [Entry], world: [Connection]) -> Bool {
   for entry in all {
     if not world.any(each => matches(entry, each)) { return true }
+    if entry.effect == :forbids and entry.conditions == Conditions {} { return true }
     target = all.first_where(other => entry.effect == :cancels(other.id)) else continue
     if not world.any(each => matches(entry, each) and matches(target, each)) { return true }
   }
@@ -192,11 +193,22 @@ fn draw_route_conditions(edit rng: random.Rng) -> Conditions {
   Conditions { inbound: sides[0], outbound: sides[1] }
 }
 
-fn draw_entries(edit rng: random.Rng, draw: fn(edit random.Rng) -> Conditions) -> List<Entry> {
+fn draw_entries(
+  edit rng: random.Rng,
+  has_bans: Bool,
+  draw: fn(edit random.Rng) -> Conditions,
+) -> List<Entry> {
   var all: List<Entry> = [default_of(10 * rng.below(6))]
   for at in 0..rng.below(14) {
     conditions = draw(edit rng)
-    all.push(exception("e{at}", 10 * rng.below(6), conditions))
+    is_ban = has_bans and rng.below(100) < 40
+    all.push(
+      if is_ban {
+        ban("e{at}", conditions)
+      } else {
+        exception("e{at}", 10 * rng.below(6), conditions)
+      }
+    )
     while conditions != Conditions {} and rng.below(4) == 0 {
       all.push(cancellation("c{all.size}", "e{at}", draw(edit rng)))
     }
@@ -229,36 +241,50 @@ fn expect_agreement(
   ends: [Code],
 ) {
   possible = Set.of(completions(connection, ends).map(each => governing(order, all, each))).keys()
-  answer = book.requirement(connection)
-  (shortest, longest) = match answer {
-    :exact(only) => (only, only)
-    :between(low, high) => (low, high)
-    else => panic("the model draws no bans")
+  times = possible.filter_map(each => Ruling { entry: each.id, minutes: try each.minutes })
+  bans = possible.filter(each => each.minutes is none).sorted_by(each => each.id[..])
+  first_ban = bans.first_where(each => bans.all(other => other.named <= each.named))?.id
+  match book.requirement(connection) {
+    :exact(only) => { expect times == [only] and bans.is_empty() }
+    :between(shortest, longest) => {
+      expect times.size > 1 and bans.is_empty() and are_bounds(shortest, longest, times)
+    }
+    :partly_forbidden(shortest, longest, entry) => {
+      expect first_ban == entry and are_bounds(shortest, longest, times)
+    }
+    :forbidden(entry, is_exact) => {
+      expect first_ban == entry and times.is_empty() and is_exact == (bans.size == 1)
+    }
   }
-
-  expect (answer is :exact(_)) == (possible.size == 1)
-  expect possible.has((shortest.entry, shortest.minutes))
-    and possible.has((longest.entry, longest.minutes))
-  expect possible.all(((_, minutes)) => shortest.minutes <= minutes <= longest.minutes)
 
   for layover in -10..=60 by 10 {
     verdict = book.check(connection, 1m * layover).verdict
-    expect (verdict == :approved) == possible.all(((_, minutes)) => minutes <= layover)
-    expect (verdict == :too_short) == possible.all(((_, minutes)) => minutes > layover)
+    workable = times.count(each => each.minutes <= layover)
+    expect (verdict == :approved) == (workable == possible.size)
+    expect (verdict == :too_short) == (workable == 0 and not times.is_empty())
+    expect (verdict == :forbidden) == times.is_empty()
   }
+}
+
+fn are_bounds(shortest: Ruling, longest: Ruling, times: [Ruling]) -> Bool {
+  times.has(shortest)
+    and times.has(longest)
+    and times.all(each => shortest.minutes <= each.minutes <= longest.minutes)
 }
 
 test "random books agree with the model, in whatever order their entries are listed" {
   set_time_limit(120s)
+  has_bans = each(false, true)
   airports = [Airport { code: "ZZA", terminals }]
   ends = far_ends[..1]  // These entries treat every route alike.
   world = completions(Connection { airport: "ZZA" }, ends)
   var rng = random.new(1), loaded = 0, refused = 0
   for _ in 0..1500 {
-    var order = copy Field.all[..7], all = draw_entries(edit rng, draw_conditions)
+    var order = copy Field.all[..7], all = draw_entries(edit rng, has_bans, draw_conditions)
     rng.shuffle(edit order)
     book = Book.new(order, airports, all) catch e {
       expect e is :tie(_, _, _) | :cancels_nothing(_, _)
+        or (has_bans and e is :forbidding_default(_))
       expect is_faulty(order, all, world)
       refused += 1
       continue
@@ -281,6 +307,7 @@ test "random books agree with the model, in whatever order their entries are lis
 
 test "random books with routes agree with the model, in whatever order their airports are listed" {
   set_time_limit(120s)
+  has_bans = each(false, true)
   var airports =
     listed_ends.map(code => Airport { code, terminals: [], country: countries.get(code) })
   airports.push(Airport { code: "ZZA", terminals, country: "XA" })
@@ -292,9 +319,10 @@ test "random books with routes agree with the model, in whatever order their air
     var order = copy Field.all[..]
     rng.shuffle(edit order)
     rng.shuffle(edit airports)
-    all = draw_entries(edit rng, draw_route_conditions)
+    all = draw_entries(edit rng, has_bans, draw_route_conditions)
     book = Book.new(order, airports, all) catch e {
       expect e is :tie(_, _, _) | :cancels_nothing(_, _) | :bad_route(_, _, :contradiction)
+        or (has_bans and e is :forbidding_default(_))
       expect is_faulty(order, all, world)
       refused += 1
       continue

@@ -5,10 +5,11 @@ set -eu
 stet build connections.stet --lib c -o hosts/go/lib
 cd hosts/go
 go vet ./...
-GOEXPERIMENT=cgocheck2 go test -race -count=1 -skip EntriesForRoutes ./...
 
-# This has one goroutine, and writing its tables is slow under the race detector.
-go test -count=1 -run EntriesForRoutes .
+# These have one goroutine each, and are slow under the race detector.
+unshared='EntriesForRoutes|ThatSayNever'
+GOEXPERIMENT=cgocheck2 go test -race -count=1 -skip "$unshared" ./...
+go test -count=1 -run "$unshared" .
 
 # The caller has to build in a module of its own too, from a vendored copy of the package.
 package=$PWD

@@ -76,6 +76,26 @@ func drawModelWithRoutes(rng *rand.Rand) *model {
 	return m
 }
 
+// sayingNever has some or most of a book's exceptions say never, and now and then a default.
+// It may repeat an entry, so that never often ties with a number or with never.
+func sayingNever(draw func(*rand.Rand) *model) func(*rand.Rand) *model {
+	return func(rng *rand.Rand) *model {
+		m, percent := draw(rng), pick(rng, []int{40, 90})
+		if twin := *pick(rng, m.entries); twin.cancels == "" && rng.Intn(3) == 0 {
+			twin.id += " twin"
+			m.entries = append(m.entries, &twin)
+		}
+		for _, entry := range m.entries {
+			if slices.ContainsFunc(m.order, entry.names) {
+				entry.never = entry.cancels == "" && rng.Intn(100) < percent
+			} else {
+				entry.never = entry.cancels == "" && rng.Intn(30) == 0
+			}
+		}
+		return m
+	}
+}
+
 func (m *model) addAirport(rng *rand.Rand, code, country string, terminals int) modelAirport {
 	airport := modelAirport{code: code, country: country}
 	for range terminals {
@@ -180,7 +200,9 @@ func (m *model) tables(rng *rand.Rand) (airportsCSV, entriesCSV string) {
 	}}
 	for _, e := range shuffled(rng, m.entries) {
 		minutes := ""
-		if e.cancels == "" {
+		if e.never {
+			minutes = "never"
+		} else if e.cancels == "" {
 			minutes = fmt.Sprint(e.minutes)
 		}
 		first, last := dateCells(e.dates)

@@ -48,6 +48,7 @@ func (m modelFlight) matches(flight Flight) bool {
 type modelEntry struct {
 	id, airport, cancels string
 	minutes              int64
+	never                bool // in place of the minutes
 	inbound, outbound    modelFlight
 	dates                span // as numbers such as 20270701
 }
@@ -56,6 +57,10 @@ func (e *modelEntry) matches(c trip) bool {
 	return e.airport == c.Airport && e.inbound.matches(c.Inbound) && e.outbound.matches(c.Outbound) &&
 		e.inbound.route.matches(c.from) && e.outbound.route.matches(c.to) &&
 		e.dates.allows(c.Date.Year*10000+int(c.Date.Month)*100+c.Date.Day)
+}
+
+func (e *modelEntry) agreesWith(other *modelEntry) bool {
+	return e.never == other.never && (e.never || e.minutes == other.minutes)
 }
 
 func (e *modelEntry) names(field Field) bool {
@@ -196,6 +201,9 @@ func (m *model) refusal() error {
 			if entry.airport == airport.code && !slices.ContainsFunc(world, entry.matches) {
 				return ErrBadData
 			}
+			if entry.airport == airport.code && entry.never && !slices.ContainsFunc(m.order, entry.names) {
+				return ErrBadData
+			}
 			for _, target := range m.entries {
 				matchesBoth := func(c trip) bool { return entry.matches(c) && target.matches(c) }
 				if entry.airport == airport.code && entry.cancels == target.id && !slices.ContainsFunc(world, matchesBoth) {
@@ -207,7 +215,7 @@ func (m *model) refusal() error {
 			found := m.inForce(connection)
 			for at, a := range found {
 				for _, b := range found[:at] {
-					if a.minutes != b.minutes && m.precedence(a, b) == 0 {
+					if !a.agreesWith(b) && m.precedence(a, b) == 0 {
 						return ErrConflictingTie
 					}
 				}
@@ -217,18 +225,21 @@ func (m *model) refusal() error {
 	return nil
 }
 
-// possibilities returns each entry that governs some completion, with the shortest time first.
-func (m *model) possibilities(airport modelAirport, c Connection) (found []Ruling) {
+// possibilities returns each entry that governs some completion. Those with minutes have the shortest
+// time first, and those that say never have the most important first.
+func (m *model) possibilities(airport modelAirport, c Connection) (found []Ruling, bans []*modelEntry) {
+	byPrecedence := func(a, b *modelEntry) int { return cmp.Or(m.precedence(a, b), cmp.Compare(a.id, b.id)) }
 	for _, complete := range m.completions(airport, c) {
-		winner := slices.MinFunc(m.inForce(complete), func(a, b *modelEntry) int {
-			return cmp.Or(m.precedence(a, b), cmp.Compare(a.id, b.id))
-		})
-		if ruling := (Ruling{winner.id, winner.minutes}); !slices.Contains(found, ruling) {
+		winner := slices.MinFunc(m.inForce(complete), byPrecedence)
+		if winner.never {
+			bans = append(bans, winner)
+		} else if ruling := (Ruling{winner.id, winner.minutes}); !slices.Contains(found, ruling) {
 			found = append(found, ruling)
 		}
 	}
 	slices.SortFunc(found, func(a, b Ruling) int { return cmp.Compare(a.Minutes, b.Minutes) })
-	return found
+	slices.SortFunc(bans, byPrecedence)
+	return found, slices.Compact(bans)
 }
 
 // expectAgreement returns the kind of answer that the question had.
@@ -259,18 +270,31 @@ func (m *model) expectAgreement(t *testing.T, book *Book, c Connection) string {
 		}
 	}
 
-	possible := m.possibilities(m.airports[at], c)
+	possible, bans := m.possibilities(m.airports[at], c)
+	exact, ban := len(possible)+len(bans) == 1, ""
+	if len(bans) > 0 {
+		ban = bans[0].id
+	}
+	if len(possible) == 0 {
+		expectForbidden(t, book, c, Requirement{Exact: exact, Forbidden: true, ForbiddenBy: ban})
+		if exact {
+			return "forbidden"
+		}
+		return "forbidden by several"
+	}
+
 	least, most := possible[0].Minutes, possible[len(possible)-1].Minutes
 	got, err := book.Requirement(c)
-	if err != nil || got.Exact != (len(possible) == 1) || got.Shortest.Minutes != least || got.Longest.Minutes != most ||
+	if err != nil || got.Exact != exact || got.Forbidden || got.ForbiddenBy != ban ||
+		got.Shortest.Minutes != least || got.Longest.Minutes != most ||
 		!slices.Contains(possible, got.Shortest) || !slices.Contains(possible, got.Longest) {
-		t.Errorf("%v: got %v, %v, want the ends of %v", c, got, err, possible)
+		t.Errorf("%v: got %v, %v, want the ends of %v, and %q to forbid it", c, got, err, possible, ban)
 	}
 
 	shortest, longest := time.Duration(least)*time.Minute, time.Duration(most)*time.Minute
-	for _, layover := range []time.Duration{shortest - 1, shortest, longest - 1, longest} {
+	for _, layover := range []time.Duration{shortest - 1, shortest, longest - 1, longest, 17 * time.Hour} {
 		want := Decision{Depends, got}
-		if layover >= longest {
+		if layover >= longest && ban == "" {
 			want.Verdict = Approved
 		} else if layover < shortest {
 			want.Verdict = TooShort
@@ -281,6 +305,8 @@ func (m *model) expectAgreement(t *testing.T, book *Book, c Connection) string {
 	}
 	if got.Exact {
 		return "exact"
+	} else if ban != "" {
+		return "partly forbidden"
 	}
 	return "bounds"
 }
@@ -326,13 +352,19 @@ func (m *model) isTrueTie(message string) bool {
 			return false
 		}
 	}
-	return len(fitting) > 0 && a.minutes != b.minutes && m.precedence(a, b) == 0
+	return len(fitting) > 0 && !a.agreesWith(b) && m.precedence(a, b) == 0
 }
 
 func TestRandomBooksAgreeWithTheModel(t *testing.T) { compareRandomBooks(t, drawModel) }
 
 func TestRandomBooksWithRoutesAgreeWithTheModel(t *testing.T) {
 	compareRandomBooks(t, drawModelWithRoutes, "bad route")
+}
+
+func TestRandomBooksThatSayNeverAgreeWithTheModel(t *testing.T) {
+	for _, draw := range []func(*rand.Rand) *model{drawModel, drawModelWithRoutes} {
+		compareRandomBooks(t, sayingNever(draw), "forbidden", "forbidden by several", "partly forbidden")
+	}
 }
 
 func compareRandomBooks(t *testing.T, draw func(*rand.Rand) *model, moreKinds ...string) {
