@@ -13,6 +13,7 @@ import ./entries {
 }
 import ./importance { Importance }
 import ./meaning { Hub, Listing, Source, Trip, is_listed, is_unlisted }
+import ./numbering { alike_trips_share_a_point, are_alike }
 import ./problems { End, LoadError, LookupError }
 import ./questions { Connection, Flight, Question }
 import ./tables

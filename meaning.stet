@@ -183,6 +183,9 @@ pub spec data Listing { order: List<Field>, hub: Hub, local: List<Entry> }
 
 pub spec fn Listing.governing(self, trip: Trip) -> Entry? {
   opaque
+
+  claim if result is some(entry) { entry.effect is not :cancels(_) }
+
   @local.first_where(entry => @governs(entry, trip))
 }
 

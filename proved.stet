@@ -66,6 +66,18 @@ pub proof fn full_details_give_one_entry(book: Book, connection: Connection) {
   require connection.origin is not none, connection.destination is not none
   require connection.date is not none, book.objection(connection) is none
   claim book.requirement(connection) is :exact(_) | :forbidden(_, true)
+
+  if book.listing(connection.airport) is some(listing) {
+    prove every a: Trip {
+      every b: Trip {
+        if connection.could_be(a, listing) and connection.could_be(b, listing) {
+          listing.governing(a) is some(entry) and listing.says(b, entry.id, listing.minutes(a))
+        }
+      }
+    } by {
+      connections.alike_trips_get_one_ruling(book, connection.airport, listing, a, b)
+    }
+  }
 }
 
 spec fn is_enough(layover: Duration, listing: Listing, trip: Trip) -> Bool {

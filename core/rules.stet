@@ -192,5 +192,12 @@ fn RuleSet.first_ban(self, start: Int, region: Region, candidates: [Size]) -> Si
 
   var bans = candidates.filter(at => start <= at and @rules[at].minutes is none)
   bans.sort()
-  bans.first_where(at => @can_govern(at, region, candidates))
+  prove every at, rule in @rules {
+    if start <= at and @governs_some_of(at, region) and rule.minutes is none { bans.has(at) }
+  }
+
+  first = try bans.find_where(at => @can_govern(at, region, candidates))
+  prove every earlier in 0..first { not @governs_some_of(bans[earlier], region) }
+  prove every later in first..bans.size { bans[first] <= bans[later] }
+  bans[first]
 }

@@ -41,3 +41,18 @@ proof fn region_has_same_rulings(airport: CompiledAirport, region: Region, conne
 
   prove region.has(region.corner())
 }
+
+pub proof fn alike_trips_get_one_ruling(
+  book: Book,
+  code: Code,
+  listing: Listing,
+  a: Trip,
+  b: Trip,
+) {
+  require book.listing(code) == listing, a.can_exist(listing.hub), b.can_exist(listing.hub)
+  require are_alike(a.inbound, b.inbound, listing.hub)
+  require are_alike(a.outbound, b.outbound, listing.hub), a.date == b.date
+  claim listing.governing(a) is some(entry) and listing.says(b, entry.id, listing.minutes(a))
+
+  if book.airports.get(code) is some(airport) { alike_trips_share_a_point(airport.numbering, a, b) }
+}

@@ -87,3 +87,16 @@ proof fn point_is_a_trip(
   prove found.inbound.route.matches(conditions.inbound.route)
     and found.outbound.route.matches(conditions.outbound.route)
 }
+
+// A listed airport settles its route's number, even in a book that has no countries.
+pub proof fn alike_trips_share_a_point(numbering: Numbering, a: Trip, b: Trip) {
+  require are_alike(a.inbound, b.inbound, numbering.hub())
+  require are_alike(a.outbound, b.outbound, numbering.hub()), a.date == b.date
+  claim numbering.point(a) == numbering.point(b)
+}
+
+pub spec fn are_alike(a: Leg, b: Leg, hub: Hub) -> Bool {
+  Leg { ..a, route: b.route } == b
+    and a.route.airport == b.route.airport
+    and meaning.is_listed(hub.listed, a.route.airport)
+}
