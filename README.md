@@ -8,7 +8,7 @@ You need Stet, Go and a C compiler.
     stet release connections.stet --lib c -o hosts/go/lib
     go run -C hosts/go ./booking
 
-That runs [a small caller](hosts/go/booking/main.go) on some made-up airports. Passengers from abroad go through passport control, unless they cleared it before boarding at ZZP:
+That runs [a small caller](hosts/go/booking/main.go) on some made-up airports. Passengers from abroad go through passport control, unless they cleared it before boarding at ZZP. Terminal 2 has none, so no layover is enough for them there:
 
     ARRIVES  FROM          TO            LAYOVER  VERDICT    NEEDS
     Jun 30   ZZB QX101 T1  ZZC QX202 T2  35       approved   35 (qx-express)
@@ -18,6 +18,8 @@ That runs [a small caller](hosts/go/booking/main.go) on some made-up airports. P
     Jun 30   ??? QX830 T1  ZZC QX206 T2  70       depends    35 (qx-express) to 100 (passports)
     Jun 30   ZZB ZB310 T1  ZZC QX206 T?  70       depends    60 (zza-default) to 90 (bus-to-3)
     Jun 30   ZZB ZB310 T1  ZZC QX208 T?  90       approved   60 (zza-default) to 90 (bus-to-3)
+    Jun 30   ZZQ QX812 T2  ZZC QX210 T2  1020     forbidden  never (no-passports)
+    Jun 30   ZZQ QX814 T?  ZZC QX210 T2  1020     depends    100 (passports), or never (no-passports)
 
 `test/hosts.sh` builds the library and runs the Go tests.
 

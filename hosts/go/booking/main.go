@@ -50,6 +50,8 @@ func search() []itinerary {
 		{"", "ZZA", "ZZC", flight("QX", 830, "1"), flight("QX", 206, "2"), june, june.Add(70 * time.Minute)},
 		{"ZZB", "ZZA", "ZZC", flight("ZB", 310, "1"), flight("QX", 206, ""), june, june.Add(70 * time.Minute)},
 		{"ZZB", "ZZA", "ZZC", flight("ZB", 310, "1"), flight("QX", 208, ""), june, june.Add(90 * time.Minute)},
+		{"ZZQ", "ZZA", "ZZC", flight("QX", 812, "2"), flight("QX", 210, "2"), june, june.Add(17 * time.Hour)},
+		{"ZZQ", "ZZA", "ZZC", flight("QX", 814, ""), flight("QX", 210, "2"), june, june.Add(17 * time.Hour)},
 	}
 }
 
@@ -86,10 +88,17 @@ func label(farEnd string, flight connections.Flight) string {
 }
 
 func needs(r connections.Requirement) string {
-	if r.Exact {
-		return fmt.Sprintf("%d (%s)", r.Longest.Minutes, r.Longest.Entry)
+	if r.Forbidden {
+		return fmt.Sprintf("never (%s)", r.ForbiddenBy)
 	}
-	return fmt.Sprintf("%d (%s) to %d (%s)", r.Shortest.Minutes, r.Shortest.Entry, r.Longest.Minutes, r.Longest.Entry)
+	text := fmt.Sprintf("%d (%s)", r.Shortest.Minutes, r.Shortest.Entry)
+	if r.Longest != r.Shortest {
+		text += fmt.Sprintf(" to %d (%s)", r.Longest.Minutes, r.Longest.Entry)
+	}
+	if r.ForbiddenBy != "" {
+		text += fmt.Sprintf(", or never (%s)", r.ForbiddenBy)
+	}
+	return text
 }
 
 func main() {

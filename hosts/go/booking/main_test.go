@@ -13,6 +13,8 @@ Jun 30   ZZP QX820 T1  ZZC QX206 T2  70       approved   35 (qx-express)
 Jun 30   ??? QX830 T1  ZZC QX206 T2  70       depends    35 (qx-express) to 100 (passports)
 Jun 30   ZZB ZB310 T1  ZZC QX206 T?  70       depends    60 (zza-default) to 90 (bus-to-3)
 Jun 30   ZZB ZB310 T1  ZZC QX208 T?  90       approved   60 (zza-default) to 90 (bus-to-3)
+Jun 30   ZZQ QX812 T2  ZZC QX210 T2  1020     forbidden  never (no-passports)
+Jun 30   ZZQ QX814 T?  ZZC QX210 T2  1020     depends    100 (passports), or never (no-passports)
 `
 
 func TestEachItineraryGetsItsVerdict(t *testing.T) {
