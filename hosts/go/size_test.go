@@ -3,6 +3,7 @@ package connections
 import (
 	"fmt"
 	"math/rand"
+	"regexp"
 	"strings"
 	"testing"
 	"time"
@@ -79,6 +80,13 @@ type lookups struct {
 	forget func(*Connection)
 }
 
+func allowsFor(bounds, known Requirement) bool {
+	if known.Forbidden {
+		return bounds.ForbiddenBy != ""
+	}
+	return !bounds.Forbidden && bounds.Shortest.Minutes <= known.Longest.Minutes && known.Longest.Minutes <= bounds.Longest.Minutes
+}
+
 // timeLookups also checks that forgetting some details gives bounds around the exact answer.
 func timeLookups(t *testing.T, book *Book, draw func(*rand.Rand) Connection, kinds []lookups) {
 	rng := rand.New(rand.NewSource(2))
@@ -94,7 +102,7 @@ func timeLookups(t *testing.T, book *Book, draw func(*rand.Rand) Connection, kin
 			start := time.Now()
 			bounds, err := book.Requirement(connection)
 			spent += time.Since(start)
-			if err != nil || known.Longest.Minutes < bounds.Shortest.Minutes || bounds.Longest.Minutes < known.Longest.Minutes {
+			if err != nil || !allowsFor(bounds, known) {
 				t.Fatalf("%v: got %v, %v, which leaves out %v", connection, bounds, err, known)
 			}
 		}
@@ -102,8 +110,19 @@ func timeLookups(t *testing.T, book *Book, draw func(*rand.Rand) Connection, kin
 	}
 }
 
-func TestAHubWithAHundredThousandEntries(t *testing.T) {
-	book := timedLoad(t, hubEntries(100_000))
+func TestAHubWithAHundredThousandEntries(t *testing.T) { timeHub(t, hubEntries(100_000)) }
+
+// A sixteenth of the exceptions say never, and then all of them do.
+func TestAHubWithAHundredThousandEntriesThatSayNever(t *testing.T) {
+	entries := hubEntries(100_000)
+	for _, minutes := range []string{`17\d`, `\d+`} {
+		exception := regexp.MustCompile(`,HUB,` + minutes + `(,+\w)`)
+		timeHub(t, exception.ReplaceAll(entries, []byte(",HUB,never$1")))
+	}
+}
+
+func timeHub(t *testing.T, entries []byte) {
+	book := timedLoad(t, entries)
 	timeLookups(t, book, drawConnection, []lookups{
 		{"nothing", 2000, func(c *Connection) {}},
 		{"terminals", 2000, func(c *Connection) { c.Inbound.Terminal, c.Outbound.Terminal = "", "" }},
