@@ -1,6 +1,6 @@
 # Enough Time to Connect
 
-A library of airports' minimum connection times, for a booking site that's written in Go. It compiles defaults, exceptions and cancellations into a book. Given two flights, it returns the minutes required and the entry that governs. If details are missing, it returns the shortest and longest possibilities, and approves a layover only if it's enough for all of them.
+A library of airports' minimum connection times, for a booking site that's written in Go. It compiles defaults, exceptions and cancellations into a book. Given two flights, it returns the minutes required and the entry that governs, or says that the entry forbids the connection. If details are missing, it returns the shortest and longest possibilities, and approves a layover only if it's enough for all of them.
 
 ## Build it and try it
 You need Stet, Go and a C compiler.
@@ -77,7 +77,17 @@ func main() {
 }
 ```
 
-Sell a connection only if it's `Approved`. `Depends` means that the layover is enough for only some of the possibilities, and `TooShort` for none. `book.Requirement` gives the times without a layover. Any detail but the airport may be left out. Goroutines can share a book.
+Sell a connection only if it's `Approved`. `Depends` means that the layover is enough for only some of the possibilities, and `TooShort` for none, though a longer one would do for some. `Forbidden` means that no layover would. `book.Requirement` gives the times without a layover. Any detail but the airport may be left out. Goroutines can share a book.
+
+An exception with `never` for its minutes forbids the connections that it governs. That isn't an error, and both `Check` and `Requirement` say so:
+
+| `never` governs | `Forbidden` | `ForbiddenBy` | `Shortest` and `Longest` | Verdict |
+|-|-|-|-|-|
+| No possibility | false | Empty | The bounds | By those times |
+| Some possibilities | false | A `never` entry's id | The bounds of the others | `TooShort` below the shortest time, and otherwise `Depends` |
+| Every possibility | true | A `never` entry's id | Empty | `Forbidden` |
+
+**Don't sell by comparing a layover with `Longest`,** which leaves out what's forbidden. Use the verdict, and look at `Forbidden` before you show the times.
 
 Give the route, and the library works out the rest. A flight is domestic if its two airports share a country, and otherwise international. A missing origin or destination may be any other airport in the world, listed or not, in any country, listed or not.
 
@@ -104,7 +114,7 @@ The entries table has `id` and `airport`, and whichever of the others it uses:
 | Column | What it holds |
 |-|-|
 | `id`, `airport` | A name that no other entry has, and the entry's airport |
-| `minutes` or `cancels` | The minimum time, or the id of an exception to switch off where this entry matches |
+| `minutes` or `cancels` | The minimum time or `never`, or the id of an exception to switch off where this entry matches |
 | `inbound_carrier`, `outbound_carrier` | A code |
 | `inbound_terminal`, `outbound_terminal` | One of the airport's terminals |
 | `inbound_flight`, `outbound_flight` | A number from 1 to 9999, or a range such as `100-199` |
@@ -113,39 +123,48 @@ The entries table has `id` and `airport`, and whichever of the others it uses:
 | `origin_country`, `destination_country` | The country of some listed airport |
 | `inbound_status`, `outbound_status` | `domestic` or `international`, in a book with countries |
 
-An empty condition matches anything, and ranges include both ends. Each airport with terminals needs a default, which is an entry with minutes and no conditions. An entry is refused if its conditions contradict each other, such as an origin abroad with the status `domestic`.
+An empty condition matches anything, and ranges include both ends. Each airport with terminals needs a default, which is an entry with a number of minutes and no conditions. An entry is refused if its conditions contradict each other, such as an origin abroad with the status `domestic`.
+
+`never` is in lower case, and needs a condition. Any number is just a number, 999 included. An entry that says `never` is an exception like any other, so it can be canceled, and a more important entry overrides it. Here, QX can connect to ZB only from flights 100 to 199, if flights come before carriers in the order:
+
+    id,airport,minutes,inbound_carrier,outbound_carrier,inbound_flight
+    base,ZZA,60,,,
+    no-bags,ZZA,never,QX,ZB,
+    escorted,ZZA,45,QX,ZB,100-199
 
 The order lists the seven fields for carriers, terminals, flights and the date, once each. It may also list `Origin`, `Destination`, `OriginCountry`, `DestinationCountry`, `InboundStatus` and `OutboundStatus`, once each and anywhere. An exception or a cancellation that names a field outside the order is refused. Naming an origin doesn't count as naming its country or status.
 
-Between two entries that match, the most important field that only one of them names decides. If they name the same fields and have different minutes, `Load` fails with `ErrConflictingTie`, their ids and a connection that shows the conflict, with its route where that matters.
+Between two entries that match, the most important field that only one of them names decides. If they name the same fields and have different minutes, or only one says `never`, `Load` fails with `ErrConflictingTie`, their ids and a connection that shows the conflict, with its route where that matters.
 
 ## What's proved
 The proofs run from the airports and entries that were read from the CSV to the answer that's handed to Go. [meaning.stet](meaning.stet) defines which entry governs a fully known connection, and which books are sound, without calling any of the library's functions. Read it as part of the claims: it follows NOTES.md. A connection or a possibility below is always one that can exist. No flight is domestic from abroad or international from home, and unlisted airports count, in any country.
 
 **Loading**
-- A book loads exactly when it's sound. The order has the seven required fields and any that an entry names, and no repeats. No airport or id is repeated, and no id is blank. All the airports have countries, or none has. Each has terminals and a default, or else a country and no entries. Entries name only listed airports, countries and terminals, a status only in a book with countries, and only routes that can exist. Each cancellation shares some connection with the exception that it names. No two entries tie and disagree about a connection.
+- A book loads exactly when it's sound. The order has the seven required fields and any that an entry names, and no repeats. No airport or id is repeated, and no id is blank. All the airports have countries, or none has. Each has terminals and a default, or else a country and no entries. No entry says `never` without a condition. Entries name only listed airports, countries and terminals, a status only in a book with countries, and only routes that can exist. Each cancellation shares some connection with the exception that it names. No two entries tie and disagree about a connection.
 - The two entries that a tie's error names really do tie and disagree.
 
 **Answers**
 - A question with a malformed detail is refused, and the error names a detail that's malformed. Otherwise each detail is looked up just as it was given.
 - It then gets an answer if its airport is listed and has terminals, any terminal is one of those, and any origin or destination is another listed airport. Any other is refused, with the airport or terminal at fault.
-- With every detail known, the answer is the id and minutes of the entry that governs. That's the most important of the airport's entries that match and aren't canceled there, in whatever order they were listed. Among tied entries, which then agree on the minutes, it's the one whose id sorts first.
-- With details missing, each bound comes from an entry that governs some possibility, and no possibility is outside the bounds. The answer is exact just when one entry governs them all.
-- A layover is approved exactly when it's enough for every possibility, and too short exactly when it's enough for none. Exactly the minimum is enough.
-- Filling in a missing detail, within those rules, still gets an answer. It never takes back an approval, gives a time outside the earlier bounds, or changes an exact answer.
+- With every detail known, the answer is the id of the entry that governs, with its minutes or that it forbids the connection. That's the most important of the airport's entries that match and aren't canceled there, in whatever order they were listed. Among tied entries, which then agree, it's the one whose id sorts first.
+- With details missing, each bound comes from an entry with minutes that governs some possibility, and no possibility that has minutes is outside the bounds. The answer names a `never` entry just when some possibility is forbidden, and that entry governs one. It's exact just when one entry governs them all.
+- A layover is approved exactly when it's enough for every possibility. So a connection that a `never` entry could govern isn't approved, however long the layover. Exactly the minimum is enough.
+- The verdict is forbidden exactly when `never` entries govern every possibility. Otherwise it's too short exactly when the layover is enough for none.
+- Filling in a missing detail, within those rules, still gets an answer. It never takes back an approval, lifts a forbidden verdict, gives a time outside the earlier bounds, or changes an exact answer.
 
 Loading a book, from any bytes at all, and answering a question always end, and never panic. That leaves out running out of memory or stack, and sets no limit on the time. All the proofs take Stet's own library on trust.
 
 ## What's only tested
-- Which CSV is accepted and what it's read as, and the Go package. 800 random books of up to four airports, half of them with routes, are written as CSV, loaded and asked from Go, and compared with a model that tries every kind of connection. Another 3,000 are compared with a model in Stet. Neither model uses meaning.stet, so they also guard against a slip there.
+- Which CSV is accepted and what it's read as, and the Go package. 1,600 random books of up to four airports, half of them with routes and half drawn with `never`, are written as CSV, loaded and asked from Go, and compared with a model that tries every kind of connection. Another 6,000 are compared with a model in Stet. Neither model uses meaning.stet, so they also guard against a slip there.
 - Which codes, flight numbers, dates and minutes are well formed, since the claims share those types with the code.
 - Sharing a book between goroutines, and closing it while they use it.
 - Which fault a refused book reports, the wording of errors, and the connection that's given as an example of a tie, including its route.
 - That the order of the entries doesn't change which one a bound names, where several with the same minutes could govern.
+- That the most important `never` entry is the one that's named, where several could govern.
 - That a book of 100,000 entries fits in the stack and in memory, and that hundreds of cancellations of one exception don't stall a lookup.
 
 ## Speed
-One airport with 100,000 entries loads in 0.5 s. From Go, a lookup there takes about 10 µs, or 30 µs with both terminals unknown, or 0.15 s with nothing known but the airport.
+One airport with 100,000 entries loads in 0.5 s. From Go, a lookup there takes about 10 µs, or 30 µs with both terminals unknown, or 0.15 s with nothing known but the airport. It's about the same if some or all of the exceptions say `never`.
 
 With 4,000 airports in 200 countries, and 100,000 entries for routes at one hub, loading takes under 1 s. A lookup that lacks only its terminals takes up to 50 µs, or 0.3 ms if the terminals lead the order. Give the route there, since a lookup without its origin or destination can take 50 ms. One without its carriers, flights and date can too.
 
