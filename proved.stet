@@ -37,6 +37,13 @@ pub proof fn details_stay_within_bounds(book: Book, earlier: Connection, later: 
         and (before is not :forbidden(_, _) or after is :forbidden(_, _))
     }
   }
+
+  // Filling in a detail only takes possibilities away.
+  if book.listing(earlier.airport) is some(listing) {
+    prove every trip: Trip {
+      if later.could_be(trip, listing) { earlier.could_be(trip, listing) }
+    }
+  }
 }
 
 // Nobody who was sold a connection learns that it's too short, or forbidden, when the terminals are

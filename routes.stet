@@ -130,8 +130,9 @@ fn RouteAxis.country_span(self, code: Code) -> Span fails RouteFault {
   block = @atlas.blocks.get(code) else fail :unlisted_country(code)
   if block == @home { return @status_span(:domestic) }
 
-  // A foreign block is all on one side of the home block, so turning the atlas keeps it together.
   prove @atlas.places[@home.first].country == @hub.airport.country
+
+  // A foreign block is all on one side of the home block, so turning the atlas keeps it together.
   prove block.last < @home.first or @home.first < block.first
   prove every route: Route {
     if route.can_exist(@hub) {

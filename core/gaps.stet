@@ -22,6 +22,8 @@ pub fn find_gap(region: Region, covers: [Area]) -> Point? {
 
   spec all = nearby
   pierced = nearby.remove(best)
+
+  // A gap has to miss the other covers, and this one too.
   prove every point: Point {
     is_gap(point, region, all) == (is_gap(point, region, nearby) and not pierced.has(point))
   }
