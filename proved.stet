@@ -1,6 +1,6 @@
 // Laws about several calls, in a passenger's terms. This file is only here for its proofs.
 
-import ./connections { Book }
+import ./connections { Book, Requirement }
 import ./entries { Airport, Code, Entry, Field, RouteConditions }
 import ./meaning { Hub, Listing, Route, Source, Trip, is_in_force, outranks }
 import ./questions { Connection, Flight }
@@ -21,28 +21,46 @@ pub spec fn fills_in(later: Connection, earlier: Connection) -> Bool {
     and (earlier.destination is none or later.destination == earlier.destination)
 }
 
+// Whether `after` allows nothing that `before` didn't.
+spec fn narrows(after: Requirement, before: Requirement) -> Bool {
+  (if after.shortest() is some(least) {
+    before.shortest() is some(bound) and bound.minutes <= least.minutes
+  })
+    and (if after.longest() is some(most) {
+      before.longest() is some(bound) and most.minutes <= bound.minutes
+    })
+    and (before is not :exact(_) | :forbidden(_, true) or after == before)
+    and (before is not :between(_, _) or after is :exact(_) | :between(_, _))
+    and (before is not :forbidden(_, _) or after is :forbidden(_, _))
+}
+
 pub proof fn details_stay_within_bounds(book: Book, earlier: Connection, later: Connection) {
   require fills_in(later, earlier)
   claim if book.requirement(earlier) returns before {
-    if book.objection(later) is none {
-      after = book.requirement(later)
-      (if after.shortest() is some(least) {
-        before.shortest() is some(bound) and bound.minutes <= least.minutes
-      })
-        and (if after.longest() is some(most) {
-          before.longest() is some(bound) and most.minutes <= bound.minutes
-        })
-        and (before is not :exact(_) | :forbidden(_, true) or after == before)
-        and (before is not :between(_, _) or after is :exact(_) | :between(_, _))
-        and (before is not :forbidden(_, _) or after is :forbidden(_, _))
-    }
+    if book.objection(later) is none { narrows(book.requirement(later), before) }
   }
 
+  if book.listing(earlier.airport) is some(listing)
+      and book.requirement(earlier) returns before
+      and book.requirement(later) returns after {
+    honest_answers_narrow(listing, earlier, before, later, after)
+  }
+}
+
+proof fn honest_answers_narrow(
+  listing: Listing,
+  earlier: Connection,
+  before: Requirement,
+  later: Connection,
+  after: Requirement,
+) {
+  require fills_in(later, earlier)
+  require before.is_honest(earlier, listing), after.is_honest(later, listing)
+  claim narrows(after, before)
+
   // Filling in a detail only takes possibilities away.
-  if book.listing(earlier.airport) is some(listing) {
-    prove every trip: Trip {
-      if later.could_be(trip, listing) { earlier.could_be(trip, listing) }
-    }
+  prove every trip: Trip {
+    if later.could_be(trip, listing) { earlier.could_be(trip, listing) }
   }
 }
 
