@@ -6,10 +6,14 @@ stet build connections.stet --lib c -o hosts/go/lib
 cd hosts/go
 go vet ./...
 
-# These have one goroutine each, and are slow under the race detector.
+# These have one goroutine each, and are slow under the race detector. They run beside the others.
 unshared='EntriesForRoutes|ThatSayNever'
-GOEXPERIMENT=cgocheck2 go test -race -count=1 -skip "$unshared" ./...
-go test -count=1 -run "$unshared" .
+go test -count=1 -run "$unshared" . &
+plain=$!
+status=0
+GOEXPERIMENT=cgocheck2 go test -race -count=1 -skip "$unshared" ./... || status=$?
+wait "$plain"
+[ "$status" -eq 0 ]
 
 # The caller has to build in a module of its own too, from a vendored copy of the package.
 package=$PWD
