@@ -137,20 +137,38 @@ The order lists the seven fields for carriers, terminals, flights and the date, 
 Between two entries that match, the most important field that only one of them names decides. If they name the same fields and have different minutes, or only one says `never`, `Load` fails with `ErrConflictingTie`, their ids and a connection that shows the conflict, with its route where that matters.
 
 ## What's proved
-The proofs run from the airports and entries that were read from the CSV to the answer that's handed to Go. [meaning.stet](meaning.stet) defines which entry governs a fully known connection, and which books are sound, without calling any of the library's functions. Read it as part of the claims: it follows NOTES.md. A connection or a possibility below is always one that can exist. No flight is domestic from abroad or international from home, and unlisted airports count, in any country.
+The proofs start from the airports and entries that were read from the CSV, and end at the answer that's handed to Go. Reading the CSV and the Go package are only tested.
+
+[meaning.stet](meaning.stet) defines which entry governs a connection, and which books have to load. It follows NOTES.md and calls none of the library's functions, so read it as part of the claims.
+
+Below, a *possibility* is one way to fill in a question's missing details. Only connections that can exist count, so no flight is domestic from abroad or international from home. A missing origin or destination may be an unlisted airport, in any country.
 
 **Loading**
-- A book loads exactly when it's sound. The order has the seven required fields and any that an entry names, and no repeats. No airport or id is repeated, and no id is blank. All the airports have countries, or none has. Each has terminals and a default, or else a country and no entries. No entry says `never` without a condition. Entries name only listed airports, countries and terminals, a status only in a book with countries, and only routes that can exist. Each cancellation shares some connection with the exception that it names. No two entries tie and disagree about a connection.
-- The two entries that a tie's error names really do tie and disagree.
+
+Once its tables are read, a book loads exactly when all of these hold:
+- The order has the seven required fields and any other that an entry names, once each.
+- No airport or id is repeated, and no id is blank.
+- All the airports have countries, or none has.
+- An airport with terminals has a default. One without them has a country, and no entries.
+- Each `never` entry has a condition.
+- Entries name only listed airports, countries and terminals, and only routes that can exist. They name a status only in a book with countries.
+- Each cancellation names an exception at its own airport, and some connection matches them both.
+- No two entries tie and disagree about a connection.
+
+If a book is refused for a tie, the two entries that the error names really do tie and disagree.
 
 **Answers**
-- A question with a malformed detail is refused, and the error names a detail that's malformed. Otherwise each detail is looked up just as it was given.
-- It then gets an answer if its airport is listed and has terminals, any terminal is one of those, and any origin or destination is another listed airport. Any other is refused, with the airport or terminal at fault.
-- With every detail known, the answer is the id of the entry that governs, with its minutes or that it forbids the connection. That's the most important of the airport's entries that match and aren't canceled there, in whatever order they were listed. Among tied entries, which then agree, it's the one whose id sorts first.
-- With details missing, each bound comes from an entry with minutes that governs some possibility, and no possibility that has minutes is outside the bounds. The answer names a `never` entry just when some possibility is forbidden, and that entry governs one. It's exact just when one entry governs them all.
-- A layover is approved exactly when it's enough for every possibility. So a connection that a `never` entry could govern isn't approved, however long the layover. Exactly the minimum is enough.
+- A question with a malformed detail is refused, and the error names such a detail. Otherwise each detail is looked up just as it was given.
+- A well-formed question gets an answer if its airport is listed and has terminals, any terminal that it gives is one of those, and any origin or destination is another listed airport. Otherwise it's refused, and the error names the airport or terminal at fault.
+- With every detail known, the answer names the entry that governs, and gives its minutes or says that it forbids the connection.
+- The entry that governs is the most important one that matches and isn't canceled there, in whatever order the entries were listed. Tied entries always agree, and the one whose id sorts first is named.
+- With details missing, each bound is the time of a real possibility, and names the entry that governs it. Every possibility that isn't forbidden is within the bounds.
+- An answer names a `never` entry exactly when some possibility is forbidden, and that entry governs one of them.
+- An answer is marked exact when one entry governs every possibility, and only then.
+- A layover is approved exactly when it's enough for every possibility. Exactly the minimum is enough.
+- If a `never` entry governs any possibility, no layover is approved. Matching isn't the same as governing, so where a more important entry overrides `never`, the connection can be approved.
 - The verdict is forbidden exactly when `never` entries govern every possibility. Otherwise it's too short exactly when the layover is enough for none.
-- Filling in a missing detail, within those rules, still gets an answer. It never takes back an approval, lifts a forbidden verdict, gives a time outside the earlier bounds, or changes an exact answer.
+- Filling in a missing detail with a valid value still gets an answer. It never takes back an approval, lifts a forbidden verdict, gives a time outside the earlier bounds, or changes an exact answer.
 
 Loading a book, from any bytes at all, and answering a question always end, and never panic. That leaves out running out of memory or stack, and sets no limit on the time. All the proofs take Stet's own library on trust.
 
