@@ -1,0 +1,54 @@
+package connections
+
+// The cases that the owner gave for the lines of a table.
+
+import (
+	"strings"
+	"testing"
+	"time"
+)
+
+const zzaAlone = "airport,terminals\nZZA,1 2 3\n"
+
+var qxToTerminal3 = Connection{
+	Airport: "ZZA", Inbound: Flight{"QX", 500, "1"}, Outbound: Flight{"ZB", 600, "3"}, Date: Date{2027, time.July, 1},
+}
+
+func withNotes(zb, qx string) source {
+	return source{order, zzaAlone, "id,airport,minutes,inbound_carrier,note\nbase,ZZA,60,,From the manual\n" +
+		"zb,ZZA,45,ZB," + zb + "\nno-qx,ZZA,never,QX," + qx + "\n"}
+}
+
+var quotedNotes = withNotes(`"Gate 4, the ""fast"" lane"`, `""""`)
+
+func TestACellThatRunsOverALineIsRefused(t *testing.T) {
+	for _, tables := range []source{
+		withNotes(`"`, `"`),
+		withNotes(`"fast lane`, `bags over 62"`),
+		{order, zzaAlone, "id,airport,note,minutes,inbound_carrier\nbase,ZZA,From the manual,60,\n" +
+			"zb,ZZA,\",45,ZB\nno-qx,ZZA,\",never,QX\n"},
+	} {
+		tables.expectRefusal(t, ErrBadData, "entries, line 3: a cell runs over more than one line")
+		tables.entries = strings.ReplaceAll(tables.entries, "\n", "\r\n")
+		tables.expectRefusal(t, ErrBadData, "entries, line 3: a cell runs over more than one line")
+	}
+
+	tables := quotedNotes
+	tables.airports = "airport,terminals,note\nZZA,1 2 3,\"two\nlines\"\n"
+	tables.expectRefusal(t, ErrBadData, "airports, line 2: a cell runs over more than one line")
+}
+
+func TestANoteMayHaveQuotesAndCommas(t *testing.T) { expectTheNotedAnswers(t, quotedNotes) }
+
+func expectTheNotedAnswers(t *testing.T, tables source) {
+	t.Helper()
+	book, c := tables.load(t), qxToTerminal3
+	expectForbidden(t, book, c, forbiddenBy("no-qx"))
+	c.Inbound.Carrier = "ZB"
+	expectRequirement(t, book, c, exactly("zb", 45))
+	c.Inbound.Carrier = ""
+	expectRequirement(t, book, c, Requirement{Shortest: Ruling{"zb", 45}, Longest: Ruling{"base", 60}, ForbiddenBy: "no-qx"})
+	expectVerdict(t, book, c, 44*time.Minute, TooShort)
+	expectVerdict(t, book, c, 45*time.Minute, Depends)
+	expectVerdict(t, book, c, 17*time.Hour, Depends)
+}
