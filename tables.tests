@@ -176,3 +176,58 @@ test "a table in another encoding is refused, with the line" {
   latin1 = concat(["id,airport,minutes,note\na,ZZA,5,caf", [0xe9]])
   expect read_entries(latin1) fails :bad_table("entries", 2, "the text isn't UTF-8")
 }
+
+// Notes as people type them, with quotes that may pair up within a line, across lines or not at
+// all.
+const typed_notes: List<Text> = [
+  "",
+  "x",
+  `"`,
+  `"x`,
+  `x"`,
+  `""`,
+  `"""`,
+  `"x,y"`,
+  `"x""`,
+  `",`,
+  `,"`,
+  `"x"y`,
+]
+
+// Returns a table that has these notes on three rows, in the column at `place`.
+fn with_notes(rows: [Text], notes: [Text], place: Size, line_end: Str) -> Text {
+  lines = List.filled_by(rows.size, at => {
+    var cells = rows[at].split(',').list()
+    cells.insert(place, if at == 0 { "note" } else { notes[at - 1][..] })
+    cells.join(",")
+  })
+
+  lines.join(line_end)
+}
+
+test "whatever its notes are, a table that's read has one item for each line" {
+  place = each(0..3)
+  line_end = each("\n", "\r\n")
+  airports: List<Text> = ["airport,terminals", "ZZA,1", "ZZB,2", "ZZC,3"]
+  all: List<Text> = ["id,airport,minutes", "a,ZZA,1", "b,ZZA,2", "c,ZZA,never"]
+  var accepted = 0
+  for first in typed_notes {
+    for second in typed_notes {
+      for third in typed_notes {
+        notes = [first, second, third]
+        found = (
+          read_airports(with_notes(airports, notes, place, line_end)),
+          read_entries(with_notes(all, notes, place, line_end)),
+        ) catch _ {
+          continue
+        }
+
+        expect found == (read_airports(airports.join("\n")), read_entries(all.join("\n")))
+        accepted += 1
+      }
+    }
+  }
+
+  // Four of the notes are whole cells.
+  expect accepted == 4 * 4 * 4
+}
