@@ -12,6 +12,7 @@
 6. Entries that tie and disagree about some connection are refused at loading, even if a more important entry hides the tie. `never` agrees only with `never`.
 7. A misspelled airport, terminal, origin, destination or entry's country is an error, and never gets the default time.
 8. No bound, no `never` in an answer and no refused tie rests on an impossible flight, such as a domestic one from abroad.
+9. When a book loads, every line under a header that isn't blank is one airport or one entry of that book.
 
 ## Other rules
 - The date that counts is the day on which the inbound flight arrives, in the airport's local time.
@@ -32,5 +33,6 @@
 - A cancellation is refused if no connection that can exist could match both it and its target.
 - A layover is never rounded up, and one that's negative is too short.
 - An unknown or repeated CSV column is refused, since skipping it would drop a condition. Spaces around a cell's text are ignored, in the header too. As in any strict CSV, nothing may stand outside a cell's quotes.
+- A line break is an LF or a CR, in the header too. Unicode's other line separators are just text.
 - An empty file is refused. Two tables with headers and no rows make a book with no airports.
 - Loading stops at the first fault that it finds.

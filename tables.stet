@@ -81,6 +81,8 @@ fn read_table<Row: csv.Csv + Owned, Item: Owned>(
     fail :bad_table(name, good_lines + 1, "the text isn't UTF-8")
   }
 
+  check_lines(name, text)
+
   var reader = csv.named_reader(text, ',') catch e {
     fail :bad_table(name, e.line, e.kind.message().text())
   }
@@ -100,6 +102,29 @@ fn read_table<Row: csv.Csv + Owned, Item: Owned>(
   }
 
   items
+}
+
+// Each row has to be one line. To CSV, the rows between two ditto marks are just a long note.
+fn check_lines(name: Str, text: Str) fails LoadError {
+  lines = text.lines()
+  for at, line in lines {
+    is_ended = at < lines.size - 1 or text.ends_with("\n")
+    cause: csv.ErrorKind = if line.has('\r') {
+      :bare_cr
+    } else if is_ended and leaves_a_quote_open(line) {
+      :unclosed_quote
+    } else {
+      continue
+    }
+
+    fail :bad_table(name, at + 1, "a cell runs over more than one line: {cause.message().text()}")
+  }
+}
+
+fn leaves_a_quote_open(line: Str) -> Bool {
+  if not line.has('"') { return false }
+  _ = csv.rows(line, ',') catch e { return e.kind == :unclosed_quote }
+  false
 }
 
 // Skipping a column that's repeated or isn't understood would drop a condition, and so widen its

@@ -117,7 +117,9 @@ test "a column isn't skipped for being repeated, or oddly padded" {
   expect refusal("id,airport,minutes,inbound_flight,{repeat}\na,ZZA,5,,7")
     == "entries, line 1: two columns have the same name"
   expect refusal("id,airport,minutes,\"inbound_flight\n\"\na,ZZA,5,7")
-    == "entries, line 1: unknown column \"inbound_flight\n\""
+    == "entries, line 1: a cell runs over more than one line: a quote isn't closed"
+  expect refusal("id,airport,minutes,inbound_flight\u{a0}\na,ZZA,5,7")
+    == "entries, line 1: unknown column \"inbound_flight\u{a0}\""
 }
 
 test "a bad row is refused, with its line and column" {
@@ -230,4 +232,28 @@ test "whatever its notes are, a table that's read has one item for each line" {
 
   // Four of the notes are whole cells.
   expect accepted == 4 * 4 * 4
+}
+
+test "a line break in any cell is refused, with the line where its row begins" {
+  columns = csv.column_names<EntryRow>() + ["note"]
+  var cells = List.filled(columns.size, Text())
+  (cell, cause) = each(
+    ("\"a\nb\"", "a quote isn't closed"),
+    ("\"a\r\n\r\nb\"", "a quote isn't closed"),
+    ("\"a\nb\"c", "a quote isn't closed"),
+    ("\"a\nb\",c", "a quote isn't closed"),
+    ("\"a\nb", "a quote isn't closed"),
+    ("\"a\rb\"", "a CR isn't followed by an LF"),
+    ("a\rb", "a CR isn't followed by an LF"),
+  )
+
+  cells[each(0..cells.size)] = cell
+  expect refusal("{columns.join(",")}\n\n{cells.join(",")}")
+    == "entries, line 3: a cell runs over more than one line: {cause}"
+}
+
+test "a stray quote that takes in no line break isn't said to" {
+  expect refusal("id,airport,minutes,note\na,ZZA,5,62\"\nb,ZZA,5,")
+    == "entries, line 2: an unquoted cell contains a quote"
+  expect refusal("id,airport,minutes,note\na,ZZA,5,\"") == "entries, line 2: a quote isn't closed"
 }

@@ -210,7 +210,7 @@ func (m *model) tables(rng *rand.Rand) (airportsCSV, entriesCSV string) {
 		entryRows = append(entryRows, []string{
 			e.id, e.airport, minutes, e.cancels, e.inbound.carrier, e.outbound.carrier, e.inbound.terminal,
 			e.outbound.terminal, flightCell(e.inbound.numbers), flightCell(e.outbound.numbers), first, last,
-			maybe(rng, 10, "two\nlines"),
+			maybe(rng, 10, `"`),
 			from.airport, from.country, from.status, to.airport, to.country, to.status,
 		})
 	}
@@ -250,7 +250,7 @@ func writeCSV(rng *rand.Rand, rows [][]string) string {
 	for _, row := range rows {
 		var cells []string
 		for _, column := range columns {
-			if cell := row[column]; strings.ContainsAny(cell, ",\"\n") || rng.Intn(10) == 0 {
+			if cell := row[column]; strings.ContainsAny(cell, `,"`) || rng.Intn(10) == 0 {
 				cells = append(cells, `"`+strings.ReplaceAll(cell, `"`, `""`)+`"`)
 			} else {
 				cells = append(cells, maybe(rng, 10, " ")+cell+maybe(rng, 10, " "))
