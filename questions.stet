@@ -82,7 +82,8 @@ pub spec fn Question.is_malformed(self, detail: Detail) -> Bool {
     :outbound_terminal => is_bad_code(@outbound.terminal)
     :inbound_flight => @inbound.number is some(number) and not 1 <= number <= 9999
     :outbound_flight => @outbound.number is some(number) and not 1 <= number <= 9999
-    :date => @date is some(date) and Date.of(date.year, date.month, date.day) is none
+    :date => @date is some(date)
+      and (not 1000 <= date.year <= 9999 or Date.of(date.year, date.month, date.day) is none)
     :origin => is_bad_code(@origin)
     :destination => is_bad_code(@destination)
   }
@@ -91,7 +92,7 @@ pub spec fn Question.is_malformed(self, detail: Detail) -> Bool {
 spec fn is_bad_code(raw: List<u8>?) -> Bool { raw is some(bytes) and code_of(bytes) is none }
 
 pub fn Question.connection(self) -> Connection fails LookupError {
-  claim if succeeds { @spells(result) }
+  claim if succeeds { @spells(result) and every detail: Detail { not @is_malformed(detail) } }
   claim if fails { fails :malformed(detail) and @is_malformed(detail) }
 
   Connection {

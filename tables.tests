@@ -66,6 +66,21 @@ test "a range of dates may be open at either end" {
   expect found[1].conditions.dates == DateRange { first: all_dates.first, last: march(2) }
 }
 
+test "an entry's date is read just when its year is from 1000 to 9999" {
+  column = each("first_date", "last_date")
+  for year in 0..=10_000 {
+    for written in ["{year}", year.zero_pad(4)] {
+      outcome = refusal("id,airport,minutes,{column}\na,ZZA,5,{written}-07-01")
+      expect outcome
+        == if 1000 <= year <= 9999 {
+          "accepted"
+        } else {
+          "entries, line 2: {column} has to be a date such as 2027-07-01, in a year from 1000 to 9999"
+        }
+    }
+  }
+}
+
 test "an airport's terminals have spaces between them" {
   expect read_airports("airport,terminals\r\nZZA,1 2  3\r\n") == [zza]
   expect read_airports("airport,terminals\nZZA,1;2") fails :bad_table("airports", 2, _)
