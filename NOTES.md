@@ -13,6 +13,7 @@
 7. A misspelled airport, terminal, origin, destination or entry's country is an error, and never gets the default time.
 8. No bound, no `never` in an answer and no refused tie rests on an impossible flight, such as a domestic one from abroad.
 9. When a book loads, every line under a header that isn't blank is one airport or one entry of that book.
+10. A year outside 1000 to 9999 is an error, in a question or an entry, so 27 for 2027 never gets an answer.
 
 ## Other rules
 - The date that counts is the day on which the inbound flight arrives, in the airport's local time.
@@ -23,7 +24,7 @@
 - A book without countries may still have origins and destinations, in its entries and its questions.
 - A `country` column whose cells are all empty makes a book without countries.
 - A question with several faults is refused for one of them, and a malformed detail comes before any other. An empty connecting airport is malformed.
-- A missing carrier may be any carrier, a missing flight number any from 1 to 9999, and a missing date any day. In Go, the date of a zero `time.Time` is missing.
+- A missing carrier may be any carrier, a missing flight number any from 1 to 9999, and a missing date any day in the years 1000 to 9999. In Go, the date of a zero `time.Time` is missing.
 - A range of flights with no carrier applies to every carrier's flights.
 - If tied entries agree on the minutes, or all say `never`, the one whose id sorts first is reported.
 - A connection is "forbidden" only if `never` entries govern every possibility, and it then has no times. If they govern just some, the answer has the times of the others, and names a `never` entry too.

@@ -89,7 +89,7 @@ An exception with `never` for its minutes forbids the connections that it govern
 
 **Don't sell by comparing a layover with `Longest`,** which leaves out what's forbidden. Use the verdict, and look at `Forbidden` before you show the times.
 
-Give the route, and the library works out the rest. A flight is domestic if its two airports share a country, and otherwise international. A missing origin or destination may be any other airport in the world, listed or not, in any country, listed or not.
+Give the route, and the library works out the rest. A flight is domestic if its two airports share a country, and otherwise international. A missing origin or destination may be any other airport in the world, listed or not, in any country, listed or not. A missing date may be any day in the years 1000 to 9999.
 
 **A misspelled carrier isn't an error, and misses its exceptions,** since there's no list of carriers. A question about XQ in place of QX may be approved with too little time, and an entry for XQ never applies to QX.
 
@@ -97,7 +97,7 @@ A question's error says what's at fault, and wraps one of these:
 
 | Error | Cause |
 |-|-|
-| `ErrMalformed` | A detail is malformed, such as origin `zzp`, flight 10000 or February 30 |
+| `ErrMalformed` | A detail is malformed, such as origin `zzp`, flight 10000, February 30 or a year outside 1000 to 9999 |
 | `ErrUnknownAirport` | The connecting airport, the origin or the destination isn't listed |
 | `ErrUnknownTerminal` | The airport has no such terminal |
 | `ErrBadRoute` | The connecting airport has no terminals, or is also the origin or the destination |
@@ -120,7 +120,7 @@ The entries table has `id` and `airport`, and whichever of the others it uses:
 | `inbound_carrier`, `outbound_carrier` | A code |
 | `inbound_terminal`, `outbound_terminal` | One of the airport's terminals |
 | `inbound_flight`, `outbound_flight` | A number from 1 to 9999, or a range such as `100-199` |
-| `first_date`, `last_date` | Dates such as `2027-07-01`, of the inbound flight's local arrival. Either may be empty |
+| `first_date`, `last_date` | Dates such as `2027-07-01`, of the inbound flight's local arrival, in the years 1000 to 9999. Either may be empty |
 | `origin`, `destination` | A listed airport other than the entry's own |
 | `origin_country`, `destination_country` | The country of some listed airport |
 | `inbound_status`, `outbound_status` | `domestic` or `international`, in a book with countries |
@@ -160,7 +160,7 @@ Once its tables are read, a book loads exactly when all of these hold:
 If a book is refused for a tie, the two entries that the error names really do tie and disagree.
 
 **Answers**
-- A question with a malformed detail is refused, and the error names such a detail. Otherwise each detail is looked up just as it was given.
+- A question with a malformed detail, such as a year outside 1000 to 9999, is refused, and the error names such a detail. Otherwise each detail is looked up just as it was given.
 - A well-formed question gets an answer if its airport is listed and has terminals, any terminal that it gives is one of those, and any origin or destination is another listed airport. Otherwise it's refused, and the error names the airport or terminal at fault.
 - With every detail known, the answer names the entry that governs, and gives its minutes or says that it forbids the connection.
 - The entry that governs is the most important one that matches and isn't canceled there, in whatever order the entries were listed. Tied entries always agree, and the one whose id sorts first is named.

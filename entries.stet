@@ -15,14 +15,17 @@ pub const max_flight_number = 9999
 pub type FlightNumber = Int where 1 <= it <= max_flight_number, "has to be from 1 to 9999"
 pub type Minutes = Int where it >= 0, "can't be negative"
 
+// A shorter year is refused, since 27 in place of 2027 would silently miss that year's exceptions.
+pub type Day = Date where it.year >= 1000
+
 // Ranges include both of their ends.
 pub data FlightRange { first: FlightNumber, last: FlightNumber } where first <= last
-pub data DateRange { first: Date, last: Date } where first.day_number() <= last.day_number()
+pub data DateRange { first: Day, last: Day } where first.day_number() <= last.day_number()
 
 pub const all_flights = FlightRange { first: 1, last: max_flight_number }
 
 pub const all_dates = DateRange {
-  first: Date { year: 0, month: 1, day: 1 },
+  first: Date { year: 1000, month: 1, day: 1 },
   last: Date { year: 9999, month: 12, day: 31 },
 }
 

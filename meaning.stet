@@ -1,9 +1,10 @@
 // What the tables mean, written from SPEC.md and NOTES.md. The library's answers are proved against
 // these definitions, so they must not call any of the code that they judge.
 
-import time { Date, epoch_day }
+import time { epoch_day }
 import ./entries {
-  Airport, Code, Conditions, Entry, Field, FlightConditions, FlightNumber, RouteConditions, Status,
+  Airport, Code, Conditions, Day, Entry, Field, FlightConditions, FlightNumber, RouteConditions,
+  Status,
 }
 
 // A connecting airport, and all the airports that are listed.
@@ -36,7 +37,7 @@ pub spec fn Hub.allows_route(self, conditions: RouteConditions) -> Bool {
 }
 
 // A trip is a connection at one airport, with every detail known.
-pub data Trip { inbound: Leg, outbound: Leg, date: Date }
+pub data Trip { inbound: Leg, outbound: Leg, date: Day }
 pub data Leg { carrier: Code, number: FlightNumber, terminal: Code, route: Route }
 
 pub spec fn Trip.can_exist(self, hub: Hub) -> Bool {

@@ -81,7 +81,7 @@ pub table Detail    | form: Str {
   outbound_terminal | "capital letters and digits"
   inbound_flight    | "from 1 to 9999"
   outbound_flight   | "from 1 to 9999"
-  date              | "a day on the calendar, in a year from 0 to 9999"
+  date              | "a day on the calendar, in a year from 1000 to 9999"
   origin            | "capital letters and digits"
   destination       | "capital letters and digits"
 }

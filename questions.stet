@@ -1,7 +1,7 @@
 // A question as a host asks it, and the connection that it's about once its details are checked.
 
 import time { Date }
-import ./entries { Code, FlightNumber }
+import ./entries { Code, Day, FlightNumber }
 import ./meaning { Leg, Listing, Trip }
 import ./problems { Detail, LookupError }
 
@@ -14,7 +14,7 @@ pub data Connection {
   airport: Code,
   inbound: Flight = Flight {},
   outbound: Flight = Flight {},
-  date: Date? = none,
+  date: Day? = none,
   origin: Code? = none,
   destination: Code? = none,
 }
@@ -92,7 +92,10 @@ pub spec fn Question.is_malformed(self, detail: Detail) -> Bool {
 spec fn is_bad_code(raw: List<u8>?) -> Bool { raw is some(bytes) and code_of(bytes) is none }
 
 pub fn Question.connection(self) -> Connection fails LookupError {
-  claim if succeeds { @spells(result) and every detail: Detail { not @is_malformed(detail) } }
+  claim if succeeds {
+    @spells(result) and every detail: Detail { not @is_malformed(detail) }
+  }
+
   claim if fails { fails :malformed(detail) and @is_malformed(detail) }
 
   Connection {
@@ -123,7 +126,8 @@ fn checked_number(raw: Int?, detail: Detail) -> FlightNumber? fails LookupError 
   FlightNumber.of(try raw) else fail :malformed(detail)
 }
 
-fn checked_date(raw: RawDate?) -> Date? fails LookupError {
+fn checked_date(raw: RawDate?) -> Day? fails LookupError {
   RawDate { year, month, day } = try raw
-  Date.of(year, month, day) else fail :malformed(:date)
+  date = Date.of(year, month, day) else fail :malformed(:date)
+  Day.of(date) else fail :malformed(:date)
 }

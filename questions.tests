@@ -48,6 +48,14 @@ test "a malformed flight number is named" {
 }
 
 test "a malformed date is named" {
-  (year, month, day) = each((2027, 2, 30), (2027, 13, 1), (2027, 0, 0), (10_000, 1, 1), (-1, 1, 1))
+  (year, month, day) = each(
+    (2027, 2, 30),
+    (2027, 13, 1),
+    (2027, 0, 0),
+    (10_000, 1, 1),
+    (-1, 1, 1),
+    (27, 7, 1),
+    (999, 12, 31),
+  )
   expect_malformed(Question { ..full_question(), date: RawDate { year, month, day } }, :date)
 }

@@ -2,10 +2,9 @@
 
 import csv
 import format { Reader }
-import time { Date }
 import ./entries {
-  Airport, Code, Conditions, DateRange, Effect, Entry, FlightConditions, FlightNumber, FlightRange,
-  Minutes, RouteConditions, Status, all_dates,
+  Airport, Code, Conditions, DateRange, Day, Effect, Entry, FlightConditions, FlightNumber,
+  FlightRange, Minutes, RouteConditions, Status, all_dates,
 }
 import ./problems { LoadError }
 
@@ -34,6 +33,22 @@ MinutesCell is csv.Csv {
   }
 }
 
+data DateCell { day: Day }
+
+DateCell is csv.Csv {
+  fn put_to(self, edit out: csv.Out, depth: format.Levels) { csv.Csv.put_to(@day, edit out, depth) }
+
+  // The CSV reader's own complaint about a cell such as 27-07-01 wouldn't give the years.
+  fn get_from<I: format.Reader of csv.In>(edit input: I, depth: format.Levels) -> DateCell? {
+    found: Day? = csv.Csv.get_from(edit input, depth)
+    if found is none {
+      input.is_unlike("has to be a date such as 2027-07-01, in a year from 1000 to 9999")
+    }
+
+    DateCell { day: try found }
+  }
+}
+
 data EntryRow {
   id: Text,
   airport: Code,
@@ -45,8 +60,8 @@ data EntryRow {
   outbound_terminal: Code?,
   inbound_flight: Text?,
   outbound_flight: Text?,
-  first_date: Date?,
-  last_date: Date?,
+  first_date: DateCell?,
+  last_date: DateCell?,
   origin: Text?,
   origin_country: Text?,
   inbound_status: Text?,
@@ -182,7 +197,7 @@ fn entry_of(row: EntryRow) -> Entry fails BadRow {
         status: route_status(row.id, "outbound_status", row.outbound_status),
       },
     },
-    dates: date_range(row.first_date, row.last_date),
+    dates: date_range(row.first_date?.day, row.last_date?.day),
   }
 
   Entry { id: row.id, airport: row.airport, effect, conditions }
@@ -214,7 +229,7 @@ fn flight_range(column: Str, cell: Text?) -> FlightRange? fails BadRow {
 
 fn flight_number(text: Str) -> FlightNumber? { FlightNumber.of(try text.trim().to_int()) }
 
-fn date_range(start: Date?, end: Date?) -> DateRange? fails BadRow {
+fn date_range(start: Day?, end: Day?) -> DateRange? fails BadRow {
   if start is none and end is none { return none }
 
   first = start else all_dates.first

@@ -81,6 +81,12 @@ test "an entry's date is read just when its year is from 1000 to 9999" {
   }
 }
 
+test "a date is just a date, however a spreadsheet writes it" {
+  cell = each(" 2027-03-02\t", "\"2027-03-02\"", "2027-03-02 00:00:00")
+  found = read_entries("id,airport,minutes,first_date,last_date\na,ZZA,5,{cell},\" \"")
+  expect found[0].conditions.dates == DateRange { first: march(2), last: all_dates.last }
+}
+
 test "an airport's terminals have spaces between them" {
   expect read_airports("airport,terminals\r\nZZA,1 2  3\r\n") == [zza]
   expect read_airports("airport,terminals\nZZA,1;2") fails :bad_table("airports", 2, _)

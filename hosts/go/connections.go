@@ -18,7 +18,7 @@ type Flight struct {
 	Terminal string // at the connecting airport
 }
 
-// A Date is a day on the calendar. The zero Date means "not known yet".
+// A Date is a day on the calendar, in a year from 1000 to 9999. The zero Date means "not known yet".
 type Date struct {
 	Year  int
 	Month time.Month

@@ -16,7 +16,7 @@ var (
 	modelCountries = []string{"XA", "XB", "ZZ"}
 )
 
-const firstDate, lastDate = 101, 99991231
+const firstDate, lastDate = 10000101, 99991231
 
 func pick[T any](rng *rand.Rand, all []T) T { return all[rng.Intn(len(all))] }
 
