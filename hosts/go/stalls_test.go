@@ -1,9 +1,11 @@
 package connections
 
-// The owner's books that once took minutes. Each limit leaves room for a far slower machine.
+// Large books of ordinary shapes, which mustn't stall a call. Each limit leaves room for a far slower machine.
 
 import (
 	"fmt"
+	"maps"
+	"math/rand"
 	"slices"
 	"strings"
 	"testing"
@@ -15,8 +17,8 @@ type row map[string]any
 
 var hubColumns = []string{
 	"id", "minutes", "cancels", "inbound_carrier", "outbound_carrier", "inbound_terminal", "outbound_terminal",
-	"inbound_flight", "outbound_flight", "first_date", "last_date", "origin", "destination", "inbound_status",
-	"outbound_status",
+	"inbound_flight", "outbound_flight", "first_date", "last_date", "origin", "destination", "destination_country",
+	"inbound_status", "outbound_status",
 }
 
 var hubOrder = slices.Concat(order[:6], routeFields, order[6:])
@@ -112,4 +114,96 @@ func TestNoStallUnderAFullTable(t *testing.T) {
 	abroad := []row{{"id": "abroad", "minutes": "never", "inbound_status": "international"}}
 	book = hubOf(hubOrder, baseOf(60), abroad, table, exceptions).load(t)
 	expectPromptly(t, book, hub, 99*time.Minute, approved)
+}
+
+// drawExceptions has times from 45 to 80. Each one names something besides terminals, and none matches
+// flight 1 from and to an unlisted airport in 2026, on carriers that no entry names.
+func drawExceptions(rng *rand.Rand) (rows []row) {
+	carrier := func() any { return fmt.Sprint("C", rng.Intn(30)) }
+	airport := func() any { return fmt.Sprint("A", rng.Intn(200)) }
+	terminal := func() any { return 1 + rng.Intn(6) }
+	flights := func() any {
+		block := 1 + rng.Intn(90)
+		return fmt.Sprintf("%d-%d", 100*block, 100*(block+rng.Intn(10))+99)
+	}
+	columns := []string{"inbound_carrier", "outbound_carrier", "inbound_flight", "outbound_flight", "origin", "destination", "first_date"}
+	cells := []func() any{carrier, carrier, flights, flights, airport, airport, func() any { return daysInto2027(rng.Intn(365)) }}
+	named := shuffled(rng, []int{0, 1, 2, 3, 4, 5, 6})[:5+rng.Intn(3)]
+	percent, withTerminal, canceled := 60+rng.Intn(30), maybe(rng, 50, 20), maybe(rng, 50, 10)
+
+	for i := range 10_000 {
+		each := row{}
+		for _, at := range named {
+			if rng.Intn(100) < percent {
+				each[columns[at]] = cells[at]()
+			}
+		}
+		if len(each) == 0 {
+			continue
+		}
+		if rng.Intn(100) < withTerminal {
+			each["inbound_terminal"] = terminal()
+		}
+		each["id"], each["minutes"] = fmt.Sprint("e", i), 40+5*len(each)
+		rows = append(rows, each)
+		if at := rng.Intn(len(columns)); each[columns[at]] == nil && rng.Intn(100) < canceled {
+			rows = append(rows, row{"id": fmt.Sprint("c", i), "cancels": each["id"], columns[at]: cells[at]()})
+		}
+	}
+	return rows
+}
+
+// twice repeats the full table, for two conditions that leave nothing out between them.
+func twice(first, second row) (rows []row) {
+	for at, more := range []row{first, second} {
+		for _, each := range fullTable() {
+			maps.Copy(each, more)
+			each["id"] = fmt.Sprint(each["id"], "-", at)
+			rows = append(rows, each)
+		}
+	}
+	return rows
+}
+
+// Each table hides the default and every never, and governs somewhere with both 40 and 99 minutes.
+func TestNoStallWhateverATableHides(t *testing.T) {
+	var nevers []row
+	for n := range 99 {
+		nevers = append(nevers, row{"id": fmt.Sprint("n", n), "minutes": "never", "destination_country": fmt.Sprint("N", n)})
+	}
+	terminalsFirst := source{order: hubOrder}.ledBy(OutboundTerminal).ledBy(InboundTerminal).order
+	merged := append(fullTable()[:120],
+		row{"id": "home", "minutes": 50, "inbound_terminal": 6, "inbound_status": "domestic"},
+		row{"id": "abroad", "minutes": 70, "inbound_terminal": 6, "inbound_status": "international"})
+	patched := append(fullTable(),
+		row{"id": "works", "cancels": "t7", "first_date": "2027-07-01"},
+		row{"id": "detour", "minutes": 90, "inbound_terminal": 1, "outbound_status": "international"})
+
+	rng := rand.New(rand.NewSource(1))
+	for _, each := range []struct {
+		name          string
+		order         []Field
+		table, hidden []row
+	}{
+		{"plain", hubOrder, fullTable(), nevers},
+		{"terminals first", terminalsFirst, fullTable(), nevers},
+		{"revised", hubOrder, twice(row{"last_date": "2027-06-30"}, row{"first_date": "2027-07-01"}), nevers},
+		{"by flight", hubOrder, twice(row{"inbound_flight": "1-4999"}, row{"inbound_flight": "5000-9999"}), nevers},
+		{"merged rows", hubOrder, merged, nevers[:2]},
+		{"patched", hubOrder, patched, nevers[:2]},
+	} {
+		t.Run(each.name, func(t *testing.T) {
+			for _, minutes := range []int{10, 120} {
+				book := hubOf(each.order, baseOf(minutes), each.table, each.hidden, drawExceptions(rng)).load(t)
+				for _, c := range []Connection{{Airport: "HUB"}, {Airport: "HUB", Date: Date{2026, time.July, 1}}} {
+					expectWithin(t, 2*time.Second, func() {
+						got, err := book.Check(c, 99*time.Minute)
+						if err != nil || got.Verdict != Approved || got.Shortest.Minutes != 40 || got.Longest.Minutes != 99 {
+							t.Errorf("%v: got %v, %v, want 40 to 99", c, got, err)
+						}
+					})
+				}
+			}
+		})
+	}
 }
