@@ -3,9 +3,12 @@
 
 import ./regions { Area, Axis, Point, Region, Span }
 
+// Cutting a region up around this many covers is faster than trying to do without some of them.
+const max_few_covers = 16
+
 // Each split halves the number of edges on one axis, so the recursion stays shallow.
 pub fn find_gap(region: Region, covers: [Area]) -> Point? {
-  decreases (region.girth(), 2)
+  decreases (region.girth(), covers.size, 3)
   claim if result is some(gap) { is_gap(gap, region, covers) } else { has_no_gap(region, covers) }
 
   var nearby = covers.filter_map(cover => cover.within(region))
@@ -13,7 +16,8 @@ pub fn find_gap(region: Region, covers: [Area]) -> Point? {
 
   best = nearby.find_max_by(worth) else return region.corner()
   if narrow_axis(region, nearby[best].region) is some(axis) {
-    return search_halves(region, nearby, axis)
+    if nearby.size <= max_few_covers { return search_halves(region, nearby, axis) }
+    return search_crowd(region, nearby, busiest_axis(region, nearby, axis))
   }
 
   prove every point: Point {
@@ -43,8 +47,46 @@ pub spec fn has_no_gap(region: Region, covers: [Area]) -> Bool {
   }
 }
 
+// Tries to do without the covers that have an edge on the axis. A table of terminals may leave no
+// gap by itself, and cutting around thousands of exceptions for carriers would only show that again
+// in each piece.
+fn search_crowd(region: Region, covers: [Area], axis: Axis) -> Point? {
+  decreases (region.girth(), covers.size, 2)
+  proved require every cover in covers { cover.is_cut_to(region) }
+  proved require any cover in covers { has_edge(region, cover, axis) }
+  claim if result is some(gap) { is_gap(gap, region, covers) } else { has_no_gap(region, covers) }
+
+  broad = covers.filter(cover => not has_edge(region, cover, axis))
+  lead = try find_gap(region, broad)
+
+  // There's usually a real gap in line with theirs, which saves searching them again in each half.
+  if broad.size > max_few_covers
+      and region.line_through(lead, axis) is some(line)
+      and find_gap(line, covers) is some(gap) {
+    return gap
+  }
+
+  search_halves(region, covers, axis)
+}
+
+// Returns the axis on which the most covers have an edge. Some have one on `start`.
+fn busiest_axis(region: Region, covers: [Area], start: Axis) -> Axis {
+  proved require any cover in covers { has_edge(region, cover, start) }
+  claim any cover in covers { has_edge(region, cover, result) }
+
+  var busiest = start, most = 0
+  for axis in 0..regions.axis_count {
+    invariant most >= 0 and any cover in covers { has_edge(region, cover, busiest) }
+
+    count = covers.count(cover => has_edge(region, cover, axis))
+    if count > most { (busiest, most) = (axis, count) }
+  }
+
+  busiest
+}
+
 fn search_halves(region: Region, covers: [Area], axis: Axis) -> Point? {
-  decreases (region.girth(), 0)
+  decreases (region.girth(), 0, 0)
   proved require every cover in covers { cover.is_cut_to(region) }
   proved require any cover in covers { has_edge(region, cover, axis) }
   claim if result is some(gap) { is_gap(gap, region, covers) } else { has_no_gap(region, covers) }
@@ -56,7 +98,7 @@ fn search_halves(region: Region, covers: [Area], axis: Axis) -> Point? {
 // Looks for a gap inside the holes of a cover that spans the region. It takes one axis's holes at a
 // time, since cutting around them all at once would make a grid with a cell for each mix of them.
 fn search_holes(region: Region, holes: [Region], take others: List<Area>) -> Point? {
-  decreases (region.girth(), 1)
+  decreases (region.girth(), 0, 1)
   proved require every hole in holes { hole.meets(region) and not hole.encloses(region) }
   proved require every cover in others { cover.is_cut_to(region) }
   claim if result is some(gap) {
@@ -95,9 +137,9 @@ spec fn is_patched(hole: Region, region: Region, covers: [Area]) -> Bool {
 }
 
 // Whether the cover, or one of its holes, begins or ends inside the region on this axis.
-spec fn has_edge(region: Region, cover: Area, axis: Axis) -> Bool {
+fn has_edge(region: Region, cover: Area, axis: Axis) -> Bool {
   not cover.region.spans[axis].contains(region.spans[axis])
-    or any hole in cover.holes { not hole.spans[axis].contains(region.spans[axis]) }
+    or cover.holes.any(hole => not hole.spans[axis].contains(region.spans[axis]))
 }
 
 // Returns the first axis on which `part` doesn't span the region.

@@ -1,3 +1,5 @@
+import arrays
+import random
 import ./fixtures {
   AreaSketch, Sketch, all_points, drawn, drawn_area, is_covered, is_inside, rectangle,
 }
@@ -49,4 +51,36 @@ test "holes on several axes don't multiply the work" {
 
   covers: List<Area> = each(together + halves, together + patches, apart + halves, apart + patches)
   expect find_gap(wide, covers) is none
+}
+
+// Sketches are flat, and seldom leave a gap among this many covers.
+test "a gap among a crowd of covers is found exactly when there is one" (seed: u64) {
+  var rng = random.new(seed), world = rectangle((0, 3), (0, 3))
+  world.spans[3] = Span { first: 0, last: 3 }
+  covers = List.filled_by(60 + rng.below(120), _ => Area {
+    region: draw_part(edit rng, world),
+    holes: List.filled_by(rng.below(2), _ => draw_part(edit rng, world)),
+  })
+
+  var uncovered = List<Point>()
+  for at in 0..64 {
+    point: Point = [at / 16, 0, 0, at / 4 % 4, 0, 0, at % 4, 0, 0]
+    cell = Region { spans: arrays.map(point, n => Span { first: n, last: n }) }
+    if not covers.any(cover => cover.fills(cell)) { uncovered.push(point) }
+  }
+
+  match find_gap(world, covers) {
+    some(gap) => expect uncovered.has(gap)
+    none => expect uncovered.is_empty()
+  }
+}
+
+fn draw_part(edit rng: random.Rng, world: Region) -> Region {
+  var part = world
+  for _ in 0..5 {
+    at = rng.below(4)
+    part.spans[[0, 3, 6][rng.below(3)]] = Span { first: at, last: at }
+  }
+
+  part
 }

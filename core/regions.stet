@@ -136,6 +136,22 @@ pub fn Region.split(self, axis: Axis, edge: Int) -> (Region, Region) {
   (before, rest)
 }
 
+// Returns the part that differs from the point only on the axis, or none if that's the whole
+// region.
+pub fn Region.line_through(self, point: Point, axis: Axis) -> Region? {
+  proved require @has(point)
+  claim if result is some(line) { @encloses(line) and line.girth() < @girth() }
+
+  var line = self
+  for other in 0..axis_count {
+    if other != axis {
+      line.spans[other] = Span { first: point[other], last: point[other] }
+    }
+  }
+
+  if line == self { none } else { line }
+}
+
 // A region with holes in it, as an exception is once its cancellations are taken out.
 pub data Area { region: Region, holes: List<Region> = [] }
 
