@@ -159,13 +159,7 @@ fn narrow_axis(region: Region, part: Region) -> Axis? {
 
 // Working toward any cover would give the right answer. Choosing a large one with few holes means
 // that a few broad entries settle the matter before the region is cut up around many narrow ones.
-fn worth(cover: Area) -> F64 { volume(cover.region) / F64(1 + cover.holes.size) }
-
-fn volume(region: Region) -> F64 {
-  var product = 1.0
-  for span in region.spans { product *= F64(span.last) - F64(span.first) + 1.0 }
-  product
-}
+fn worth(cover: Area) -> F64 { cover.region.volume() / F64(1 + cover.holes.size) }
 
 fn median_edge(region: Region, covers: [Area], axis: Axis) -> Int {
   proved require every cover in covers { cover.is_cut_to(region) }

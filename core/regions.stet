@@ -47,6 +47,12 @@ pub spec fn Region.girth(self) -> Int {
   @spans.sum(span => span.last - span.first)
 }
 
+pub fn Region.volume(self) -> F64 {
+  var product = 1.0
+  for span in @spans { product *= F64(span.last) - F64(span.first) + 1.0 }
+  product
+}
+
 pub fn Region.corner(self) -> Point {
   claim @has(result)
   claim every axis in 0..axis_count { result[axis] == @spans[axis].first }

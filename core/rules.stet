@@ -7,6 +7,9 @@ import ./regions { Area, Point, Region }
 // Scanning up to this many candidates is faster than searching a large index again.
 const max_scanned_candidates = 2048
 
+// Ruling out up to this many candidates one at a time is quick, even if a table hides them all.
+const max_few_candidates = 256
+
 // A higher rank wins. The area's holes are where the entry is canceled. A rule without minutes is a
 // ban, for which no time is enough.
 pub data Rule { id: Text, minutes: Int?, rank: Int, area: Area }
@@ -88,13 +91,45 @@ spec fn RuleSet.are_candidates(self, positions: [Size], region: Region) -> Bool 
     }
 }
 
-// Returns the positions of the rules that overlap the region, up to the first that fills it.
+// Returns the positions of the rules that overlap the region, up to the first rule or table that
+// fills it.
 fn RuleSet.candidates(self, region: Region) -> List<Size> {
   claim @are_candidates(result, region)
 
-  nearby = @index.overlapping(region)
-  last = nearby.filter(at => @rules[at].area.fills(region)).min() else return nearby
-  nearby.filter(at => at <= last)
+  var nearby = @index.overlapping(region)
+  if nearby.filter(at => @rules[at].area.fills(region)).min() is some(last) {
+    nearby.retain(at => at <= last)
+  }
+
+  if nearby.size <= max_few_candidates { return nearby }
+
+  var end = @rules.size
+  for _, peers in nearby.group_by(at => @rules[at].rank) {
+    invariant every at in end..@rules.size { not @governs_some_of(at, region) }
+
+    if peers.max() is some(last) and last < end and @is_full_table(peers, region) { end = last + 1 }
+  }
+
+  nearby.filter(at => at < end)
+}
+
+// Whether these rules divide the region among them, as a time for each pair of terminals does.
+fn RuleSet.is_full_table(self, peers: [Size], region: Region) -> Bool {
+  proved require every at in peers { at < @rules.size }
+  claim every point: Point {
+    if result and region.has(point) {
+      any at in peers { @rules[at].area.has(point) }
+    }
+  }
+
+  // Rules that overlap much could be slow to search, and the answer may not need that search.
+  var volume = 0.0
+  for at in peers {
+    volume += @rules[at].area.region.intersection(region)?.volume() else 0.0
+  }
+
+  0.99 < volume / region.volume() < 2.0
+    and gaps.find_gap(region, peers.map(at => @rules[at].area)) is none
 }
 
 // A rule's position, and its minutes.

@@ -168,8 +168,10 @@ func twice(first, second row) (rows []row) {
 // Each table hides the default and every never, and governs somewhere with both 40 and 99 minutes.
 func TestNoStallWhateverATableHides(t *testing.T) {
 	var nevers []row
-	for n := range 99 {
-		nevers = append(nevers, row{"id": fmt.Sprint("n", n), "minutes": "never", "destination_country": fmt.Sprint("N", n)})
+	for n := range 2000 {
+		nevers = append(nevers, row{
+			"id": fmt.Sprint("n", n), "minutes": "never", "destination_country": fmt.Sprint("N", n%100), "last_date": daysInto2027(n),
+		})
 	}
 	terminalsFirst := source{order: hubOrder}.ledBy(OutboundTerminal).ledBy(InboundTerminal).order
 	merged := append(fullTable()[:120],
