@@ -209,3 +209,33 @@ func TestNoStallWhateverATableHides(t *testing.T) {
 		})
 	}
 }
+
+func monthlyExceptions() (rows []row) {
+	for i := range 99_990 {
+		a, b, month := 1+i%97, 1+i%89, fmt.Sprintf("2027-%02d", 1+i/9999)
+		rows = append(rows, row{
+			"id": fmt.Sprint("e", i), "minutes": 30 + i%90, "first_date": month + "-01", "last_date": month + "-28",
+			"inbound_flight": fmt.Sprintf("%d-%d", 100*min(a, b), 100*max(a, b)+99), "outbound_flight": 1 + i%9999,
+		})
+	}
+	return rows
+}
+
+const loadLimit = 10 * time.Second
+
+func TestNoStallLoadingMonthlyExceptions(t *testing.T) {
+	rows := monthlyExceptions()
+	tables := hubOf(order, baseOf(60), rows)
+	tables.airports = "airport,terminals\nHUB,1 2 3\n"
+
+	var book *Book
+	expectWithin(t, loadLimit, func() { book = tables.load(t) })
+	c := Connection{Airport: "HUB", Inbound: Flight{Number: 150}, Outbound: Flight{Number: 1}, Date: Date{2027, time.January, 28}}
+	expectRequirement(t, book, c, exactly("e0", 30))
+	c.Date.Day = 29
+	expectRequirement(t, book, c, exactly("base", 60))
+
+	clash := row{"id": "clash", "minutes": 31, "inbound_flight": 199, "outbound_flight": 1, "first_date": "2027-01-28", "last_date": "2027-01-28"}
+	tables.entries = hubOf(order, baseOf(60), rows, []row{clash}).entries
+	expectWithin(t, loadLimit, func() { tables.expectRefusal(t, ErrConflictingTie, "clash and e0") })
+}
