@@ -239,3 +239,31 @@ func TestNoStallLoadingMonthlyExceptions(t *testing.T) {
 	tables.entries = hubOf(order, baseOf(60), rows, []row{clash}).entries
 	expectWithin(t, loadLimit, func() { tables.expectRefusal(t, ErrConflictingTie, "clash and e0") })
 }
+
+// One of the three ranges parts the exceptions into ten blocks. In each block, a second is a single
+// number, and the third is wide and seldom the same. Those two trade places from block to block.
+func TestNoStallLoadingWhicheverRangesPartTheEntries(t *testing.T) {
+	for parting := range 3 {
+		t.Run(fmt.Sprint(parting), func(t *testing.T) {
+			rng := rand.New(rand.NewSource(1))
+			var rows []row
+			for i := range 99_990 {
+				block := i / 9999
+				var spans [3]span
+				spans[parting] = span{1 + block, 1 + block}
+				spans[(parting+1+block%2)%3] = span{1 + i%9999, 1 + i%9999}
+				spans[(parting+2-block%2)%3] = span{1 + rng.Intn(5000), 5000 + rng.Intn(5000)}
+				rows = append(rows, row{
+					"id": fmt.Sprint("e", i), "minutes": i, "inbound_flight": flightCell(spans[0]), "outbound_flight": flightCell(spans[1]),
+					"first_date": daysInto2027(spans[2].first), "last_date": daysInto2027(spans[2].last),
+				})
+			}
+
+			// The ids of this pair sort late, so nearly every other entry is checked before it's found.
+			clash := maps.Clone(rows[99_989])
+			clash["id"], clash["minutes"] = "twin", "never"
+			tables := hubOf(order, baseOf(60), rows, []row{clash})
+			expectWithin(t, loadLimit, func() { tables.expectRefusal(t, ErrConflictingTie, "e99989 and twin") })
+		})
+	}
+}
