@@ -4,6 +4,7 @@
 // list. Each node begins a run of nodes and holds a hull around them all, so a search skips the
 // whole run if it misses the hull.
 
+import ./cuts
 import ./regions { Axis, Region }
 
 type Node { position: Size, hull: Region, run_end: Size }
@@ -18,11 +19,29 @@ pub type Index { pub readonly items: List<Region>, nodes: List<Node> }
       and every inner in at..node.run_end { node.hull.encloses(@items[@nodes[inner].position]) }
   }
 
+// Sorts the regions one axis after another, which is fastest for looking up a connection.
 pub fn Index.new(take items: List<Region>) -> Index {
   claim result.items == items
 
   var order = List<Size>.filled_by(items.size, position => position)
   order.sort_by(position => sort_key(items[position]))
+  laid_out(items, order)
+}
+
+// Suits regions that name the same fields, and are looked up by each other. Sorted one axis after
+// another, wide ranges on an early axis would scatter the narrow ones that tell them apart.
+pub fn Index.of_peers(take items: List<Region>) -> Index {
+  claim result.items == items
+
+  order = cuts.arranged(items, List.filled_by(items.size, position => position))
+  laid_out(items, order)
+}
+
+fn laid_out(take items: List<Region>, order: [Size]) -> Index {
+  proved require every position in order { position < items.size }
+  proved require every position in 0..items.size { order.has(position) }
+  claim result.items == items
+
   nodes = List.filled_by(order.size, at => node_at(items, order, at))
   Index { items, nodes }
 }
@@ -31,7 +50,7 @@ pub fn Index.new(take items: List<Region>) -> Index {
 // never bring one route's regions together.
 const sort_order: [Axis; regions.axis_count] = [7, 8, 0, 1, 2, 3, 4, 5, 6]
 
-fn sort_key(region: Region) -> [(Int, Int); regions.axis_count] {
+pub fn sort_key(region: Region) -> [(Int, Int); regions.axis_count] {
   var key = [(0, 0); regions.axis_count]
   for at, axis in sort_order {
     key[at] = (region.spans[axis].first, region.spans[axis].last)

@@ -7,11 +7,13 @@ test "the index finds what a full scan finds" (sketches: [Sketch], query: Sketch
     if item.overlaps(drawn(query)) { scanned.push(position) }
   }
 
-  expect Index.new(items).overlapping(drawn(query)).sorted() == scanned
+  for index in [Index.new(items), Index.of_peers(items)] {
+    expect index.overlapping(drawn(query)).sorted() == scanned
+  }
 }
 
 test "each of a thousand regions is found where it is" {
   items = List.filled_by(1000, i => rectangle((i % 37, i % 37), (i / 37, i / 37)))
-  index = Index.new(items)
+  index = if each(false, true) { Index.of_peers(items) } else { Index.new(items) }
   for position, item in items { expect index.overlapping(item) == [position] }
 }

@@ -1,7 +1,7 @@
 // Finds rules that the order of importance can't choose between, and that disagree.
 
 import ./gaps
-import ./index { Index }
+import ./index { Index, sort_key }
 import ./regions { Area, Point }
 import ./rules { Rule }
 
@@ -46,9 +46,9 @@ fn find_tie_among(peers: [Rule]) -> Tie? {
     }
   }
 
-  index = Index.new(peers.map(rule => rule.area.region))
+  index = Index.of_peers(peers.map(rule => rule.area.region))
   for first in peers {
-    nearby = index.overlapping(first.area.region)
+    nearby = dissenters(first, peers, index.overlapping(first.area.region))
     for done, position in nearby {
       invariant every tried in nearby[..done] { never_conflict(first, peers[tried]) }
 
@@ -58,6 +58,20 @@ fn find_tie_among(peers: [Rule]) -> Tie? {
   }
 
   none
+}
+
+// Returns the positions of the peers that disagree with the rule. They're sorted, so that which tie
+// is reported doesn't depend on where the index happened to cut.
+fn dissenters(rule: Rule, peers: [Rule], positions: [Size]) -> List<Size> {
+  proved require every position in positions { position < peers.size }
+  claim every position in result { position < peers.size }
+  claim every position in positions {
+    peers[position].minutes == rule.minutes or result.has(position)
+  }
+
+  var found = positions.filter(position => peers[position].minutes != rule.minutes)
+  found.sort_by(position => (sort_key(peers[position].area.region), position))
+  found
 }
 
 // Two rules may overlap freely where either of them is canceled.

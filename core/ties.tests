@@ -29,3 +29,8 @@ test "a tie is found exactly when some point has one" (sketches: [RuleSketch]) {
 
   expect (find_tie(rules) is not none) == has_tie
 }
+
+test "of a rule's many ties, the one that begins first is reported" {
+  narrow = List.filled_by(100, at => strip(40, (99 - at, 99 - at)))
+  expect find_tie([strip(30, (0, 99))] + narrow)?.second == strip(40, (0, 0))
+}
