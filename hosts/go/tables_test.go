@@ -52,3 +52,13 @@ func expectTheNotedAnswers(t *testing.T, tables source) {
 	expectVerdict(t, book, c, 45*time.Minute, Depends)
 	expectVerdict(t, book, c, 17*time.Hour, Depends)
 }
+
+func TestAnEmptyRowIsSkipped(t *testing.T) {
+	tables := quotedNotes.replacing("manual\n", "manual\n,,,,\n").with(" , ,,,")
+	expectTheNotedAnswers(t, tables)
+	tables.airports += ",\n"
+	expectTheNotedAnswers(t, tables)
+
+	tables.replacing("45", "soon").expectRefusal(t, ErrBadData, "entries, line 4: minutes")
+	tables.with(",,,,x").expectRefusal(t, ErrBadData, "entries, line 7: airport")
+}
