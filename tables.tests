@@ -278,3 +278,33 @@ test "a stray quote that takes in no line break isn't said to" {
     == "entries, line 2: an unquoted cell contains a quote"
   expect refusal("id,airport,minutes,note\na,ZZA,5,\"") == "entries, line 2: a quote isn't closed"
 }
+
+fn with_line(rows: [Text], at: Size, line: Str) -> Text {
+  var lines = copy rows
+  lines.insert(at, line)
+  lines.join("\n")
+}
+
+test "an empty row is just a blank line, wherever it is" {
+  cells: List<Text> = ["", " ", "\t ", `""`, `" "`]
+  empty = "{each(cells)},{each(cells)},{each(cells)}{each("", "\r\n")}"
+  at = each(0..4)
+  airports: List<Text> = ["airport,terminals,note", "ZZA,1,", "ZZB,2,"]
+  all: List<Text> = ["id,airport,minutes", "a,ZZA,1", "b,ZZA,2"]
+  expect read_airports(with_line(airports, at, empty)) == read_airports(airports.join("\n"))
+  expect read_entries(with_line(all, at, empty)) == read_entries(all.join("\n"))
+
+  bad_line = 5 + empty.count("\n")
+  expect refusal(with_line(all, at, empty) + "\nc,ZZA,soon")
+    == "entries, line {bad_line}: minutes must be a whole number"
+}
+
+test "a row isn't empty if it has anything in it, or the wrong number of cells" {
+  row = each(",,x", `,,""""`, `,",",`, `",",`, `,, ""`, ",,\u{a0}", ",", ",,,", " ")
+  at = each(0..3)
+  expect read_airports(with_line(["airport,terminals,note", "ZZA,1,"], at, row)) fails :bad_table(
+    "airports",
+    line,
+    _,
+  ) and line == at + 1
+}
