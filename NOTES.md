@@ -12,7 +12,7 @@
 6. Entries that tie and disagree about some connection are refused at loading, even if a more important entry hides the tie. `never` agrees only with `never`.
 7. A misspelled airport, terminal, origin, destination or entry's country is an error, and never gets the default time.
 8. No bound, no `never` in an answer and no refused tie rests on an impossible flight, such as a domestic one from abroad.
-9. When a book loads, every line under a header that isn't blank is one airport or one entry of that book.
+9. When a book loads, every line under a header that isn't blank or an empty row is one airport or one entry of that book.
 10. A year outside 1000 to 9999 is an error, in a question or an entry, so 27 for 2027 never gets an answer.
 
 ## Other rules
@@ -35,5 +35,6 @@
 - A layover is never rounded up, and one that's negative is too short.
 - An unknown or repeated CSV column is refused, since skipping it would drop a condition. Spaces around a cell's text are ignored, in the header too. As in any strict CSV, nothing may stand outside a cell's quotes.
 - A line break is an LF or a CR, in the header too. Unicode's other line separators are just text.
+- An empty row is skipped above the header too. Its cells may be quoted, and a tab counts as a space.
 - An empty file is refused. Two tables with headers and no rows make a book with no airports.
 - Loading stops at the first fault that it finds.

@@ -109,6 +109,8 @@ Both are CSV in UTF-8, with a header row, and may have a `note` column. Codes ar
 
 **Each row is one line.** A cell that holds a line break is refused, in any column, quoted or not. That includes a real note of two lines, since nobody can tell it from two ditto marks (`"`) and the row between them. The error gives the line where the row begins. To put a quote in a note, quote the cell and double the mark, as in `"the ""fast"" lane"`.
 
+Blank lines are skipped. So is a spreadsheet's empty row, which has the header's number of cells, all of them empty or only spaces. Both count in line numbers.
+
 The airports table has the columns `airport` and `terminals`, with spaces between the terminals, and may have `country`, which is a code. Either every airport has a country or none has. An airport with a country may have no terminals, and flights then only come from it or go to it. It can have no entries.
 
 The entries table has `id` and `airport`, and whichever of the others it uses:

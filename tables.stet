@@ -98,7 +98,8 @@ fn read_table<Row: csv.Csv + Owned, Item: Owned>(
 
   check_lines(name, text)
 
-  var reader = csv.named_reader(text, ',') catch e {
+  filled = without_empty_rows(text)
+  var reader = csv.named_reader(filled, ',') catch e {
     fail :bad_table(name, e.line, e.kind.message().text())
   }
 
@@ -140,6 +141,24 @@ fn leaves_a_quote_open(line: Str) -> Bool {
   if not line.has('"') { return false }
   _ = csv.rows(line, ',') catch e { return e.kind == :unclosed_quote }
   false
+}
+
+// Turns each empty row into a blank line, which the CSV reader skips but still counts.
+fn without_empty_rows(text: Str) -> Text {
+  lines = text.lines()
+  header = lines.first_where(line => not has_only_empty_cells(line)) else return text
+  commas = header.count(",")
+  lines
+    .map(line => if has_only_empty_cells(line) and line.count(",") == commas { "" } else { line })
+    .join("\n")
+}
+
+fn has_only_empty_cells(line: Str) -> Bool {
+  // This saves parsing most lines twice.
+  if not line.bytes.all(byte => byte is ',' | '"' or padding.has(byte)) { return false }
+
+  rows = csv.rows(line, ',') catch _ { return false }
+  rows.all(row => row.all(cell => cell.trim_chars(padding).is_empty()))
 }
 
 // Skipping a column that's repeated or isn't understood would drop a condition, and so widen its

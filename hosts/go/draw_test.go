@@ -241,7 +241,7 @@ func dateCells(dates span) (first, last string) {
 	return cell(dates.first), cell(dates.last)
 }
 
-// writeCSV puts the columns in any order, may leave out unused ones, and varies the quotes, spaces and line ends.
+// writeCSV puts the columns in any order, may leave out unused ones or add empty rows, and varies the quotes, spaces and line ends.
 func writeCSV(rng *rand.Rand, rows [][]string) string {
 	columns := slices.DeleteFunc(rng.Perm(len(rows[0])), func(column int) bool {
 		return rng.Intn(2) == 0 && !slices.ContainsFunc(rows[1:], func(row []string) bool { return row[column] != "" })
@@ -255,6 +255,9 @@ func writeCSV(rng *rand.Rand, rows [][]string) string {
 			} else {
 				cells = append(cells, maybe(rng, 10, " ")+cell+maybe(rng, 10, " "))
 			}
+		}
+		if rng.Intn(10) == 0 {
+			lines = append(lines, strings.Repeat(",", len(cells)-1))
 		}
 		lines = append(lines, strings.Join(cells, ","))
 	}
