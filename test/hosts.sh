@@ -7,12 +7,16 @@ cd hosts/go
 go vet ./...
 
 # These have one goroutine each, and are slow under the race detector. They run beside the others.
-unshared='EntriesForRoutes|ThatSayNever'
-go test -count=1 -run "$unshared" . &
-plain=$!
+large='EntriesForRoutes|ThatSayNever'
+timed='NoStall'
+go test -count=1 -run "$large" . &
+large_job=$!
+go test -count=1 -run "$timed" . &
+timed_job=$!
 status=0
-GOEXPERIMENT=cgocheck2 go test -race -count=1 -skip "$unshared" ./... || status=$?
-wait "$plain"
+GOEXPERIMENT=cgocheck2 go test -race -count=1 -skip "$large|$timed" ./... || status=$?
+wait "$large_job" || status=$?
+wait "$timed_job" || status=$?
 [ "$status" -eq 0 ]
 
 # The caller has to build in a module of its own too, from a vendored copy of the package.
