@@ -103,14 +103,43 @@ fn RuleSet.candidates(self, region: Region) -> List<Size> {
 
   if nearby.size <= max_few_candidates { return nearby }
 
-  var end = @rules.size
-  for _, peers in nearby.group_by(at => @rules[at].rank) {
+  nearby.sort_by_int(at => at)  // Reading many rules is much faster in their own order.
+  end = @table_end(nearby, region)
+  proof hidden_rules_can_go(self, nearby, end, region)
+  nearby.filter(at => at < end)
+}
+
+proof fn hidden_rules_can_go(set: RuleSet, candidates: [Size], end: Size, region: Region) {
+  require set.are_candidates(candidates, region)
+  require every at in end..set.rules.size { not set.governs_some_of(at, region) }
+
+  spec kept = candidates.filter(at => at < end)
+  claim set.are_candidates(kept, region)
+
+  prove every at in kept { set.has_rivals_in(kept, at, region) } by {
+    prove at < end and set.has_rivals_in(candidates, at, region)
+  }
+}
+
+// Returns the position after the first full table among the candidates, or else after all the
+// rules.
+fn RuleSet.table_end(self, candidates: [Size], region: Region) -> Size {
+  proved require every at in candidates { at < @rules.size }
+  claim every at in result..@rules.size { not @governs_some_of(at, region) }
+
+  var end: Size = @rules.size
+  for _, peers in candidates.group_by(at => @rules[at].rank) {
     invariant every at in end..@rules.size { not @governs_some_of(at, region) }
 
-    if peers.max() is some(last) and last < end and @is_full_table(peers, region) { end = last + 1 }
+    // A large table isn't worth checking if it could hide only a few rules.
+    if peers.max() is some(last)
+        and peers.size / 100 < end - (last + 1)
+        and @is_full_table(peers, region) {
+      end = last + 1
+    }
   }
 
-  nearby.filter(at => at < end)
+  end
 }
 
 // Whether these rules divide the region among them, as a time for each pair of terminals does.

@@ -82,10 +82,11 @@ test "a hidden rule is ruled out, whether the candidates are scanned or the inde
 }
 
 test "a table hides what comes after it, unless a row is missing or canceled" {
-  size = max_few_candidates + each(-3, 0)
+  size = max_few_candidates + each(-6, 0)
   world = rectangle((0, size - 1), (0, 3))
   rows = List.filled_by(size, x => strip("{x.zero_pad(3)}", 30 + x, 1, (x, x)))
-  others: List<Rule> = [strip("top", 20, 2, (0, 0)), strip("base", 999, 0, (0, size))]
+  lower = List.filled_by(4, x => strip("low", 500, 0, (x, x)))
+  others = lower + [strip("top", 20, 2, (0, 0)), strip("base", 999, -1, (0, size))]
   expect RuleSet.new(rows + others).extreme_ids(world) == ("top", "{size - 1}")
   expect RuleSet.new(rows[..size - 1] + others).extreme_ids(world) == ("top", "base")
 
