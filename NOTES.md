@@ -1,7 +1,7 @@
 # Notes
 
 ## Open questions
-1. What's the verdict when details are missing, and a `never` entry governs only some of the possibilities? The ticket on `never` says that the other three verdicts go by the shortest and longest times, which would approve a long layover that may turn out to be forbidden. Rule 1 outranks that. So for now it's "too short" below the shortest time, and otherwise "depends", however long the layover.
+None.
 
 ## Rules that must always hold
 1. No passenger is sold a connection that's too short, or that a `never` entry governs, however long the layover. With a terminal or another detail unknown, it's approved only if it works for every possibility. With an origin or a destination missing, that's wherever the flights come from and go to.
@@ -27,7 +27,7 @@
 - A missing carrier may be any carrier, a missing flight number any from 1 to 9999, and a missing date any day in the years 1000 to 9999. In Go, the date of a zero `time.Time` is missing.
 - A range of flights with no carrier applies to every carrier's flights.
 - If tied entries agree on the minutes, or all say `never`, the one whose id sorts first is reported.
-- A connection is "forbidden" only if `never` entries govern every possibility, and it then has no times. If they govern just some, the answer has the times of the others, and names a `never` entry too.
+- A connection is "forbidden" only if `never` entries govern every possibility, and it then has no times. If they govern just some, the answer has the times of the others, and names a `never` entry too. Its verdict is then "too short" below the shortest time, and otherwise "depends", however long the layover.
 - If several `never` entries could govern, the most important is named, and among tied ones the id that sorts first.
 - `never` with no conditions is refused even if its airport has a default with a number.
 - An answer is exact only if a single entry can govern. If several can and they have the same minutes, it has equal bounds and isn't exact. `never` entries count among them.

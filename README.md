@@ -178,25 +178,30 @@ Loading a book, from any bytes at all, and answering a question always end, and 
 
 ## What's only tested
 - Which CSV is accepted and what it's read as, and the Go package. 1,600 random books of up to four airports, half of them with routes and half drawn with `never`, are written as CSV, loaded and asked from Go, and compared with a model that tries every kind of connection. Another 6,000 are compared with a model in Stet. Neither model uses meaning.stet, so they also guard against a slip there.
+- That each line under a header is one airport or one entry, unless it's blank or an empty row.
 - Which codes, flight numbers, dates and minutes are well formed, since the claims share those types with the code.
 - Sharing a book between goroutines, and closing it while they use it.
 - Which fault a refused book reports, the wording of errors, and the connection that's given as an example of a tie, including its route.
 - That the order of the entries doesn't change which one a bound names, where several with the same minutes could govern.
 - That the most important `never` entry is the one that's named, where several could govern.
 - That a book of 100,000 entries fits in the stack and in memory, and that hundreds of cancellations of one exception don't stall a lookup.
+- That a full table of terminals and statuses doesn't stall a lookup, and that ranges which keep entries apart don't stall loading.
 
 ## Speed
 One airport with 100,000 entries loads in 0.5 s. From Go, a lookup there takes about 10 µs, or 30 µs with both terminals unknown, or 0.15 s with nothing known but the airport. It's about the same if some or all of the exceptions say `never`.
 
 With 4,000 airports in 200 countries, and 100,000 entries for routes at one hub, loading takes under 1 s. A lookup that lacks only its terminals takes up to 50 µs, or 0.3 ms if the terminals lead the order. Give the route there, since a lookup without its origin or destination can take 50 ms. One without its carriers, flights and date can too.
 
+A hub may have a time for every pair of terminals and statuses, above a default or a `never` that then governs nowhere. With 20,000 other exceptions, a lookup with only the airport takes about 30 ms, and with 100,000 about 0.15 s. 100,000 tied entries that don't overlap load in about 1 s, whichever of their ranges keep them apart.
+
 Some books that were built to be awkward take far longer, and a call can't be interrupted:
 
 | One airport has | The slow call | Time |
 |-|-|-|
-| 4,000 entries for inbound flights, which together hide 4,000 for outbound flights | A lookup with neither flight number | 15 s |
+| 4,000 overlapping entries for inbound flights, which together hide 4,000 for outbound flights | A lookup with neither flight number | 15 s |
 | 100 overlapping exceptions, with 10 cancellations each | A lookup with only the airport | Up to 10 s |
 | 100,000 entries, many with overlapping ranges of flights and dates | A lookup with only the airport, or little more | Up to 25 s |
+| 20,000 exceptions, all hidden by a table whose rows don't all name the same fields | A lookup with only the airport | 5 s |
 | 16,000 tied entries that all overlap and agree | Loading | 4 s |
 | One exception that's canceled to make room for each of 32,000 others | Loading | 4 s |
 
@@ -209,7 +214,7 @@ Twice the entries can take four times as long, or worse.
 | entries.stet, tables.stet, questions.stet, problems.stet | The entries, their CSV form, the questions, and the errors |
 | compile.stet, importance.stet, numbering.stet | Checking entries, ranking them and turning them into regions |
 | atlas.stet, routes.stet | Numbering the airports, so that a country or a status is a range of them |
-| core/ | Regions, the index, and the searches for bounds and ties |
+| core/ | Regions, the index and its cuts, and the searches for bounds and ties |
 | meaning.stet, proved.stet | What the tables mean, and the laws in a passenger's terms |
 | proofs/ | The lemmas that tie the code to that meaning |
 | model.tests | The slow model in Stet |
