@@ -47,31 +47,40 @@ fn find_tie_among(peers: [Rule]) -> Tie? {
   }
 
   index = Index.of_peers(peers.map(rule => rule.area.region))
-  for first in peers {
-    nearby = dissenters(first, peers, index.overlapping(first.area.region))
-    for done, position in nearby {
-      invariant every tried in nearby[..done] { never_conflict(first, peers[tried]) }
-
-      second = peers[position]
-      if conflict_point(first, second) is some(point) { return Tie { first, second, point } }
+  for done, first in peers {
+    invariant every tried in peers[..done] {
+      every other in peers { never_conflict(tried, other) }
     }
+
+    if find_tie_with(first, peers, index) is some(tie) { return tie }
   }
 
   none
 }
 
-// Returns the positions of the peers that disagree with the rule. They're sorted, so that which tie
-// is reported doesn't depend on where the index happened to cut.
-fn dissenters(rule: Rule, peers: [Rule], positions: [Size]) -> List<Size> {
-  proved require every position in positions { position < peers.size }
-  claim every position in result { position < peers.size }
-  claim every position in positions {
-    peers[position].minutes == rule.minutes or result.has(position)
+fn find_tie_with(first: Rule, peers: [Rule], index: Index) -> Tie? {
+  proved require index.items.size == peers.size
+  proved require every at, peer in peers { index.items[at] == peer.area.region }
+  claim if result is some(tie) {
+    tie.first == first and peers.has(tie.second) and conflict(first, tie.second, tie.point)
+  } else {
+    every other in peers { never_conflict(first, other) }
   }
 
-  var found = positions.filter(position => peers[position].minutes != rule.minutes)
-  found.sort_by(position => (sort_key(peers[position].area.region), position))
-  found
+  var nearby = index.overlapping(first.area.region)
+  nearby.retain(position => peers[position].minutes != first.minutes)
+
+  // Which tie is reported mustn't depend on where the index happened to cut.
+  nearby.sort_by(position => (sort_key(peers[position].area.region), position))
+  prove every position, other in peers { nearby.has(position) or never_conflict(first, other) }
+  for done, position in nearby {
+    invariant every tried in nearby[..done] { never_conflict(first, peers[tried]) }
+
+    second = peers[position]
+    if conflict_point(first, second) is some(point) { return Tie { first, second, point } }
+  }
+
+  none
 }
 
 // Two rules may overlap freely where either of them is canceled.
