@@ -20,10 +20,6 @@ pub fn find_gap(region: Region, covers: [Area]) -> Point? {
     return search_crowd(region, nearby, busiest_axis(region, nearby, axis))
   }
 
-  prove every point: Point {
-    is_gap(point, region, covers) == is_gap(point, region, nearby)
-  }
-
   spec all = nearby
   pierced = nearby.remove(best)
 

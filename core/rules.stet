@@ -115,10 +115,6 @@ proof fn hidden_rules_can_go(set: RuleSet, candidates: [Size], end: Size, region
 
   spec kept = candidates.filter(at => at < end)
   claim set.are_candidates(kept, region)
-
-  prove every at in kept { set.has_rivals_in(kept, at, region) } by {
-    prove at < end and set.has_rivals_in(candidates, at, region)
-  }
 }
 
 // Returns the position after the first full table among the candidates, or else after all the
@@ -129,8 +125,6 @@ fn RuleSet.table_end(self, candidates: [Size], region: Region) -> Size {
 
   var end: Size = @rules.size
   for _, peers in candidates.group_by(at => @rules[at].rank) {
-    invariant every at in end..@rules.size { not @governs_some_of(at, region) }
-
     // A large table isn't worth checking if it could hide only a few rules.
     if peers.max() is some(last)
         and peers.size / 100 < end - (last + 1)

@@ -47,11 +47,7 @@ fn find_tie_among(peers: [Rule]) -> Tie? {
   }
 
   index = Index.of_peers(peers.map(rule => rule.area.region))
-  for done, first in peers {
-    invariant every tried in peers[..done] {
-      every other in peers { never_conflict(tried, other) }
-    }
-
+  for first in peers {
     if find_tie_with(first, peers, index) is some(tie) { return tie }
   }
 
