@@ -1,4 +1,3 @@
-import arrays
 import random
 import ./fixtures {
   AreaSketch, Sketch, all_points, drawn, drawn_area, is_covered, is_inside, rectangle,
@@ -53,7 +52,7 @@ test "holes on several axes don't multiply the work" {
   expect find_gap(wide, covers) is none
 }
 
-// Sketches are flat, and seldom leave a gap among this many covers.
+// Sketches have only two axes, and seldom leave a gap among this many covers.
 test "a gap among a crowd of covers is found exactly when there is one" (seed: u64) {
   var rng = random.new(seed), world = rectangle((0, 3), (0, 3))
   world.spans[3] = Span { first: 0, last: 3 }
@@ -65,7 +64,8 @@ test "a gap among a crowd of covers is found exactly when there is one" (seed: u
   var uncovered = List<Point>()
   for at in 0..64 {
     point: Point = [at / 16, 0, 0, at / 4 % 4, 0, 0, at % 4, 0, 0]
-    cell = Region { spans: arrays.map(point, n => Span { first: n, last: n }) }
+    var cell = copy world
+    for axis, n in point { cell.spans[axis] = Span { first: n, last: n } }
     if not covers.any(cover => cover.fills(cell)) { uncovered.push(point) }
   }
 
