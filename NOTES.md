@@ -1,10 +1,7 @@
 # Notes
 
-## Open questions
-None.
-
 ## Rules that must always hold
-1. No passenger is sold a connection that's too short, or that a `never` entry governs, however long the layover. With a terminal or another detail unknown, it's approved only if it works for every possibility. With an origin or a destination missing, that's wherever the flights come from and go to.
+1. No passenger is sold a connection that's too short, or that a `never` entry governs, however long the layover. With a terminal or another detail unknown, it's approved only if it works for every possibility. A missing origin or destination may be any other airport, listed or not, in any country, listed or not. So every country has unlisted airports, the connecting airport's own included.
 2. Exactly the minimum time is enough.
 3. Of the entries that match, the one that names the more important field governs, in whatever order the entries were listed.
 4. A canceled exception never governs where it's canceled, and still applies everywhere else.
@@ -16,25 +13,23 @@ None.
 10. A year outside 1000 to 9999 is an error, in a question or an entry, so 27 for 2027 never gets an answer.
 
 ## Other rules
-- The date that counts is the day on which the inbound flight arrives, in the airport's local time.
-- A cancellation only switches its exception off, wherever the cancellation's own conditions match and whatever the importance of their fields. The next best entry then governs. It doesn't itself forbid a connection, though that next entry may. A default or another cancellation can't be canceled.
+SPEC.md and README.md give the rest.
+
+### Entries
+- A cancellation only switches its exception off, whatever the importance of the cancellation's own fields. The next best entry then governs. A cancellation doesn't itself forbid a connection, though that next entry may.
 - A narrower range doesn't beat a wider one. Only which fields an entry names counts, so flights 100-199 and flights 150-159 tie. Cancel the wide entry for 150-159 to make room for the narrow one.
-- There's no list of carriers, so any well-formed code is a carrier.
-- A missing origin or destination may be any other airport, listed or not, in any country, listed or not. So every country has unlisted airports, the connecting airport's own included.
-- A book without countries may still have origins and destinations, in its entries and its questions.
-- A `country` column whose cells are all empty makes a book without countries.
-- A question with several faults is refused for one of them, and a malformed detail comes before any other. An empty connecting airport is malformed.
-- A missing carrier may be any carrier, a missing flight number any from 1 to 9999, and a missing date any day in the years 1000 to 9999. In Go, the date of a zero `time.Time` is missing.
-- A range of flights with no carrier applies to every carrier's flights.
-- If tied entries agree on the minutes, or all say `never`, the one whose id sorts first is reported.
-- A connection is "forbidden" only if `never` entries govern every possibility, and it then has no times. If they govern just some, the answer has the times of the others, and names a `never` entry too. Its verdict is then "too short" below the shortest time, and otherwise "depends", however long the layover.
-- If several `never` entries could govern, the most important is named, and among tied ones the id that sorts first.
-- `never` with no conditions is refused even if its airport has a default with a number.
-- An answer is exact only if a single entry can govern. If several can and they have the same minutes, it has equal bounds and isn't exact. `never` entries count among them.
-- A cancellation is refused if no connection that can exist could match both it and its target.
+- A book without countries may still have origins and destinations, in its entries and its questions. A `country` column whose cells are all empty makes such a book.
+
+### Questions
+- A missing carrier may be any carrier, and a missing flight number any from 1 to 9999. In Go, the date of a zero `time.Time` is missing.
 - A layover is never rounded up, and one that's negative is too short.
-- An unknown or repeated CSV column is refused, since skipping it would drop a condition. Spaces around a cell's text are ignored, in the header too. As in any strict CSV, nothing may stand outside a cell's quotes.
+- If several `never` entries could govern and tie for the most important, the one whose id sorts first is named.
+- A question with several faults is refused for one of them, and a malformed detail comes before any other. An empty connecting airport is malformed.
+
+### Tables
+- An unknown or repeated column is refused, since skipping it would drop a condition.
+- Spaces and tabs around a cell's text are ignored, in the header too. As in any strict CSV, nothing may stand outside a cell's quotes.
 - A line break is an LF or a CR, in the header too. Unicode's other line separators are just text.
-- An empty row is skipped above the header too. Its cells may be quoted, and a tab counts as a space.
+- An empty row is skipped above the header too. Its cells may be quoted, and may hold tabs.
 - An empty file is refused. Two tables with headers and no rows make a book with no airports.
 - Loading stops at the first fault that it finds.
