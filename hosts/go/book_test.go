@@ -8,14 +8,11 @@ import (
 	"time"
 )
 
-var order = []Field{
-	InboundFlight, OutboundFlight, InboundCarrier, OutboundCarrier, InboundTerminal, OutboundTerminal, ArrivalDate,
-}
-
-const airports = "airport,terminals\nZZA,1 2\nZZB,1\n"
-
-// There's an entry for each field, so a field that's carried to the wrong place changes an answer.
-const entries = `id,airport,minutes,inbound_carrier,outbound_carrier,inbound_terminal,outbound_terminal,inbound_flight,outbound_flight,first_date,last_date
+// everyField has an entry for each required field, so one that's carried to the wrong place changes an answer.
+var everyField = source{
+	order,
+	"airport,terminals\nZZA,1 2\nZZB,1\n",
+	`id,airport,minutes,inbound_carrier,outbound_carrier,inbound_terminal,outbound_terminal,inbound_flight,outbound_flight,first_date,last_date
 default,ZZA,60,,,,,,,,
 in-carrier,ZZA,41,QX,,,,,,,
 out-carrier,ZZA,42,,QX,,,,,,
@@ -25,28 +22,11 @@ in-flight,ZZA,25,,,,,7,,,
 out-flight,ZZA,26,,,,,,7,,
 date,ZZA,77,,,,,,,2027-03-04,2027-03-04
 instant,ZZB,0,,,,,,,,
-`
+`,
+}
 
 var plain = Connection{
 	Airport: "ZZA", Inbound: Flight{"ZB", 1, "1"}, Outbound: Flight{"ZB", 2, "1"}, Date: Date{2027, time.April, 3},
-}
-
-func load(t *testing.T, importance []Field) *Book {
-	t.Helper()
-	book, err := Load(importance, []byte(airports), []byte(entries))
-	if err != nil {
-		t.Fatal(err)
-	}
-	t.Cleanup(book.Close)
-	return book
-}
-
-func exactly(entry string, minutes int64) Requirement {
-	return Requirement{Shortest: Ruling{entry, minutes}, Longest: Ruling{entry, minutes}, Exact: true}
-}
-
-func between(shortest, longest Ruling) Requirement {
-	return Requirement{Shortest: shortest, Longest: longest}
 }
 
 func TestEachFieldReachesTheLibrary(t *testing.T) {
@@ -69,25 +49,16 @@ func TestEachFieldReachesTheLibrary(t *testing.T) {
 	}
 
 	for _, each := range cases {
-		importance := []Field{each.field}
-		for _, other := range order {
-			if other != each.field {
-				importance = append(importance, other)
-			}
-		}
-		book := load(t, importance)
+		book := everyField.ledBy(each.field).load(t)
 		matchesOne := plain
 		each.change(&matchesOne)
-		for _, connection := range []Connection{matchesOne, matchesAll} {
-			if got, err := book.Requirement(connection); err != nil || got != each.want {
-				t.Errorf("%v: got %v, %v, want %v", connection, got, err, each.want)
-			}
-		}
+		expectRequirement(t, book, matchesOne, each.want)
+		expectRequirement(t, book, matchesAll, each.want)
 	}
 }
 
 func TestVerdicts(t *testing.T) {
-	book := load(t, order)
+	book := everyField.load(t)
 	noTerminal := plain
 	noTerminal.Outbound.Terminal = ""
 	bounds := between(Ruling{"default", 60}, Ruling{"out-terminal", 94})
@@ -105,49 +76,34 @@ func TestVerdicts(t *testing.T) {
 		{Connection{Airport: "ZZB"}, 0, Decision{Approved, exactly("instant", 0)}},
 		{Connection{Airport: "ZZB"}, -1, Decision{TooShort, exactly("instant", 0)}},
 	} {
-		if got, err := book.Check(each.connection, each.layover); err != nil || got != each.want {
-			t.Errorf("%v in %v: got %v, %v, want %v", each.connection, each.layover, got, err, each.want)
-		}
+		expectDecision(t, book, each.connection, each.layover, each.want)
 	}
 }
 
 func TestAnUnsetTimeIsAMissingDate(t *testing.T) {
-	book := load(t, order)
+	book := everyField.load(t)
 	want := Decision{Depends, between(Ruling{"default", 60}, Ruling{"date", 77})}
 	for _, hours := range []int{-12, 0, 14} {
 		var arrives time.Time
 		connection := plain
 		connection.Date = DateOf(arrives.In(time.FixedZone("ZZA", hours*60*60)))
-		if got, err := book.Check(connection, time.Hour); err != nil || got != want {
-			t.Errorf("UTC%+d: got %v, %v, want %v", hours, got, err, want)
-		}
+		expectDecision(t, book, connection, time.Hour, want)
 	}
 }
 
 func TestBadBooksAreRefused(t *testing.T) {
-	for _, each := range []struct {
-		importance []Field
-		entries    string
-		want       error
-		mentions   string
-	}{
-		{order, entries + "rival,ZZA,50,QX,,,,,,,", ErrConflictingTie, "in-carrier and rival"},
-		{order, entries + "typo,ZZA,soon,QX,,,,,,,", ErrBadData, "line 11"},
-		{order, "", ErrBadData, "missing column"},
-		{order, "id,airport", ErrBadData, "no default"},
-		{nil, entries, ErrBadData, "order of importance"},
-		{[]Field{99}, entries, ErrStopped, "boundary"},
-		{order, "\xff", ErrBadData, "UTF-8"},
-	} {
-		_, err := Load(each.importance, []byte(airports), []byte(each.entries))
-		if !errors.Is(err, each.want) || !strings.Contains(err.Error(), each.mentions) {
-			t.Errorf("got %v, want %v about %q", err, each.want, each.mentions)
-		}
-	}
+	airports, entries := everyField.airports, everyField.entries
+	everyField.with("rival,ZZA,50,QX,,,,,,,").expectRefusal(t, ErrConflictingTie, "in-carrier and rival")
+	everyField.with("typo,ZZA,soon,QX,,,,,,,").expectRefusal(t, ErrBadData, "line 11")
+	source{order, airports, ""}.expectRefusal(t, ErrBadData, "missing column")
+	source{order, airports, "id,airport"}.expectRefusal(t, ErrBadData, "no default")
+	source{order, airports, "\xff"}.expectRefusal(t, ErrBadData, "UTF-8")
+	source{nil, airports, entries}.expectRefusal(t, ErrBadData, "order of importance")
+	source{[]Field{99}, airports, entries}.expectRefusal(t, ErrStopped, "boundary")
 }
 
 func TestBadQuestionsApproveNothingAndSpareTheBook(t *testing.T) {
-	book := load(t, order)
+	book := everyField.load(t)
 	for connection, want := range map[Connection]error{
 		{Airport: "ZZC"}: ErrUnknownAirport,
 		{Airport: "ZZA", Outbound: Flight{Terminal: "3"}}: ErrUnknownTerminal,
@@ -162,13 +118,11 @@ func TestBadQuestionsApproveNothingAndSpareTheBook(t *testing.T) {
 			t.Errorf("%v: got %v, %v, want %v", connection, got, err, want)
 		}
 	}
-	if got, err := book.Requirement(plain); err != nil || got != exactly("default", 60) {
-		t.Errorf("got %v, %v", got, err)
-	}
+	expectRequirement(t, book, plain, exactly("default", 60))
 }
 
 func TestAMalformedDetailIsNamed(t *testing.T) {
-	book := load(t, order)
+	book := everyField.load(t)
 	for _, each := range []struct {
 		detail string
 		change func(*Connection)
@@ -197,7 +151,7 @@ func TestAMalformedDetailIsNamed(t *testing.T) {
 }
 
 func TestGoroutinesShareABookUntilItIsClosed(t *testing.T) {
-	book := load(t, order)
+	book := everyField.load(t)
 	var busy, finished sync.WaitGroup
 	for range 8 {
 		busy.Add(1)

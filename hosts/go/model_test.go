@@ -299,9 +299,7 @@ func (m *model) expectAgreement(t *testing.T, book *Book, c Connection) string {
 		} else if layover < shortest {
 			want.Verdict = TooShort
 		}
-		if decision, err := book.Check(c, layover); err != nil || decision != want {
-			t.Errorf("%v in %v: got %v, %v, want %v", c, layover, decision, err, want)
-		}
+		expectDecision(t, book, c, layover, want)
 	}
 	if got.Exact {
 		return "exact"
@@ -373,7 +371,7 @@ func compareRandomBooks(t *testing.T, draw func(*rand.Rand) *model, moreKinds ..
 		rng := rand.New(rand.NewSource(seed))
 		m := draw(rng)
 		airportsCSV, entriesCSV := m.tables(rng)
-		book, err := Load(m.order, []byte(airportsCSV), []byte(entriesCSV))
+		book, err := source{m.order, airportsCSV, entriesCSV}.tryLoad()
 		if want := m.refusal(); !errors.Is(err, want) {
 			t.Errorf("loading: got %v, want %v", err, want)
 		} else if want != nil {

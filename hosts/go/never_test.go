@@ -4,7 +4,6 @@ package connections
 
 import (
 	"math"
-	"strings"
 	"testing"
 	"time"
 )
@@ -27,25 +26,6 @@ no-passports,ZZA,never,,,,,2,,international,
 var qxToZB = Connection{
 	Airport: "ZZA", Inbound: Flight{"QX", 500, "1"}, Outbound: Flight{"ZB", 600, "1"},
 	Date: Date{2027, time.June, 30}, Origin: "ZZB", Destination: "ZZB",
-}
-
-func (s source) replacing(before, after string) source {
-	s.entries = strings.Replace(s.entries, before, after, 1)
-	return s
-}
-
-func forbiddenBy(entry string) Requirement {
-	return Requirement{Exact: true, Forbidden: true, ForbiddenBy: entry}
-}
-
-func expectForbidden(t *testing.T, book *Book, connection Connection, want Requirement) {
-	t.Helper()
-	expectRequirement(t, book, connection, want)
-	for _, layover := range []time.Duration{-5 * time.Minute, 30 * time.Minute, 17 * time.Hour, 30 * 24 * time.Hour, math.MaxInt64} {
-		if got, err := book.Check(connection, layover); err != nil || got != (Decision{Forbidden, want}) {
-			t.Errorf("%v in %v: got %v, %v, want %v", connection, layover, got, err, want)
-		}
-	}
 }
 
 func TestNoLayoverIsEnoughWhereNeverGoverns(t *testing.T) {

@@ -11,13 +11,6 @@ import (
 	"time"
 )
 
-var routeFields = []Field{Origin, Destination, OriginCountry, DestinationCountry, InboundStatus, OutboundStatus}
-
-type source struct {
-	order             []Field
-	airports, entries string
-}
-
 const routeHeader = "id,airport,minutes,cancels,origin,origin_country,destination_country,inbound_status,outbound_status,outbound_terminal\n"
 
 var routed = source{
@@ -33,55 +26,8 @@ precleared,ZZA,45,,ZZP,,,,,
 `,
 }
 
-func (s source) with(entry string) source {
-	s.entries += entry + "\n"
-	return s
-}
-
-func (s source) without(field Field) source {
-	s.order = slices.DeleteFunc(slices.Clone(s.order), func(each Field) bool { return each == field })
-	return s
-}
-
-func (s source) ledBy(field Field) source {
-	s.order = append([]Field{field}, s.without(field).order...)
-	return s
-}
-
-func (s source) load(t *testing.T) *Book {
-	t.Helper()
-	book, err := Load(s.order, []byte(s.airports), []byte(s.entries))
-	if err != nil {
-		t.Fatal(err)
-	}
-	t.Cleanup(book.Close)
-	return book
-}
-
-func (s source) expectRefusal(t *testing.T, want error, mentions string) {
-	t.Helper()
-	_, err := Load(s.order, []byte(s.airports), []byte(s.entries))
-	if !errors.Is(err, want) || !strings.Contains(err.Error(), mentions) {
-		t.Errorf("got %v, want %v about %q", err, want, mentions)
-	}
-}
-
 func viaZZA(origin, destination string) Connection {
 	return Connection{Airport: "ZZA", Origin: origin, Destination: destination}
-}
-
-func expectRequirement(t *testing.T, book *Book, connection Connection, want Requirement) {
-	t.Helper()
-	if got, err := book.Requirement(connection); err != nil || got != want {
-		t.Errorf("%v: got %v, %v, want %v", connection, got, err, want)
-	}
-}
-
-func expectVerdict(t *testing.T, book *Book, connection Connection, layover time.Duration, want Verdict) {
-	t.Helper()
-	if got, err := book.Check(connection, layover); err != nil || got.Verdict != want {
-		t.Errorf("%v in %v: got %v, %v, want %v", connection, layover, got, err, want)
-	}
 }
 
 func TestARouteSettlesBothStatuses(t *testing.T) {

@@ -62,18 +62,6 @@ func hubEntries(count int) []byte {
 	return []byte(table.String())
 }
 
-func timedLoad(t *testing.T, entries []byte) *Book {
-	t.Helper()
-	start := time.Now()
-	book, err := Load(order, []byte(hubTerminals), entries)
-	if err != nil {
-		t.Fatal(err)
-	}
-	t.Cleanup(book.Close)
-	t.Logf("loading: %v", time.Since(start))
-	return book
-}
-
 type lookups struct {
 	name   string
 	rounds int
@@ -122,7 +110,7 @@ func TestAHubWithAHundredThousandEntriesThatSayNever(t *testing.T) {
 }
 
 func timeHub(t *testing.T, entries []byte) {
-	book := timedLoad(t, entries)
+	book := source{order, hubTerminals, string(entries)}.load(t)
 	timeLookups(t, book, drawConnection, []lookups{
 		{"nothing", 2000, func(c *Connection) {}},
 		{"terminals", 2000, func(c *Connection) { c.Inbound.Terminal, c.Outbound.Terminal = "", "" }},
@@ -142,14 +130,11 @@ func TestAnEntryForEveryFlightNumber(t *testing.T) {
 		fmt.Fprintf(&table, "e%04d,HUB,%d,,,,,,%d,,,\n", number, 30+number/1000, number)
 		fmt.Fprintf(&table, "c%04d,HUB,,wide,,,,,%d,,,\n", number, number)
 	}
-	book := timedLoad(t, []byte(table.String()))
+	book := source{order, hubTerminals, table.String()}.load(t)
 
 	start := time.Now()
-	got, err := book.Requirement(Connection{Airport: "HUB"})
+	expectRequirement(t, book, Connection{Airport: "HUB"}, between(Ruling{"e0001", 30}, Ruling{"e9999", 39}))
 	t.Logf("everything missing: %v", time.Since(start))
-	if want := between(Ruling{"e0001", 30}, Ruling{"e9999", 39}); err != nil || got != want {
-		t.Errorf("got %v, %v, want %v", got, err, want)
-	}
 }
 
 // The hub is one of 4,000 airports, 20 in each of 200 countries.
@@ -226,11 +211,7 @@ func TestAHubWithAHundredThousandEntriesForRoutes(t *testing.T) {
 		"terminals first":     {routed.ledBy(OutboundTerminal).ledBy(InboundTerminal).order, mix{60, 50, 30, 5, 30, 2, 2}},
 	} {
 		t.Run(name, func(t *testing.T) {
-			tables := source{each.order, worldAirports(), routedEntries(100_000, each.percent)}
-			start := time.Now()
-			book := tables.load(t)
-			t.Logf("loading: %v", time.Since(start))
-
+			book := source{each.order, worldAirports(), routedEntries(100_000, each.percent)}.load(t)
 			draw := func(rng *rand.Rand) Connection {
 				c := drawConnection(rng)
 				c.Origin, c.Destination = fmt.Sprint("A", rng.Intn(3999)), fmt.Sprint("A", rng.Intn(3999))

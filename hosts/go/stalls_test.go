@@ -92,11 +92,7 @@ func expectWithin(t *testing.T, limit time.Duration, call func()) {
 
 func expectPromptly(t *testing.T, book *Book, connection Connection, layover time.Duration, want Decision) {
 	t.Helper()
-	expectWithin(t, 2*time.Second, func() {
-		if got, err := book.Check(connection, layover); err != nil || got != want {
-			t.Errorf("%v: got %v, %v, want %v", connection, got, err, want)
-		}
-	})
+	expectWithin(t, 2*time.Second, func() { expectDecision(t, book, connection, layover, want) })
 }
 
 func TestNoStallUnderAFullTable(t *testing.T) {
