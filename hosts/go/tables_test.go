@@ -1,18 +1,12 @@
 package connections
 
-// The cases that the owner gave for the lines of a table.
+// How a table's lines are read.
 
 import (
 	"strings"
 	"testing"
 	"time"
 )
-
-const zzaAlone = "airport,terminals\nZZA,1 2 3\n"
-
-var qxToTerminal3 = Connection{
-	Airport: "ZZA", Inbound: Flight{"QX", 500, "1"}, Outbound: Flight{"ZB", 600, "3"}, Date: Date{2027, time.July, 1},
-}
 
 func withNotes(zb, qx string) source {
 	return source{order, zzaAlone, "id,airport,minutes,inbound_carrier,note\nbase,ZZA,60,,From the manual\n" +
