@@ -112,3 +112,15 @@ func expectForbidden(t *testing.T, book *Book, connection Connection, want Requi
 		expectDecision(t, book, connection, layover, Decision{Forbidden, want})
 	}
 }
+
+// expectBadQuestion checks that nothing is approved, and how the error's message begins after its kind.
+func expectBadQuestion(t *testing.T, book *Book, connection Connection, want error, message string) {
+	t.Helper()
+	got, err := book.Check(connection, 24*time.Hour)
+	if !errors.Is(err, want) || errors.Is(err, ErrStopped) || !strings.HasPrefix(err.Error(), want.Error()+": "+message) {
+		t.Errorf("%v: got %v, want %v: %s", connection, err, want, message)
+	}
+	if got != (Decision{}) || got.Verdict != TooShort {
+		t.Errorf("%v: got %v beside an error", connection, got)
+	}
+}

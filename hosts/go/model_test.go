@@ -245,9 +245,7 @@ func (m *model) possibilities(airport modelAirport, c Connection) (found []Rulin
 // expectAgreement returns the kind of answer that the question had.
 func (m *model) expectAgreement(t *testing.T, book *Book, c Connection) string {
 	expectRefusal := func(want error) string {
-		if got, err := book.Check(c, 24*time.Hour); !errors.Is(err, want) || got != (Decision{}) {
-			t.Errorf("%v: got %v, %v, want %v", c, got, err, want)
-		}
+		expectBadQuestion(t, book, c, want, "")
 		return want.Error()
 	}
 	at := slices.IndexFunc(m.airports, func(each modelAirport) bool { return each.code == c.Airport })
