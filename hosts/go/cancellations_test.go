@@ -38,3 +38,11 @@ func TestCancelingForACountryEndsATieAtItsAirport(t *testing.T) {
 	book := tied.with("off,ZZA,,other,,XB,,,,").load(t)
 	expectRequirement(t, book, viaZZA("ZZP", "ZZB"), exactly("precleared", 45))
 }
+
+func TestACancellationWithNoConditionsAppliesEverywhere(t *testing.T) {
+	book, c := closingInJuly.with("lifted,ZZA,,closed,,").load(t), onJune30
+	c.Date = Date{2027, time.July, 1}
+	expectDecision(t, book, c, 70*time.Minute, Decision{Approved, exactly("base", 60)})
+	c.Date, c.Outbound.Terminal = Date{}, ""
+	expectDecision(t, book, c, 70*time.Minute, Decision{Approved, exactly("base", 60)})
+}

@@ -61,3 +61,8 @@ func TestAnEntrysYearHasFourDigits(t *testing.T) {
 	c.Date = Date{}
 	expectForbidden(t, closedBetween("1000-01-01", "").load(t), c, forbiddenBy("closed"))
 }
+
+func TestATieWithNoFirstDateIsShownOnTheEarliestDay(t *testing.T) {
+	tables := atZZA("id,airport,minutes,last_date\nbase,ZZA,60,\nb,ZZA,40,2027-07-31\na,ZZA,30,2027-06-30\n")
+	tables.expectRefusal(t, ErrConflictingTie, "conflicting tie: entries a and b are equally important, and disagree about date 1000-01-01")
+}

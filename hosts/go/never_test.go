@@ -82,3 +82,10 @@ func TestSeveralEntriesCanForbidAConnectionBetweenThem(t *testing.T) {
 	c.Origin, c.Inbound.Terminal, c.Outbound.Carrier = "ZZP", "2", ""
 	expectForbidden(t, withNever.load(t), c, Requirement{Forbidden: true, ForbiddenBy: "no-bags"})
 }
+
+func TestAnOvernightLayoverGoesByTheDayOfArrival(t *testing.T) {
+	book, c := closingInJuly.load(t), onJune30
+	expectDecision(t, book, c, 17*time.Hour, Decision{Approved, exactly("base", 60)})
+	c.Date = Date{2027, time.July, 1}
+	expectForbidden(t, book, c, forbiddenBy("closed"))
+}

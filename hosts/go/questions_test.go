@@ -81,3 +81,12 @@ func TestAnUnsetTimeIsAMissingDate(t *testing.T) {
 		expectDecision(t, book, connection, time.Hour, want)
 	}
 }
+
+func TestABookWithNoAirportsStillRefusesAMalformedDetailFirst(t *testing.T) {
+	tables := atZZA("id,airport")
+	tables.airports = "airport,terminals"
+	book, c := tables.load(t), onJune30
+	expectBadQuestion(t, book, c, ErrUnknownAirport, "there's no airport ZZA")
+	c.Inbound.Carrier = "qx"
+	expectBadQuestion(t, book, c, ErrMalformed, "inbound_carrier has to be")
+}

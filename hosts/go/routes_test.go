@@ -45,3 +45,11 @@ func TestAMissingOriginMayBeInAnUnlistedCountry(t *testing.T) {
 	expectRequirement(t, book, viaZZA("ZZB", ""), exactly("base", 40))
 	expectRequirement(t, book, viaZZA("", ""), between(Ruling{"base", 40}, Ruling{"abroad", 90}))
 }
+
+func TestAnAirportsMisspelledCountryIsANewCountry(t *testing.T) {
+	book, c := atZZA("id,airport,minutes,origin_country\nbase,ZZA,60,\nno-xb,ZZA,never,XB\n").load(t), onJune30
+	c.Origin = "ZZP"
+	expectForbidden(t, book, c, forbiddenBy("no-xb"))
+	c.Origin = "ZZQ"
+	expectDecision(t, book, c, 70*time.Minute, Decision{Approved, exactly("base", 60)})
+}

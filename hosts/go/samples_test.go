@@ -80,3 +80,23 @@ func closedBetween(first, last string) source {
 var qxToTerminal3 = Connection{
 	Airport: "ZZA", Inbound: Flight{"QX", 500, "1"}, Outbound: Flight{"ZB", 600, "3"}, Date: Date{2027, time.July, 1},
 }
+
+// atZZA makes a book of these entries, in which ZZQ's country is XB misspelled.
+func atZZA(entries string) source {
+	return source{
+		slices.Concat(order, []Field{OriginCountry}),
+		"airport,country,terminals\nZZA,XA,1 2 3\nZZB,XA,\nZZP,XB,\nZZQ,BX,\n",
+		entries,
+	}
+}
+
+// closingInJuly forbids leaving from terminal 3, from the day after onJune30.
+var closingInJuly = atZZA(`id,airport,minutes,cancels,outbound_terminal,first_date
+base,ZZA,60,,,
+closed,ZZA,never,,3,2027-07-01
+`)
+
+var onJune30 = Connection{
+	Airport: "ZZA", Inbound: Flight{"QX", 500, "1"}, Outbound: Flight{"ZB", 600, "3"},
+	Date: Date{2027, time.June, 30}, Origin: "ZZB", Destination: "ZZB",
+}

@@ -56,3 +56,20 @@ func TestAnEmptyRowIsSkipped(t *testing.T) {
 	tables.replacing("45", "soon").expectRefusal(t, ErrBadData, "entries, line 4: minutes")
 	tables.with(",,,,x").expectRefusal(t, ErrBadData, "entries, line 7: airport")
 }
+
+func TestATableThatIsCutShortCanLoad(t *testing.T) {
+	const whole = "id,airport,inbound_carrier,minutes\nbase,ZZA,,60\nslow,ZZA,QX,120"
+	expectDecision(t, atZZA(whole).load(t), onJune30, 70*time.Minute, Decision{TooShort, exactly("slow", 120)})
+	expectDecision(t, atZZA(whole[:len(whole)-1]).load(t), onJune30, 70*time.Minute, Decision{Approved, exactly("slow", 12)})
+}
+
+func TestAByteOrderMarkIsSkippedAndALineSeparatorIsText(t *testing.T) {
+	tables := atZZA("\ufeff,,,,\nid,airport,minutes,inbound_carrier,note\nbase,ZZA,60,,\nno-qx,ZZA,never,QX,a\u2028b\n")
+	expectForbidden(t, tables.load(t), onJune30, forbiddenBy("no-qx"))
+}
+
+func TestALineBreakInACellIsReportedBeforeAnEarlierBadRow(t *testing.T) {
+	tables := atZZA("id,airport,minutes,inbound_carrier,note\nbase,ZZA,60,,\nzb,ZZA,soon,ZB,\nno-qx,ZZA,never,QX,\"\n")
+	tables.expectRefusal(t, ErrBadData, "entries, line 4: a cell runs over more than one line")
+	tables.replacing(`"`, "").expectRefusal(t, ErrBadData, "entries, line 3: minutes must be a whole number")
+}
