@@ -6,46 +6,13 @@ import (
 	"fmt"
 	"maps"
 	"math/rand"
-	"slices"
-	"strings"
 	"testing"
 	"time"
 )
 
-// A row has an entry's cells, by their columns.
-type row map[string]any
-
-var hubColumns = []string{
-	"id", "minutes", "cancels", "inbound_carrier", "outbound_carrier", "inbound_terminal", "outbound_terminal",
-	"inbound_flight", "outbound_flight", "first_date", "last_date", "origin", "destination", "destination_country",
-	"inbound_status", "outbound_status",
-}
-
-var hubOrder = slices.Concat(order[:6], routeFields, order[6:])
-
-func hubOf(importance []Field, rows ...[]row) source {
-	var airports, entries strings.Builder
-	airports.WriteString("airport,country,terminals\nHUB,N0,1 2 3 4 5 6\n")
-	for n := range 1000 {
-		fmt.Fprintf(&airports, "A%d,N%d,\n", n, n%100)
-	}
-	entries.WriteString("airport," + strings.Join(hubColumns, ","))
-	for _, each := range slices.Concat(rows...) {
-		entries.WriteString("\nHUB")
-		for _, column := range hubColumns {
-			entries.WriteString(",")
-			if cell, ok := each[column]; ok {
-				fmt.Fprint(&entries, cell)
-			}
-		}
-	}
-	return source{importance, airports.String(), entries.String()}
-}
-
-func baseOf(minutes int) []row { return []row{{"id": "base", "minutes": minutes}} }
-
-func daysInto2027(days int) string {
-	return time.Date(2027, time.January, 1+days, 0, 0, 0, 0, time.UTC).Format(time.DateOnly)
+var hubOrder = []Field{
+	InboundFlight, OutboundFlight, InboundCarrier, OutboundCarrier, InboundTerminal, OutboundTerminal,
+	Origin, Destination, OriginCountry, DestinationCountry, InboundStatus, OutboundStatus, ArrivalDate,
 }
 
 // fullTable has a time for each pair of terminals and statuses.
@@ -100,15 +67,15 @@ func TestNoStallUnderAFullTable(t *testing.T) {
 	hub, shortest := Connection{Airport: "HUB"}, Ruling{"e12012", 35}
 	approved := Decision{Approved, between(shortest, Ruling{"t59", 99})}
 
-	book := hubOf(hubOrder, baseOf(120), table, exceptions).load(t)
+	book := hubOf(hubOrder, continent, baseOf(120), table, exceptions).load(t)
 	expectPromptly(t, book, hub, 99*time.Minute, approved)
 	expectPromptly(t, book, Connection{Airport: "HUB", Inbound: Flight{Carrier: "C1"}}, 99*time.Minute, approved)
 
-	book = hubOf(hubOrder, baseOf(120), table[:143], exceptions).load(t)
+	book = hubOf(hubOrder, continent, baseOf(120), table[:143], exceptions).load(t)
 	expectPromptly(t, book, hub, 99*time.Minute, Decision{Depends, between(shortest, Ruling{"base", 120})})
 
 	abroad := []row{{"id": "abroad", "minutes": "never", "inbound_status": "international"}}
-	book = hubOf(hubOrder, baseOf(60), abroad, table, exceptions).load(t)
+	book = hubOf(hubOrder, continent, baseOf(60), abroad, table, exceptions).load(t)
 	expectPromptly(t, book, hub, 99*time.Minute, approved)
 }
 
@@ -192,7 +159,7 @@ func TestNoStallWhateverATableHides(t *testing.T) {
 	} {
 		t.Run(each.name, func(t *testing.T) {
 			for _, minutes := range []int{10, 120} {
-				book := hubOf(each.order, baseOf(minutes), each.table, each.hidden, drawExceptions(rng)).load(t)
+				book := hubOf(each.order, continent, baseOf(minutes), each.table, each.hidden, drawExceptions(rng)).load(t)
 				for _, c := range []Connection{{Airport: "HUB"}, {Airport: "HUB", Date: Date{2026, time.July, 1}}} {
 					expectWithin(t, 2*time.Second, func() {
 						got, err := book.Check(c, 99*time.Minute)
@@ -220,9 +187,8 @@ func monthlyExceptions() (rows []row) {
 const loadLimit = 10 * time.Second
 
 func TestNoStallLoadingMonthlyExceptions(t *testing.T) {
-	rows := monthlyExceptions()
-	tables := hubOf(order, baseOf(60), rows)
-	tables.airports = "airport,terminals\nHUB,1 2 3\n"
+	airports, rows := "airport,terminals\nHUB,1 2 3\n", monthlyExceptions()
+	tables := hubOf(order, airports, baseOf(60), rows)
 
 	var book *Book
 	expectWithin(t, loadLimit, func() { book = tables.load(t) })
@@ -232,7 +198,7 @@ func TestNoStallLoadingMonthlyExceptions(t *testing.T) {
 	expectRequirement(t, book, c, exactly("base", 60))
 
 	clash := row{"id": "clash", "minutes": 31, "inbound_flight": 199, "outbound_flight": 1, "first_date": "2027-01-28", "last_date": "2027-01-28"}
-	tables.entries = hubOf(order, baseOf(60), rows, []row{clash}).entries
+	tables = hubOf(order, airports, baseOf(60), rows, []row{clash})
 	expectWithin(t, loadLimit, func() { tables.expectRefusal(t, ErrConflictingTie, "clash and e0") })
 }
 
@@ -258,7 +224,7 @@ func TestNoStallLoadingWhicheverRangesPartTheEntries(t *testing.T) {
 			// The ids of this pair sort late, so nearly every other entry is checked before it's found.
 			clash := maps.Clone(rows[99_989])
 			clash["id"], clash["minutes"] = "twin", "never"
-			tables := hubOf(order, baseOf(60), rows, []row{clash})
+			tables := hubOf(order, continent, baseOf(60), rows, []row{clash})
 			expectWithin(t, loadLimit, func() { tables.expectRefusal(t, ErrConflictingTie, "e99989 and twin") })
 		})
 	}
