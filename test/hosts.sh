@@ -6,17 +6,13 @@ stet build connections.stet --lib c -o hosts/go/lib
 cd hosts/go
 go vet ./...
 
-# These have one goroutine each, and are slow under the race detector. They run beside the others.
-large='EntriesForRoutes|ThatSayNever'
-timed='NoStall'
-go test -count=1 -run "$large" . &
-large_job=$!
-go test -count=1 -run "$timed" . &
-timed_job=$!
+# Every test runs as it is. Beside that, all but those that call skipIfShort run with the race and
+# pointer checks.
+go test -count=1 ./... &
+plain_job=$!
 status=0
-GOEXPERIMENT=cgocheck2 go test -race -count=1 -skip "$large|$timed" ./... || status=$?
-wait "$large_job" || status=$?
-wait "$timed_job" || status=$?
+GOEXPERIMENT=cgocheck2 go test -race -short -count=1 ./... || status=$?
+wait "$plain_job" || status=$?
 [ "$status" -eq 0 ]
 
 # The caller has to build in a module of its own too, from a vendored copy of the package.

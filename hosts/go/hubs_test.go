@@ -7,8 +7,18 @@ import (
 	"maps"
 	"slices"
 	"strings"
+	"testing"
 	"time"
 )
+
+// skipIfShort marks a test that has a time limit, or would take too long under the race detector.
+// test/hosts.sh passes -short to that run alone.
+func skipIfShort(t *testing.T) {
+	t.Helper()
+	if testing.Short() {
+		t.Skip("large book")
+	}
+}
 
 // A row has an entry's cells, by their columns.
 type row map[string]any

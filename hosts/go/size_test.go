@@ -99,6 +99,7 @@ func TestAHubWithAHundredThousandEntries(t *testing.T) { timeHub(t, hubEntries(1
 
 // A sixteenth of the exceptions say never, and then all of them do.
 func TestAHubWithAHundredThousandEntriesThatSayNever(t *testing.T) {
+	skipIfShort(t)
 	rows := hubEntries(100_000)
 	allButTheDefault := rows[1:]
 	for _, leastMinutes := range []int{170, 0} {
@@ -188,6 +189,7 @@ func routedEntries(count int, percent mix) []row {
 }
 
 func TestAHubWithAHundredThousandEntriesForRoutes(t *testing.T) {
+	skipIfShort(t)
 	mostlyRoutes := mix{airport: 60, country: 50, status: 30, carrier: 5, terminal: 30, flights: 2, dates: 2}
 	for name, each := range map[string]struct {
 		order   []Field

@@ -63,6 +63,7 @@ func expectPromptly(t *testing.T, book *Book, connection Connection, layover tim
 }
 
 func TestNoStallUnderAFullTable(t *testing.T) {
+	skipIfShort(t)
 	table, exceptions := fullTable(), twentyThousandExceptions()
 	hub, shortest := Connection{Airport: "HUB"}, Ruling{"e12012", 35}
 	approved := Decision{Approved, between(shortest, Ruling{"t59", 99})}
@@ -130,6 +131,7 @@ func twice(first, second row) (rows []row) {
 
 // Each table hides the default and every never, and governs somewhere with both 40 and 99 minutes.
 func TestNoStallWhateverATableHides(t *testing.T) {
+	skipIfShort(t)
 	var nevers []row
 	for n := range 2000 {
 		nevers = append(nevers, row{
@@ -187,6 +189,7 @@ func monthlyExceptions() (rows []row) {
 const loadLimit = 10 * time.Second
 
 func TestNoStallLoadingMonthlyExceptions(t *testing.T) {
+	skipIfShort(t)
 	airports, rows := "airport,terminals\nHUB,1 2 3\n", monthlyExceptions()
 	tables := hubOf(order, airports, baseOf(60), rows)
 
@@ -205,6 +208,7 @@ func TestNoStallLoadingMonthlyExceptions(t *testing.T) {
 // One of the three ranges parts the exceptions into ten blocks. In each block, a second is a single
 // number, and the third is wide and seldom the same. Those two trade places from block to block.
 func TestNoStallLoadingWhicheverRangesPartTheEntries(t *testing.T) {
+	skipIfShort(t)
 	for parting := range 3 {
 		t.Run(fmt.Sprint(parting), func(t *testing.T) {
 			rng := rand.New(rand.NewSource(1))
