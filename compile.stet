@@ -84,8 +84,8 @@ fn check_countries(airports: [Airport]) fails LoadError {
   claim succeeds == meaning.have_all_countries_or_none(airports)
   claim never fails :tie(_, _, _)
 
-  stateless = airports.first_where(airport => airport.country is none) else return
-  if airports.any(airport => airport.country is not none) { fail :no_country(stateless.code) }
+  without_country = airports.first_where(airport => airport.country is none) else return
+  if airports.any(airport => airport.country is not none) { fail :no_country(without_country.code) }
 }
 
 pub spec fn listing_in(compiled: Map<Code, CompiledAirport>, code: Code) -> Listing? {

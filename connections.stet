@@ -86,7 +86,8 @@ pub spec fn Book.is_from(self, source: Source) -> Bool {
     and every airport: Code { @listing(airport) == source.listing(airport) }
 }
 
-// `order` lists every field, with the most important first.
+// `order` has the most important field first. It may leave out those that are about the route, if
+// no entry names them.
 pub fn Book.new(order: [Field], airports: [Airport], all: [Entry]) -> Book fails LoadError {
   spec source = Source { order, airports, all }
 

@@ -63,25 +63,3 @@ pub proof fn ranks_follow_the_order(importance: Importance, a: Conditions, b: Co
 
   first_difference_decides(importance.fields, importance.fields.size, a, b)
 }
-
-// The most important field that just one of two entries names decides between them.
-pub proof fn more_important_field_wins(
-  importance: Importance,
-  a: Conditions,
-  b: Conditions,
-  place: Int,
-) {
-  require 0 <= place < importance.fields.size
-  require every earlier in 0..place {
-    has_condition(a, importance.fields[earlier]) == has_condition(b, importance.fields[earlier])
-  }
-
-  require has_condition(a, importance.fields[place])
-    and not has_condition(b, importance.fields[place])
-  claim importance.rank(a) > importance.rank(b)
-}
-
-pub proof fn same_fields_tie(importance: Importance, a: Conditions, b: Conditions) {
-  require every field in importance.fields { has_condition(a, field) == has_condition(b, field) }
-  claim importance.rank(a) == importance.rank(b)
-}
