@@ -4,7 +4,7 @@ part proofs/compile
 
 import ./atlas { Atlas }
 import ./core/regions { Area, Point, Region }
-import ./core/rules { Rule, RuleSet }
+import ./core/rules { Demand, Rule, RuleSet }
 import ./core/ties { Tie }
 import ./entries { Airport, Code, Entry, Field }
 import ./importance { Importance, ranks_follow_the_order }
@@ -33,7 +33,7 @@ pub type CompiledAirport {
 // Whether a rule governs the point, with the id and minutes of the entry that governs the trip.
 pub spec fn agree_about(set: RuleSet, point: Point, listing: Listing, trip: Trip) -> Bool {
   any at, rule in set.rules {
-    set.governs(at, point) and listing.says(trip, rule.id, rule.minutes)
+    set.governs(at, point) and listing.says(trip, rule.id, rule.minutes())
   }
 }
 
@@ -212,14 +212,14 @@ fn rules_of(importance: Importance, local: [Entry], numbering: Numbering) -> Lis
       }
     }
 
-    minutes: Int? = match entry.effect {
-      :requires(needed) => needed
-      :forbids => none
+    demand: Demand = match entry.effect {
+      :requires(minutes) => :requires(minutes)
+      :forbids => :forbids
       :cancels(_) => continue
     }
 
     area = Area { region: region_of(entry, numbering), holes: holes.get(entry.id) else [] }
-    rule = Rule { id: entry.id, minutes, rank: importance.rank(entry.conditions), area }
+    rule = Rule { id: entry.id, demand, rank: importance.rank(entry.conditions), area }
     prove is_rule_for(rule, entry, importance, local, numbering)
     rules.push(rule)
   }

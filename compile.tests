@@ -1,7 +1,7 @@
 import ./entries { Conditions, Field, RouteConditions }
 import ./samples {
-  ban, cancellation, coming, default_of, exception, from_carrier, from_flights, from_terminal,
-  going, in_march, world, zza,
+  cancellation, coming, default_of, exception, forbidding, from_carrier, from_flights,
+  from_terminal, going, in_march, world, zza,
 }
 
 fn load(all: [Entry], airports: [Airport] = [zza], order: [Field] = Field.all) {
@@ -17,8 +17,8 @@ test "an airport is listed once, with terminals and a default" {
 
 test "a default needs a number, even beside one that has it" {
   others: List<Entry> = each([], [default_of(60)])
-  expect load(others + [ban("closed", Conditions {})]) fails :forbidding_default("closed")
-  expect load([ban("qx", from_carrier("QX"))]) fails :no_default("ZZA")
+  expect load(others + [forbidding("closed", Conditions {})]) fails :forbidding_default("closed")
+  expect load([forbidding("qx", from_carrier("QX"))]) fails :no_default("ZZA")
 }
 
 test "either every airport has a country or none has" {
@@ -99,9 +99,9 @@ test "entries that agree, or that never meet, aren't a conflict" {
   load([default_of(60), exception("a", 30, in_march(1, 9)), exception("b", 40, in_march(10, 20))])
 }
 
-test "a ban ties with any number, and not with another ban" {
-  base: List<Entry> = [default_of(60), ban("a", in_march(1, 10))]
-  load(base + [ban("b", in_march(10, 20))])
+test "an entry that forbids ties with any number, and not with another that forbids" {
+  base: List<Entry> = [default_of(60), forbidding("a", in_march(1, 10))]
+  load(base + [forbidding("b", in_march(10, 20))])
   rival = exception("b", each(0, 999, Int.max_value()), in_march(10, 20))
   expect load(base + [rival]) fails :tie("a", "b", "date 2027-03-10")
   load(base + [rival, cancellation("room", "a", in_march(10, 10))])

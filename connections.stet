@@ -215,9 +215,9 @@ export fn Book.requirement(self, connection: Connection) -> Requirement fails Lo
     :timed(found, none) if found.shortest.at == found.longest.at =>
       :exact(ruling(set, found.shortest))
     :timed(found, none) => :between(ruling(set, found.shortest), ruling(set, found.longest))
-    :timed(found, some(ban)) =>
-      :partly_forbidden(ruling(set, found.shortest), ruling(set, found.longest), set.rules[ban].id)
-    :banned(ban, is_alone) => :forbidden(set.rules[ban].id, is_alone)
+    :timed(found, some(at)) =>
+      :partly_forbidden(ruling(set, found.shortest), ruling(set, found.longest), set.rules[at].id)
+    :forbidden(at, is_alone) => :forbidden(set.rules[at].id, is_alone)
   }
 }
 

@@ -1,6 +1,6 @@
 import ./samples {
-  ban, cancellation, coming, default_of, exception, from_carrier, from_flights, from_terminal,
-  going, in_march, march, world, zza,
+  cancellation, coming, default_of, exception, forbidding, from_carrier, from_flights,
+  from_terminal, going, in_march, march, world, zza,
 }
 
 fn book_of(all: [Entry]) -> Book { Book.new(Field.all, [zza], all) }
@@ -170,10 +170,10 @@ test "with a terminal unknown, approval needs time for the worst one" {
   expect book.check(arriving(Flight { terminal: "1" }), 45m).verdict == :approved
 }
 
-test "no layover is enough where a ban governs, and it can be outranked or canceled" {
+test "no layover is enough for what an entry forbids, unless it's outranked or canceled" {
   book = book_of([
     default_of(60),
-    ban("t2", from_terminal("2")),
+    forbidding("t2", from_terminal("2")),
     exception("qx", 40, from_carrier("QX")),
     cancellation("charters", "t2", from_flights(9000, 9999)),
   ])
@@ -188,7 +188,7 @@ test "no layover is enough where a ban governs, and it can be outranked or cance
 test "a connection that may be forbidden is never approved, and has the other entries' times" {
   book = book_of([
     default_of(45),
-    ban("t2", from_terminal("2")),
+    forbidding("t2", from_terminal("2")),
     exception("t3", 90, from_terminal("3")),
   ])
 
@@ -202,19 +202,20 @@ test "a connection that may be forbidden is never approved, and has the other en
   expect verdicts == [:too_short, :depends, :depends, :depends]
 }
 
-test "bans that cover every possibility between them forbid it, and the most important is named" {
-  bans = zza.terminals.map(terminal => ban("t{terminal}", from_terminal(terminal)))
-  book = book_of(bans.reversed() + [default_of(60), ban("with-qx", from_carrier("QX"))])
+test "entries can forbid every possibility between them, and the most important is named" {
+  by_terminal = zza.terminals.map(terminal => forbidding("t{terminal}", from_terminal(terminal)))
+  book =
+    book_of(by_terminal.reversed() + [default_of(60), forbidding("with-qx", from_carrier("QX"))])
   expect book.requirement(arriving(Flight { carrier: "ZB" })) == :forbidden("t1", false)
   expect book.requirement(arriving(Flight { carrier: "QX" })) == :forbidden("with-qx", true)
   expect book.check(arriving(Flight {}), 17h)
     == Decision { verdict: :forbidden, requirement: :forbidden("with-qx", false) }
 }
 
-test "a ban that's hidden everywhere doesn't stop an approval" {
+test "an entry that forbids doesn't stop an approval if it's hidden everywhere" {
   book = book_of([
     default_of(60),
-    ban("t2", from_terminal("2")),
+    forbidding("t2", from_terminal("2")),
     exception("qx", 40, from_carrier("QX")),
   ])
   expect book.check(arriving(Flight { carrier: "QX" }), 40m).verdict == :approved

@@ -91,7 +91,7 @@ pub fn Conditions.is_empty(self) -> Bool {
 
 pub type Effect =
   | requires(Minutes)
-  // No layover is long enough.
+  // No layover is long enough. The entries table spells this `never`, a word that Stet reserves.
   | forbids
   // Switches off the exception with this id, wherever this entry's conditions match.
   | cancels(Text)

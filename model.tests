@@ -5,11 +5,11 @@ import random
 import time { Date }
 import ./connections { Book, Ruling }
 import ./entries {
-  Airport, Code, Conditions, DateRange, Entry, Field, FlightConditions, FlightNumber, FlightRange,
-  RouteConditions, Status,
+  Airport, Code, Conditions, DateRange, Effect, Entry, Field, FlightConditions, FlightNumber,
+  FlightRange, RouteConditions, Status,
 }
 import ./questions { Connection, Flight }
-import ./samples { ban, cancellation, default_of, exception, march }
+import ./samples { cancellation, default_of, exception, forbidding, march }
 
 // Entries never name CC, and treat every flight number and date after the second alike.
 const carriers: List<Code> = ["AA", "BB", "CC"]
@@ -57,9 +57,8 @@ fn matches(entry: Entry, connection: Connection) -> Bool {
     and (entry.conditions.dates.map(range => range.first <= date <= range.last) else true)
 }
 
-// `named` says whether the entry has a condition on each field, with the most important first. An
-// entry that says never has no minutes.
-data Applicable { id: Text, minutes: Int?, named: List<Bool> }
+// `named` says whether the entry has a condition on each field, with the most important first.
+data Applicable { id: Text, effect: Effect, named: List<Bool> }
 
 fn in_force(order: [Field], all: [Entry], connection: Connection) -> List<Applicable> {
   var found = List<Applicable>()
@@ -86,8 +85,7 @@ fn in_force(order: [Field], all: [Entry], connection: Connection) -> List<Applic
       :outbound_status => outbound.route.status is not none
     })
 
-    minutes: Int? = if entry.effect is :requires(needed) { needed } else { none }
-    found.push(Applicable { id: entry.id, minutes, named })
+    found.push(Applicable { id: entry.id, effect: entry.effect, named })
   }
 
   found
@@ -133,7 +131,7 @@ fn completions(connection: Connection, ends: [Code]) -> List<Connection> {
   found
 }
 
-// Whether loading should fail: an entry contradicts itself, a default says never, a cancellation
+// Whether loading should fail: an entry contradicts itself, a default forbids, a cancellation
 // misses its target, or entries tie and disagree.
 fn is_faulty(order: [Field], all: [Entry], world: [Connection]) -> Bool {
   for entry in all {
@@ -145,7 +143,7 @@ fn is_faulty(order: [Field], all: [Entry], world: [Connection]) -> Bool {
 
   world.any(connection => {
     found = in_force(order, all, connection)
-    found.any(a => found.any(b => a.named == b.named and a.minutes != b.minutes))
+    found.any(a => found.any(b => a.named == b.named and a.effect != b.effect))
   })
 }
 
@@ -195,16 +193,16 @@ fn draw_route_conditions(edit rng: random.Rng) -> Conditions {
 
 fn draw_entries(
   edit rng: random.Rng,
-  has_bans: Bool,
+  can_forbid: Bool,
   draw: fn(edit random.Rng) -> Conditions,
 ) -> List<Entry> {
   var all: List<Entry> = [default_of(10 * rng.below(6))]
   for at in 0..rng.below(14) {
     conditions = draw(edit rng)
-    is_ban = has_bans and rng.below(100) < 40
+    forbids = can_forbid and rng.below(100) < 40
     all.push(
-      if is_ban {
-        ban("e{at}", conditions)
+      if forbids {
+        forbidding("e{at}", conditions)
       } else {
         exception("e{at}", 10 * rng.below(6), conditions)
       }
@@ -241,19 +239,24 @@ fn expect_agreement(
   ends: [Code],
 ) {
   possible = Set.of(completions(connection, ends).map(each => governing(order, all, each))).keys()
-  times = possible.filter_map(each => Ruling { entry: each.id, minutes: try each.minutes })
-  bans = possible.filter(each => each.minutes is none).sorted_by(each => each.id[..])
-  first_ban = bans.first_where(each => bans.all(other => other.named <= each.named))?.id
+  times = possible.filter_map(each => {
+    :requires(minutes) = each.effect else return none
+    Ruling { entry: each.id, minutes }
+  })
+
+  forbidders = possible.filter(each => each.effect == :forbids).sorted_by(each => each.id[..])
+  first_forbidder =
+    forbidders.first_where(each => forbidders.all(other => other.named <= each.named))?.id
   match book.requirement(connection) {
-    :exact(only) => { expect times == [only] and bans.is_empty() }
+    :exact(only) => { expect times == [only] and forbidders.is_empty() }
     :between(shortest, longest) => {
-      expect times.size > 1 and bans.is_empty() and are_bounds(shortest, longest, times)
+      expect times.size > 1 and forbidders.is_empty() and are_bounds(shortest, longest, times)
     }
     :partly_forbidden(shortest, longest, entry) => {
-      expect first_ban == entry and are_bounds(shortest, longest, times)
+      expect first_forbidder == entry and are_bounds(shortest, longest, times)
     }
     :forbidden(entry, is_exact) => {
-      expect first_ban == entry and times.is_empty() and is_exact == (bans.size == 1)
+      expect first_forbidder == entry and times.is_empty() and is_exact == (forbidders.size == 1)
     }
   }
 
@@ -274,17 +277,17 @@ fn are_bounds(shortest: Ruling, longest: Ruling, times: [Ruling]) -> Bool {
 
 test "random books agree with the model, in whatever order their entries are listed" {
   set_time_limit(120s)
-  has_bans = each(false, true)
+  can_forbid = each(false, true)
   airports = [Airport { code: "ZZA", terminals }]
   ends = far_ends[..1]  // These entries treat every route alike.
   world = completions(Connection { airport: "ZZA" }, ends)
   var rng = random.new(1), loaded = 0, refused = 0
   for _ in 0..1500 {
-    var order = copy Field.all[..7], all = draw_entries(edit rng, has_bans, draw_conditions)
+    var order = copy Field.all[..7], all = draw_entries(edit rng, can_forbid, draw_conditions)
     rng.shuffle(edit order)
     book = Book.new(order, airports, all) catch e {
       expect e is :tie(_, _, _) | :cancels_nothing(_, _)
-        or (has_bans and e is :forbidding_default(_))
+        or (can_forbid and e is :forbidding_default(_))
       expect is_faulty(order, all, world)
       refused += 1
       continue
@@ -307,7 +310,7 @@ test "random books agree with the model, in whatever order their entries are lis
 
 test "random books with routes agree with the model, in whatever order their airports are listed" {
   set_time_limit(120s)
-  has_bans = each(false, true)
+  can_forbid = each(false, true)
   var airports =
     listed_ends.map(code => Airport { code, terminals: [], country: countries.get(code) })
   airports.push(Airport { code: "ZZA", terminals, country: "XA" })
@@ -319,10 +322,10 @@ test "random books with routes agree with the model, in whatever order their air
     var order = copy Field.all[..]
     rng.shuffle(edit order)
     rng.shuffle(edit airports)
-    all = draw_entries(edit rng, has_bans, draw_route_conditions)
+    all = draw_entries(edit rng, can_forbid, draw_route_conditions)
     book = Book.new(order, airports, all) catch e {
       expect e is :tie(_, _, _) | :cancels_nothing(_, _) | :bad_route(_, _, :contradiction)
-        or (has_bans and e is :forbidding_default(_))
+        or (can_forbid and e is :forbidding_default(_))
       expect is_faulty(order, all, world)
       refused += 1
       continue

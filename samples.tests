@@ -22,7 +22,7 @@ pub fn exception(id: Str, minutes: Minutes, conditions: Conditions) -> Entry {
   Entry { id, airport: "ZZA", effect: :requires(minutes), conditions }
 }
 
-pub fn ban(id: Str, conditions: Conditions) -> Entry {
+pub fn forbidding(id: Str, conditions: Conditions) -> Entry {
   Entry { id, airport: "ZZA", effect: :forbids, conditions }
 }
 

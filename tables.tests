@@ -1,4 +1,6 @@
-import ./samples { ban, cancellation, default_of, exception, from_flights, march, world, zza }
+import ./samples {
+  cancellation, default_of, exception, forbidding, from_flights, march, world, zza,
+}
 
 fn refusal(text: Str) -> Text {
   _ = read_entries(text) catch e { return "{e}" }
@@ -168,7 +170,7 @@ test "an entry has either minutes or a target" {
 test "minutes may be never, in lower case" {
   cell = each("never", " never\t", "\"never\"")
   expect read_entries("id,airport,minutes,inbound_flight\na,ZZA,{cell},7")
-    == [ban("a", from_flights(7, 7))]
+    == [forbidding("a", from_flights(7, 7))]
 }
 
 test "any other word for the minutes is refused" {

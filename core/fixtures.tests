@@ -36,12 +36,13 @@ pub fn drawn_area(sketch: AreaSketch) -> Area {
   Area { region: drawn(sketch.outline), holes: sketch.holes.first_items(2).map(drawn) }
 }
 
-pub data RuleSketch { minutes: Coordinate?, rank: Coordinate, area: AreaSketch }
+pub type DemandSketch = requires(Coordinate) | forbids
+pub data RuleSketch { demand: DemandSketch, rank: Coordinate, area: AreaSketch }
 
 pub fn drawn_rules(sketches: [RuleSketch]) -> List<Rule> {
   List.filled_by(sketches.size, at => Rule {
     id: "{at}",
-    minutes: sketches[at].minutes.map(minutes => Int(minutes)),
+    demand: if sketches[at].demand is :requires(minutes) { :requires(minutes) } else { :forbids },
     rank: sketches[at].rank,
     area: drawn_area(sketches[at].area),
   })

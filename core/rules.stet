@@ -10,9 +10,18 @@ const max_scanned_candidates = 2048
 // Ruling out up to this many candidates one at a time is quick, even if a table hides them all.
 const max_few_candidates = 256
 
-// A higher rank wins. The area's holes are where the entry is canceled. A rule without minutes is a
-// ban, for which no time is enough.
-pub data Rule { id: Text, minutes: Int?, rank: Int, area: Area }
+// What a rule says about a layover. These are the effects of the entries that aren't cancellations.
+pub type Demand = requires(minutes: Int) | forbids
+
+// A higher rank wins. The area's holes are where the entry is canceled.
+pub data Rule { id: Text, demand: Demand, rank: Int, area: Area }
+
+pub fn Rule.minutes(self) -> Int? {
+  match @demand {
+    :requires(minutes) => minutes
+    :forbids => none
+  }
+}
 
 // The rules are in order of precedence.
 pub type RuleSet { pub readonly rules: List<Rule>, index: Index }
@@ -161,30 +170,32 @@ pub data Timed { at: Size, minutes: Int }
 // These are the same only if no other rule with minutes can govern.
 pub data Extremes { shortest: Timed, longest: Timed }
 
-// What governs a region. Each `ban` is the position of the first ban that governs some of it.
+// What governs a region. Each `forbidding` is the position of the first rule that governs and
+// forbids some of it.
 pub type Survey =
-  | timed(extremes: Extremes, ban: Size?)
-  // Only bans govern.
-  | banned(ban: Size, is_alone: Bool)
+  | timed(extremes: Extremes, forbidding: Size?)
+  // Every rule that governs forbids.
+  | forbidden(forbidding: Size, is_alone: Bool)
 
 // Returns none if no rule governs any of the region.
 pub fn RuleSet.survey(self, region: Region) -> Survey? {
   claim terminates
   claim never panics except ["deep recursion"]
   claim match result {
-    some(:timed(extremes, ban)) => @are_extremes(extremes, region) and @is_first_ban(ban, 0, region)
-    some(:banned(ban, is_alone)) => @are_extremes(none, region)
-      and @is_first_ban(ban, 0, region)
-      and is_alone == @is_first_ban(none, ban + 1, region)
-    none => @are_extremes(none, region) and @is_first_ban(none, 0, region)
+    some(:timed(extremes, forbidding)) =>
+      @are_extremes(extremes, region) and @is_first_forbidding(forbidding, 0, region)
+    some(:forbidden(forbidding, is_alone)) => @are_extremes(none, region)
+      and @is_first_forbidding(forbidding, 0, region)
+      and is_alone == @is_first_forbidding(none, forbidding + 1, region)
+    none => @are_extremes(none, region) and @is_first_forbidding(none, 0, region)
   }
 
   candidates = @candidates(region)
-  ban = @first_ban(0, region, candidates)
-  if @extremes(region, candidates) is some(extremes) { return :timed(extremes, ban) }
+  forbidding = @first_forbidding(0, region, candidates)
+  if @extremes(region, candidates) is some(extremes) { return :timed(extremes, forbidding) }
 
-  first = try ban
-  :banned(first, @first_ban(first + 1, region, candidates) is none)
+  first = try forbidding
+  :forbidden(first, @first_forbidding(first + 1, region, candidates) is none)
 }
 
 // Whether these have the least and the most minutes, of the rules that govern some of the region.
@@ -194,7 +205,7 @@ pub spec fn RuleSet.are_extremes(self, extremes: Extremes?, region: Region) -> B
     @is_possible(found.shortest, region) and @is_possible(found.longest, region)
   })
     and every at, rule in @rules {
-      if @governs_some_of(at, region) and rule.minutes is some(minutes) {
+      if @governs_some_of(at, region) and rule.demand is :requires(minutes) {
         extremes is some(found)
           and found.shortest.minutes <= minutes <= found.longest.minutes
           and (found.shortest.at != found.longest.at or at == found.shortest.at)
@@ -203,15 +214,14 @@ pub spec fn RuleSet.are_extremes(self, extremes: Extremes?, region: Region) -> B
 }
 
 spec fn RuleSet.is_possible(self, timed: Timed, region: Region) -> Bool {
-  @governs_some_of(timed.at, region) and @rules[timed.at].minutes == timed.minutes
+  @governs_some_of(timed.at, region) and @rules[timed.at].demand == :requires(timed.minutes)
 }
 
 fn RuleSet.extremes(self, region: Region, candidates: [Size]) -> Extremes? {
   proved require @are_candidates(candidates, region)
   claim @are_extremes(result, region)
 
-  var timed = candidates.filter_map(at => Timed { at, minutes: try @rules[at].minutes })
-  timed.sort_by(each => (each.minutes, each.at))
+  timed = @by_minutes(candidates)
 
   // Searching from each end usually stops long before every candidate has been tried.
   first = try timed.find_where(each => @can_govern(each.at, region, candidates))
@@ -231,31 +241,58 @@ fn RuleSet.extremes(self, region: Region, candidates: [Size]) -> Extremes? {
   Extremes { shortest, longest: shortest }
 }
 
-// Whether this is the first ban from `start` on that governs some of the region. It has to be none
-// just if there's no such ban.
-pub spec fn RuleSet.is_first_ban(self, ban: Size?, start: Int, region: Region) -> Bool {
-  (if ban is some(at) {
-    start <= at and @governs_some_of(at, region) and @rules[at].minutes is none
+// Returns the candidates that have minutes, with the shortest time first.
+fn RuleSet.by_minutes(self, candidates: [Size]) -> List<Timed> {
+  proved require every at in candidates { at < @rules.size }
+  claim every each in result {
+    candidates.has(each.at) and @rules[each.at].demand == :requires(each.minutes)
+  }
+
+  claim every at in candidates {
+    if @rules[at].demand is :requires(minutes) { result.has(Timed { at, minutes }) }
+  }
+
+  claim every place, each in result {
+    every earlier in 0..place { result[earlier].minutes <= each.minutes }
+  }
+
+  var timed = candidates.filter_map(at => Timed { at, minutes: try @rules[at].minutes() })
+  timed.sort_by(each => (each.minutes, each.at))
+  timed
+}
+
+// Whether this is the first rule from `start` on that governs and forbids some of the region. It
+// has to be none just if there's no such rule.
+pub spec fn RuleSet.is_first_forbidding(
+  self,
+  forbidding: Size?,
+  start: Int,
+  region: Region,
+) -> Bool {
+  (if forbidding is some(at) {
+    start <= at and @governs_some_of(at, region) and @rules[at].demand == :forbids
   })
     and every at, rule in @rules {
-      if start <= at and @governs_some_of(at, region) and rule.minutes is none {
-        ban is some(first) and first <= at
+      if start <= at and @governs_some_of(at, region) and rule.demand == :forbids {
+        forbidding is some(first) and first <= at
       }
     }
 }
 
-fn RuleSet.first_ban(self, start: Int, region: Region, candidates: [Size]) -> Size? {
+fn RuleSet.first_forbidding(self, start: Int, region: Region, candidates: [Size]) -> Size? {
   proved require @are_candidates(candidates, region)
-  claim @is_first_ban(result, start, region)
+  claim @is_first_forbidding(result, start, region)
 
-  var bans = candidates.filter(at => start <= at and @rules[at].minutes is none)
-  bans.sort()
+  var positions = candidates.filter(at => start <= at and @rules[at].demand == :forbids)
+  positions.sort()
   prove every at, rule in @rules {
-    if start <= at and @governs_some_of(at, region) and rule.minutes is none { bans.has(at) }
+    if start <= at and @governs_some_of(at, region) and rule.demand == :forbids {
+      positions.has(at)
+    }
   }
 
-  first = try bans.find_where(at => @can_govern(at, region, candidates))
-  prove every earlier in 0..first { not @governs_some_of(bans[earlier], region) }
-  prove every later in first..bans.size { bans[first] <= bans[later] }
-  bans[first]
+  first = try positions.find_where(at => @can_govern(at, region, candidates))
+  prove every earlier in 0..first { not @governs_some_of(positions[earlier], region) }
+  prove every later in first..positions.size { positions[first] <= positions[later] }
+  positions[first]
 }

@@ -2,8 +2,12 @@ import ./fixtures {
   RuleSketch, Sketch, all_points, drawn, drawn_rules, is_covered, is_inside, rectangle,
 }
 
-fn strip(id: Str, minutes: Int?, rank: Int, x: (Int, Int)) -> Rule {
-  Rule { id, minutes, rank, area: Area { region: rectangle(x, (0, 3)) } }
+fn strip(id: Str, minutes: Int, rank: Int, x: (Int, Int)) -> Rule {
+  Rule { id, demand: :requires(minutes), rank, area: Area { region: rectangle(x, (0, 3)) } }
+}
+
+fn forbidding_strip(id: Str, rank: Int, x: (Int, Int)) -> Rule {
+  Rule { ..strip(id, 0, rank, x), demand: :forbids }
 }
 
 fn RuleSet.extreme_ids(self, region: Region) -> (Text, Text)? {
@@ -22,11 +26,11 @@ test "a rule that others hide between them isn't a possibility" {
   expect set.extreme_ids(rectangle((0, 1), (0, 3))) == ("west", "west")
 }
 
-test "a ban counts only where it governs, and is never an extreme" {
+test "a rule that forbids counts only where it governs, and is never an extreme" {
   set = RuleSet.new([
     strip("open", 30, 3, (0, 0)),
-    strip("west", none, 2, (0, 1)),
-    strip("east", none, 1, (1, 2)),
+    forbidding_strip("west", 2, (0, 1)),
+    forbidding_strip("east", 1, (1, 2)),
     strip("base", 90, 0, (0, 3)),
   ])
   open = Timed { at: 0, minutes: 30 }
@@ -37,8 +41,8 @@ test "a ban counts only where it governs, and is never an extreme" {
     == :timed(Extremes { shortest: open, longest: open }, 1)
   expect set.survey(rectangle((2, 3), (0, 3)))
     == :timed(Extremes { shortest: base, longest: base }, 2)
-  expect set.survey(rectangle((1, 1), (0, 3))) == :banned(1, true)
-  expect set.survey(rectangle((1, 2), (0, 3))) == :banned(1, false)
+  expect set.survey(rectangle((1, 1), (0, 3))) == :forbidden(1, true)
+  expect set.survey(rectangle((1, 2), (0, 3))) == :forbidden(1, false)
 }
 
 test "a survey is that of trying every point" (sketches: [RuleSketch], query: Sketch) {
@@ -52,21 +56,22 @@ test "a survey is that of trying every point" (sketches: [RuleSketch], query: Sk
   }
 
   set = RuleSet.new(rules)
-  times = governing.filter_map(rule => rule.minutes)
-  first_ban =
-    governing.filter(rule => rule.minutes is none).min_by(rule => (-rule.rank, rule.id[..]))?.id
+  times = governing.filter_map(rule => rule.minutes())
+  first_forbidding =
+    governing.filter(rule => rule.demand == :forbids).min_by(rule => (-rule.rank, rule.id[..]))?.id
   match set.survey(drawn(query)) {
-    some(:timed(Extremes { shortest, longest }, ban)) => {
+    some(:timed(Extremes { shortest, longest }, forbidding)) => {
       for bound in [shortest, longest] {
-        expect governing.has(set.rules[bound.at]) and set.rules[bound.at].minutes == bound.minutes
+        expect governing.has(set.rules[bound.at])
+          and set.rules[bound.at].demand == :requires(bound.minutes)
       }
 
       expect shortest.minutes == times.min() and longest.minutes == times.max()
       expect (shortest == longest) == (times.size == 1)
-      expect ban.map(at => set.rules[at].id) == first_ban
+      expect forbidding.map(at => set.rules[at].id) == first_forbidding
     }
-    some(:banned(ban, is_alone)) => {
-      expect times.is_empty() and set.rules[ban].id == first_ban
+    some(:forbidden(forbidding, is_alone)) => {
+      expect times.is_empty() and set.rules[forbidding].id == first_forbidding
       expect is_alone == (governing.size == 1)
     }
     none => expect governing.is_empty()

@@ -8,7 +8,7 @@ import ./rules { Rule }
 pub data Tie { first: Rule, second: Rule, point: Point }
 
 pub spec fn conflict(a: Rule, b: Rule, point: Point) -> Bool {
-  a.rank == b.rank and a.minutes != b.minutes and a.area.has(point) and b.area.has(point)
+  a.rank == b.rank and a.demand != b.demand and a.area.has(point) and b.area.has(point)
 }
 
 pub spec fn never_conflict(a: Rule, b: Rule) -> Bool {
@@ -64,7 +64,7 @@ fn find_tie_with(first: Rule, peers: [Rule], index: Index) -> Tie? {
   }
 
   var nearby = index.overlapping(first.area.region)
-  nearby.retain(position => peers[position].minutes != first.minutes)
+  nearby.retain(position => peers[position].demand != first.demand)
 
   // Which tie is reported mustn't depend on where the index happened to cut.
   nearby.sort_by(position => (sort_key(peers[position].area.region), position))
@@ -83,7 +83,7 @@ fn find_tie_with(first: Rule, peers: [Rule], index: Index) -> Tie? {
 fn conflict_point(a: Rule, b: Rule) -> Point? {
   claim if result is some(point) { conflict(a, b, point) } else { never_conflict(a, b) }
 
-  if a.rank != b.rank or a.minutes == b.minutes { return none }
+  if a.rank != b.rank or a.demand == b.demand { return none }
   a_part = try a.area.within(b.area.region)
   b_part = try b.area.within(a.area.region)
   gaps.find_gap(a_part.region, (a_part.holes + b_part.holes).map(hole => Area { region: hole }))

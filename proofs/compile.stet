@@ -67,9 +67,9 @@ spec fn is_rule_for(
 ) -> Bool {
   rule.id == entry.id
     and (if entry.effect is :requires(minutes) {
-      rule.minutes == minutes
+      rule.demand == :requires(minutes)
     } else {
-      entry.effect == :forbids and rule.minutes is none
+      entry.effect == :forbids and rule.demand == :forbids
     })
     and is_ranked(importance.fields, entry.conditions)
     and rule.rank == importance.rank_of(entry.conditions)

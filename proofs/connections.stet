@@ -11,14 +11,14 @@ spec fn has_same_rulings(airport: CompiledAirport, region: Region, connection: C
       if set.governs_some_of(at, region) {
         any trip: Trip {
           connection.could_be(trip, airport.listing)
-            and airport.listing.says(trip, rule.id, rule.minutes)
+            and airport.listing.says(trip, rule.id, rule.minutes())
         }
       }
     })
     and every trip: Trip {
       if connection.could_be(trip, airport.listing) {
         any at, rule in set.rules {
-          set.governs_some_of(at, region) and airport.listing.says(trip, rule.id, rule.minutes)
+          set.governs_some_of(at, region) and airport.listing.says(trip, rule.id, rule.minutes())
         }
       }
     }

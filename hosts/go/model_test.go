@@ -227,19 +227,19 @@ func (m *model) refusal() error {
 
 // possibilities returns each entry that governs some completion. Those with minutes have the shortest
 // time first, and those that say never have the most important first.
-func (m *model) possibilities(airport modelAirport, c Connection) (found []Ruling, bans []*modelEntry) {
+func (m *model) possibilities(airport modelAirport, c Connection) (found []Ruling, forbidders []*modelEntry) {
 	byPrecedence := func(a, b *modelEntry) int { return cmp.Or(m.precedence(a, b), cmp.Compare(a.id, b.id)) }
 	for _, complete := range m.completions(airport, c) {
 		winner := slices.MinFunc(m.inForce(complete), byPrecedence)
 		if winner.never {
-			bans = append(bans, winner)
+			forbidders = append(forbidders, winner)
 		} else if ruling := (Ruling{winner.id, winner.minutes}); !slices.Contains(found, ruling) {
 			found = append(found, ruling)
 		}
 	}
 	slices.SortFunc(found, func(a, b Ruling) int { return cmp.Compare(a.Minutes, b.Minutes) })
-	slices.SortFunc(bans, byPrecedence)
-	return found, slices.Compact(bans)
+	slices.SortFunc(forbidders, byPrecedence)
+	return found, slices.Compact(forbidders)
 }
 
 // expectAgreement returns the kind of answer that the question had.
@@ -268,13 +268,13 @@ func (m *model) expectAgreement(t *testing.T, book *Book, c Connection) string {
 		}
 	}
 
-	possible, bans := m.possibilities(m.airports[at], c)
-	exact, ban := len(possible)+len(bans) == 1, ""
-	if len(bans) > 0 {
-		ban = bans[0].id
+	possible, forbidders := m.possibilities(m.airports[at], c)
+	exact, firstForbidder := len(possible)+len(forbidders) == 1, ""
+	if len(forbidders) > 0 {
+		firstForbidder = forbidders[0].id
 	}
 	if len(possible) == 0 {
-		expectForbidden(t, book, c, Requirement{Exact: exact, Forbidden: true, ForbiddenBy: ban})
+		expectForbidden(t, book, c, Requirement{Exact: exact, Forbidden: true, ForbiddenBy: firstForbidder})
 		if exact {
 			return "forbidden"
 		}
@@ -283,16 +283,16 @@ func (m *model) expectAgreement(t *testing.T, book *Book, c Connection) string {
 
 	least, most := possible[0].Minutes, possible[len(possible)-1].Minutes
 	got, err := book.Requirement(c)
-	if err != nil || got.Exact != exact || got.Forbidden || got.ForbiddenBy != ban ||
+	if err != nil || got.Exact != exact || got.Forbidden || got.ForbiddenBy != firstForbidder ||
 		got.Shortest.Minutes != least || got.Longest.Minutes != most ||
 		!slices.Contains(possible, got.Shortest) || !slices.Contains(possible, got.Longest) {
-		t.Errorf("%v: got %v, %v, want the ends of %v, and %q to forbid it", c, got, err, possible, ban)
+		t.Errorf("%v: got %v, %v, want the ends of %v, and %q to forbid it", c, got, err, possible, firstForbidder)
 	}
 
 	shortest, longest := time.Duration(least)*time.Minute, time.Duration(most)*time.Minute
 	for _, layover := range []time.Duration{shortest - 1, shortest, longest - 1, longest, 17 * time.Hour} {
 		want := Decision{Depends, got}
-		if layover >= longest && ban == "" {
+		if layover >= longest && firstForbidder == "" {
 			want.Verdict = Approved
 		} else if layover < shortest {
 			want.Verdict = TooShort
@@ -301,7 +301,7 @@ func (m *model) expectAgreement(t *testing.T, book *Book, c Connection) string {
 	}
 	if got.Exact {
 		return "exact"
-	} else if ban != "" {
+	} else if firstForbidder != "" {
 		return "partly forbidden"
 	}
 	return "bounds"

@@ -132,9 +132,9 @@ func twice(first, second row) (rows []row) {
 // Each table hides the default and every never, and governs somewhere with both 40 and 99 minutes.
 func TestNoStallWhateverATableHides(t *testing.T) {
 	skipIfShort(t)
-	var nevers []row
+	var forbidding []row
 	for n := range 2000 {
-		nevers = append(nevers, row{
+		forbidding = append(forbidding, row{
 			"id": fmt.Sprint("n", n), "minutes": "never", "destination_country": fmt.Sprint("N", n%100), "last_date": daysInto2027(n),
 		})
 	}
@@ -152,12 +152,12 @@ func TestNoStallWhateverATableHides(t *testing.T) {
 		order         []Field
 		table, hidden []row
 	}{
-		{"plain", hubOrder, fullTable(), nevers},
-		{"terminals first", terminalsFirst, fullTable(), nevers},
-		{"revised", hubOrder, twice(row{"last_date": "2027-06-30"}, row{"first_date": "2027-07-01"}), nevers},
-		{"by flight", hubOrder, twice(row{"inbound_flight": "1-4999"}, row{"inbound_flight": "5000-9999"}), nevers},
-		{"merged rows", hubOrder, merged, nevers[:2]},
-		{"patched", hubOrder, patched, nevers[:2]},
+		{"plain", hubOrder, fullTable(), forbidding},
+		{"terminals first", terminalsFirst, fullTable(), forbidding},
+		{"revised", hubOrder, twice(row{"last_date": "2027-06-30"}, row{"first_date": "2027-07-01"}), forbidding},
+		{"by flight", hubOrder, twice(row{"inbound_flight": "1-4999"}, row{"inbound_flight": "5000-9999"}), forbidding},
+		{"merged rows", hubOrder, merged, forbidding[:2]},
+		{"patched", hubOrder, patched, forbidding[:2]},
 	} {
 		t.Run(each.name, func(t *testing.T) {
 			for _, minutes := range []int{10, 120} {
