@@ -4,7 +4,8 @@ part proofs/numbering
 
 import time { Date, epoch_day }
 import ./atlas { Atlas }
-import ./core/regions { Axis, Point, Region, Span }
+import ./core/axes { Axis }
+import ./core/regions { Point, Region, Span }
 import ./entries {
   Airport, Code, Conditions, DateRange, Field, FlightRange, RouteConditions, all_dates, all_flights,
 }
@@ -25,17 +26,16 @@ pub type Numbering { terminals: List<Code>, carriers: Map<Code, Size>, routes: R
 
 pub type BadCondition = terminal(Text) | route(End, RouteFault)
 
-// An airport, its country and its flight's status share an axis, since they aren't independent.
 pub table axis_of(field: Field) -> Axis {
-  :inbound_carrier                              => 0
-  :outbound_carrier                             => 1
-  :inbound_terminal                             => 2
-  :outbound_terminal                            => 3
-  :inbound_flight                               => 4
-  :outbound_flight                              => 5
-  :date                                         => 6
-  :origin or :origin_country or :inbound_status => 7
-  :destination or :destination_country or :outbound_status => 8
+  :inbound_carrier                              => axes.inbound_carrier
+  :outbound_carrier                             => axes.outbound_carrier
+  :inbound_terminal                             => axes.inbound_terminal
+  :outbound_terminal                            => axes.outbound_terminal
+  :inbound_flight                               => axes.inbound_flight
+  :outbound_flight                              => axes.outbound_flight
+  :date                                         => axes.date
+  :origin or :origin_country or :inbound_status => axes.origin
+  :destination or :destination_country or :outbound_status => axes.destination
 }
 
 // The conditions have to include all of the airport's entries.
@@ -70,17 +70,18 @@ pub spec fn Numbering.knows_carriers(self, conditions: Conditions) -> Bool {
 
 pub spec fn Numbering.point(self, trip: Trip) -> Point {
   opaque
-  [
-    @carriers.get(trip.inbound.carrier) else @carriers.size,
-    @carriers.get(trip.outbound.carrier) else @carriers.size,
-    @terminals.find(trip.inbound.terminal) else @terminals.size,
-    @terminals.find(trip.outbound.terminal) else @terminals.size,
-    trip.inbound.number,
-    trip.outbound.number,
-    trip.date.day_number(),
-    @routes.number(trip.inbound.route),
-    @routes.number(trip.outbound.route),
-  ]
+
+  var point: Point = [0; axes.count]
+  point[axes.inbound_carrier] = @carriers.get(trip.inbound.carrier) else @carriers.size
+  point[axes.outbound_carrier] = @carriers.get(trip.outbound.carrier) else @carriers.size
+  point[axes.inbound_terminal] = @terminals.find(trip.inbound.terminal) else @terminals.size
+  point[axes.outbound_terminal] = @terminals.find(trip.outbound.terminal) else @terminals.size
+  point[axes.inbound_flight] = trip.inbound.number
+  point[axes.outbound_flight] = trip.outbound.number
+  point[axes.date] = trip.date.day_number()
+  point[axes.origin] = @routes.number(trip.inbound.route)
+  point[axes.destination] = @routes.number(trip.outbound.route)
+  point
 }
 
 // Whether the trip is at this airport, matches the conditions, and is numbered as this point.
@@ -112,19 +113,17 @@ pub fn Numbering.region(self, conditions: Conditions) -> Region fails BadConditi
     }
   }
 
-  region = Region {
-    spans: [
-      @carrier_span(conditions.inbound.carrier),
-      @carrier_span(conditions.outbound.carrier),
-      @terminal_span(conditions.inbound.terminal),
-      @terminal_span(conditions.outbound.terminal),
-      flight_span(conditions.inbound.numbers else all_flights),
-      flight_span(conditions.outbound.numbers else all_flights),
-      date_span(conditions.dates else all_dates),
-      @route_span(:origin, conditions.inbound.route),
-      @route_span(:destination, conditions.outbound.route),
-    ],
-  }
+  var spans = [Span { first: 0, last: 0 }; axes.count]
+  spans[axes.inbound_carrier] = @carrier_span(conditions.inbound.carrier)
+  spans[axes.outbound_carrier] = @carrier_span(conditions.outbound.carrier)
+  spans[axes.inbound_terminal] = @terminal_span(conditions.inbound.terminal)
+  spans[axes.outbound_terminal] = @terminal_span(conditions.outbound.terminal)
+  spans[axes.inbound_flight] = flight_span(conditions.inbound.numbers else all_flights)
+  spans[axes.outbound_flight] = flight_span(conditions.outbound.numbers else all_flights)
+  spans[axes.date] = date_span(conditions.dates else all_dates)
+  spans[axes.origin] = @route_span(:origin, conditions.inbound.route)
+  spans[axes.destination] = @route_span(:destination, conditions.outbound.route)
+  region = Region { spans }
 
   prove every point: Point {
     if region.has(point) {

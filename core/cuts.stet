@@ -1,6 +1,7 @@
 // Orders regions so that neighbors are close together, whichever axes tell them apart.
 
-import ./regions { Axis, Region }
+import ./axes { Axis }
+import ./regions { Region }
 
 // A cut is chosen by looking at this many regions. Any fewer are left in the order that they have.
 const sample_size = 16
@@ -38,7 +39,7 @@ fn best_cut(sample: [Region]) -> Cut? {
   proved require sample.size == sample_size
 
   var best: Cut? = none, most = 0
-  for axis in 0..regions.axis_count {
+  for axis in 0..axes.count {
     for region in sample {
       cut = Cut { axis, edge: region.spans[axis].first }
       pairs = sample.count(each => cut.side(each) == :before)

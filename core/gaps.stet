@@ -1,7 +1,8 @@
 // Searches a region for a point that none of some areas covers. Both of the library's hard
 // questions come down to this: whether an entry can govern, and whether two entries really tie.
 
-import ./regions { Area, Axis, Point, Region, Span }
+import ./axes { Axis }
+import ./regions { Area, Point, Region, Span }
 
 // Cutting a region up around this many covers is faster than trying to do without some of them.
 const max_few_covers = 16
@@ -71,7 +72,7 @@ fn busiest_axis(region: Region, covers: [Area], start: Axis) -> Axis {
   claim any cover in covers { has_edge(region, cover, result) }
 
   var busiest = start, most = 0
-  for axis in 0..regions.axis_count {
+  for axis in 0..axes.count {
     invariant most >= 0 and any cover in covers { has_edge(region, cover, busiest) }
 
     count = covers.count(cover => has_edge(region, cover, axis))
@@ -105,7 +106,7 @@ fn search_holes(region: Region, holes: [Region], take others: List<Area>) -> Poi
 
   // Holes that have been searched count as covers, so that their crossings aren't searched again.
   var covers = others
-  for axis in 0..regions.axis_count {
+  for axis in 0..axes.count {
     invariant every hole in holes {
       if narrow_axis(region, hole) is some(own) and own < axis {
         is_patched(hole, region, old others)
@@ -146,7 +147,7 @@ fn narrow_axis(region: Region, part: Region) -> Axis? {
     part.encloses(region)
   }
 
-  for axis in 0..regions.axis_count {
+  for axis in 0..axes.count {
     if not part.spans[axis].contains(region.spans[axis]) { return axis }
   }
 

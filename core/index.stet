@@ -4,8 +4,9 @@
 // list. Each node begins a run of nodes and holds a hull around them all, so a search skips the
 // whole run if it misses the hull.
 
+import ./axes { Axis }
 import ./cuts
-import ./regions { Axis, Region }
+import ./regions { Region }
 
 type Node { position: Size, hull: Region, run_end: Size }
 
@@ -48,10 +49,20 @@ fn laid_out(take items: List<Region>, order: [Size]) -> Index {
 
 // The routes' axes come first. Behind ranges of flights or dates, which can all differ, they would
 // never bring one route's regions together.
-const sort_order: [Axis; regions.axis_count] = [7, 8, 0, 1, 2, 3, 4, 5, 6]
+const sort_order: [Axis; axes.count] = [
+  axes.origin,
+  axes.destination,
+  axes.inbound_carrier,
+  axes.outbound_carrier,
+  axes.inbound_terminal,
+  axes.outbound_terminal,
+  axes.inbound_flight,
+  axes.outbound_flight,
+  axes.date,
+]
 
-pub fn sort_key(region: Region) -> [(Int, Int); regions.axis_count] {
-  var key = [(0, 0); regions.axis_count]
+pub fn sort_key(region: Region) -> [(Int, Int); axes.count] {
+  var key = [(0, 0); axes.count]
   for at, axis in sort_order {
     key[at] = (region.spans[axis].first, region.spans[axis].last)
   }

@@ -1,11 +1,10 @@
-// Sets of connections, as geometry. Each of a connection's nine details is numbered along an axis,
+// Sets of connections, as geometry. Each of a connection's details is numbered along an axis,
 // so a fully known connection is a point. An entry's conditions are a box, and so is a connection
 // that has details missing.
 
-pub const axis_count = 9
+import ./axes { Axis }
 
-pub type Axis = Int where 0 <= it < axis_count
-pub type Point = [Int; axis_count]
+pub type Point = [Int; axes.count]
 
 // Both ends are included.
 pub data Span { first: Int, last: Int } where first <= last
@@ -22,20 +21,20 @@ pub fn Span.intersection(self, other: Span) -> Span? {
   if first <= last { Span { first, last } } else { none }
 }
 
-pub data Region { spans: [Span; axis_count] }
+pub data Region { spans: [Span; axes.count] }
 
 pub spec fn Region.has(self, point: Point) -> Bool {
-  every axis in 0..axis_count { @spans[axis].first <= point[axis] <= @spans[axis].last }
+  every axis in 0..axes.count { @spans[axis].first <= point[axis] <= @spans[axis].last }
 }
 
 pub spec fn Region.meets(self, other: Region) -> Bool {
-  every axis in 0..axis_count {
+  every axis in 0..axes.count {
     other.spans[axis].first <= @spans[axis].last and @spans[axis].first <= other.spans[axis].last
   }
 }
 
 pub spec fn Region.encloses(self, other: Region) -> Bool {
-  every axis in 0..axis_count {
+  every axis in 0..axes.count {
     @spans[axis].first <= other.spans[axis].first and other.spans[axis].last <= @spans[axis].last
   }
 }
@@ -55,9 +54,9 @@ pub fn Region.volume(self) -> F64 {
 
 pub fn Region.corner(self) -> Point {
   claim @has(result)
-  claim every axis in 0..axis_count { result[axis] == @spans[axis].first }
+  claim every axis in 0..axes.count { result[axis] == @spans[axis].first }
 
-  var corner: Point = [0; axis_count]
+  var corner: Point = [0; axes.count]
   for axis, span in @spans { corner[axis] = span.first }
   corner
 }
@@ -149,7 +148,7 @@ pub fn Region.line_through(self, point: Point, axis: Axis) -> Region? {
   claim if result is some(line) { @encloses(line) and line.girth() < @girth() }
 
   var line = self
-  for other in 0..axis_count {
+  for other in 0..axes.count {
     if other != axis {
       line.spans[other] = Span { first: point[other], last: point[other] }
     }

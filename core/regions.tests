@@ -1,4 +1,4 @@
-import ./fixtures { Sketch, all_points, drawn, is_covered, is_inside, rectangle }
+import ./fixtures { Sketch, all_points, drawn, is_covered, is_inside, rectangle, y_axis }
 
 test "regions that share just an edge overlap, and neighbors don't" {
   left = rectangle((0, 1), (0, 3))
@@ -13,7 +13,7 @@ test "overlapping and containing agree with the points" (a: Sketch, b: Sketch) {
 }
 
 test "a split puts the edge in the second part" {
-  parts = rectangle((0, 3), (0, 3)).split(6, 1)
+  parts = rectangle((0, 3), (0, 3)).split(y_axis, 1)
   expect parts == (rectangle((0, 3), (0, 0)), rectangle((0, 3), (1, 3)))
 }
 

@@ -1,4 +1,4 @@
-import ./fixtures { RuleSketch, all_points, drawn_rules, is_covered, rectangle }
+import ./fixtures { RuleSketch, all_points, drawn_rules, is_covered, point_at, rectangle }
 import ./rules { Demand }
 
 fn strip(demand: Demand, x: (Int, Int), holes: [(Int, Int)] = []) -> Rule {
@@ -8,7 +8,7 @@ fn strip(demand: Demand, x: (Int, Int), holes: [(Int, Int)] = []) -> Rule {
 
 test "an overlap is a tie until cancellations take up all of it" {
   partly = find_tie([strip(:requires(30), (0, 2), [(1, 1)]), strip(:requires(40), (1, 3))])
-  expect partly?.point == [2, 0, 0, 0, 0, 0, 0, 0, 0]
+  expect partly?.point == point_at(2, 0)
   expect find_tie([strip(:requires(30), (0, 2), [(1, 1)]), strip(:requires(40), (1, 3), [(2, 2)])])
     is none
 }

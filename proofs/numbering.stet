@@ -16,37 +16,37 @@ spec fn Numbering.carrier_at(self, number: Int) -> Code {
 }
 
 spec fn Numbering.is_on_axes(self, point: Point) -> Bool {
-  0 <= point[0] <= @carriers.size
-    and 0 <= point[1] <= @carriers.size
-    and 0 <= point[2] < @terminals.size
-    and 0 <= point[3] < @terminals.size
-    and 1 <= point[4] <= 9999
-    and 1 <= point[5] <= 9999
-    and epoch_day(all_dates.first) <= point[6] <= epoch_day(all_dates.last)
-    and @routes.has(point[7])
-    and @routes.has(point[8])
+  0 <= point[axes.inbound_carrier] <= @carriers.size
+    and 0 <= point[axes.outbound_carrier] <= @carriers.size
+    and 0 <= point[axes.inbound_terminal] < @terminals.size
+    and 0 <= point[axes.outbound_terminal] < @terminals.size
+    and 1 <= point[axes.inbound_flight] <= 9999
+    and 1 <= point[axes.outbound_flight] <= 9999
+    and epoch_day(all_dates.first) <= point[axes.date] <= epoch_day(all_dates.last)
+    and @routes.has(point[axes.origin])
+    and @routes.has(point[axes.destination])
 }
 
 // Many carriers can share a point, so this prefers the ones that the conditions name.
 spec fn Numbering.trip_at(self, point: Point, conditions: Conditions) -> Trip {
   require @is_on_axes(point)
-  claim epoch_day(result.date) == point[6]
+  claim epoch_day(result.date) == point[axes.date]
 
-  time.date_round_trip_from_day(point[6])
+  time.date_round_trip_from_day(point[axes.date])
   Trip {
     inbound: Leg {
-      carrier: conditions.inbound.carrier else @carrier_at(point[0]),
-      terminal: @terminals[point[2]],
-      number: point[4],
-      route: @routes.route_at(point[7]),
+      carrier: conditions.inbound.carrier else @carrier_at(point[axes.inbound_carrier]),
+      terminal: @terminals[point[axes.inbound_terminal]],
+      number: point[axes.inbound_flight],
+      route: @routes.route_at(point[axes.origin]),
     },
     outbound: Leg {
-      carrier: conditions.outbound.carrier else @carrier_at(point[1]),
-      terminal: @terminals[point[3]],
-      number: point[5],
-      route: @routes.route_at(point[8]),
+      carrier: conditions.outbound.carrier else @carrier_at(point[axes.outbound_carrier]),
+      terminal: @terminals[point[axes.outbound_terminal]],
+      number: point[axes.outbound_flight],
+      route: @routes.route_at(point[axes.destination]),
     },
-    date: Date.from_day_number(point[6]),
+    date: Date.from_day_number(point[axes.date]),
   }
 }
 
@@ -58,17 +58,19 @@ pub proof fn a_default_is_allowed(numbering: Numbering) {
 
 spec fn Numbering.has_spans_for(self, region: Region, conditions: Conditions) -> Bool {
   opaque
-  region.spans[0] == @carrier_span(conditions.inbound.carrier)
-    and region.spans[1] == @carrier_span(conditions.outbound.carrier)
+  region.spans[axes.inbound_carrier] == @carrier_span(conditions.inbound.carrier)
+    and region.spans[axes.outbound_carrier] == @carrier_span(conditions.outbound.carrier)
     and @terminal_span(conditions.inbound.terminal) returns inbound
-    and region.spans[2] == inbound
+    and region.spans[axes.inbound_terminal] == inbound
     and @terminal_span(conditions.outbound.terminal) returns outbound
-    and region.spans[3] == outbound
-    and region.spans[4] == flight_span(conditions.inbound.numbers else all_flights)
-    and region.spans[5] == flight_span(conditions.outbound.numbers else all_flights)
-    and region.spans[6] == date_span(conditions.dates else all_dates)
-    and @routes.is_span_for(region.spans[7], conditions.inbound.route)
-    and @routes.is_span_for(region.spans[8], conditions.outbound.route)
+    and region.spans[axes.outbound_terminal] == outbound
+    and region.spans[axes.inbound_flight]
+      == flight_span(conditions.inbound.numbers else all_flights)
+    and region.spans[axes.outbound_flight]
+      == flight_span(conditions.outbound.numbers else all_flights)
+    and region.spans[axes.date] == date_span(conditions.dates else all_dates)
+    and @routes.is_span_for(region.spans[axes.origin], conditions.inbound.route)
+    and @routes.is_span_for(region.spans[axes.destination], conditions.outbound.route)
 }
 
 proof fn point_is_a_trip(
