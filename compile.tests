@@ -1,7 +1,7 @@
 import ./entries { Conditions, Field, RouteConditions }
 import ./samples {
   cancellation, coming, default_of, exception, forbidding, from_carrier, from_flights,
-  from_terminal, going, in_march, world, zza,
+  from_terminal, going, in_march, route_fields, world, zza,
 }
 
 fn load(all: [Entry], airports: [Airport] = [zza], order: [Field] = Field.all) {
@@ -161,7 +161,7 @@ test "neither an exception nor a cancellation may name a field outside the order
   ]
   load(all, world)
 
-  name = each(Field.all[7..]).name
+  name = each(route_fields).name
   expect load(all, world, Field.all.filter(field => field.name != name)) fails :unranked_field(
     "e",
     name,

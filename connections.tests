@@ -1,6 +1,6 @@
 import ./samples {
   cancellation, coming, default_of, exception, forbidding, from_carrier, from_flights,
-  from_terminal, going, in_march, march, world, zza,
+  from_terminal, going, in_march, march, required_fields, route_fields, world, zza,
 }
 
 fn book_of(all: [Entry]) -> Book { Book.new(Field.all, [zza], all) }
@@ -81,7 +81,8 @@ test "nobody connects at an airport without terminals" {
 }
 
 test "an origin or a destination has to be another listed airport" {
-  book = Book.new(Field.all[..each(7, 13)], each(world, [zza]), [default_of(60)])
+  order = each(required_fields, required_fields + route_fields)
+  book = Book.new(order, each(world, [zza]), [default_of(60)])
   here = Connection { airport: "ZZA" }
   expect book.requirement(Connection { ..here, origin: "ZZX" }) fails :unknown_end(:origin, "ZZX")
   back = Connection { ..here, destination: "ZZA" }

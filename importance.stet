@@ -6,7 +6,7 @@ import ./entries { Conditions, Field }
 import ./meaning { are_tied, has_condition, is_ranked, is_valid_order, outranks }
 
 // An order may leave out the fields that are about the route.
-pub const required_fields: List<Field> = [
+const required_fields: List<Field> = [
   :inbound_carrier,
   :outbound_carrier,
   :inbound_terminal,

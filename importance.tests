@@ -1,9 +1,10 @@
 import ./entries { FlightConditions, all_dates, all_flights }
+import ./samples { route_fields }
 
 test "an order has to list each of the seven fields once" {
-  fields = copy Field.all[..each(7, 13)]
+  fields = samples.required_fields + each(List<Field>(), route_fields)
   expect Importance.of(fields) is not none
-  at = each(0..7)
+  at = each(0..samples.required_fields.size)
   rest = fields[..at] + fields[at + 1..]
   expect Importance.of(rest) is none
   expect Importance.of(fields + [fields[at]]) is none
@@ -11,9 +12,9 @@ test "an order has to list each of the seven fields once" {
 }
 
 test "an order may list a route's field once, anywhere" {
-  field = each(Field.all[7..])
-  var fields = required_fields
-  fields.insert(each(0..=7), field)
+  field = each(route_fields)
+  var fields = samples.required_fields
+  fields.insert(each(0..=fields.size), field)
   expect Importance.of(fields) is not none
   expect Importance.of(fields + [field]) is none
 }

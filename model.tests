@@ -9,7 +9,7 @@ import ./entries {
   FlightRange, RouteConditions, Status,
 }
 import ./questions { Connection, Flight }
-import ./samples { cancellation, default_of, exception, forbidding, march }
+import ./samples { cancellation, default_of, exception, forbidding, march, required_fields }
 
 // Entries never name CC, and treat every flight number and date after the second alike.
 const carriers: List<Code> = ["AA", "BB", "CC"]
@@ -283,7 +283,7 @@ test "random books agree with the model, in whatever order their entries are lis
   world = completions(Connection { airport: "ZZA" }, ends)
   var rng = random.new(1), loaded = 0, refused = 0
   for _ in 0..1500 {
-    var order = copy Field.all[..7], all = draw_entries(edit rng, can_forbid, draw_conditions)
+    var order = required_fields, all = draw_entries(edit rng, can_forbid, draw_conditions)
     rng.shuffle(edit order)
     book = Book.new(order, airports, all) catch e {
       expect e is :tie(_, _, _) | :cancels_nothing(_, _)

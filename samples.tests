@@ -1,10 +1,23 @@
-// A few airports, and short ways to write the entries at ZZA.
+// A few airports, the two kinds of field, and short ways to write the entries at ZZA.
 
 import time { Date }
 import ./entries {
-  Airport, Code, Conditions, DateRange, Entry, FlightConditions, FlightNumber, FlightRange, Minutes,
-  RouteConditions,
+  Airport, Code, Conditions, DateRange, Entry, Field, FlightConditions, FlightNumber, FlightRange,
+  Minutes, RouteConditions,
 }
+
+// This is written out again, so that the tests don't take the library's word for it.
+pub const required_fields: List<Field> = [
+  :inbound_carrier,
+  :outbound_carrier,
+  :inbound_terminal,
+  :outbound_terminal,
+  :inbound_flight,
+  :outbound_flight,
+  :date,
+]
+
+pub const route_fields: List<Field> = Field.all.filter(field => not required_fields.has(field))
 
 pub const zza = Airport { code: "ZZA", terminals: ["1", "2", "3"] }
 
