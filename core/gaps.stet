@@ -12,9 +12,9 @@ pub fn find_gap(region: Region, covers: [Area]) -> Point? {
   decreases (region.girth(), covers.size, 3)
   claim if result is some(gap) { is_gap(gap, region, covers) } else { has_no_gap(region, covers) }
 
-  var nearby = covers.filter_map(cover => cover.within(region))
-  if nearby.any(cover => cover.fills(region)) { return none }
+  if covers.any(cover => cover.fills(region)) { return none }
 
+  var nearby = covers.filter_map(cover => cover.within(region))
   best = nearby.find_max_by(worth) else return region.corner()
   if narrow_axis(region, nearby[best].region) is some(axis) {
     if nearby.size <= max_few_covers { return search_halves(region, nearby, axis) }
@@ -44,7 +44,7 @@ pub spec fn has_no_gap(region: Region, covers: [Area]) -> Bool {
   }
 }
 
-// Tries to do without the covers that have an edge on the axis. A table of terminals may leave no
+// Tries to do without the covers that have an edge on the axis. A tiling of terminals may leave no
 // gap by itself, and cutting around thousands of exceptions for carriers would only show that again
 // in each piece.
 fn search_crowd(region: Region, covers: [Area], axis: Axis) -> Point? {

@@ -3,12 +3,10 @@
 import ./gaps
 import ./index { Index }
 import ./regions { Area, Point, Region }
+import ./tilings
 
 // Scanning up to this many candidates is faster than searching a large index again.
 const max_scanned_candidates = 2048
-
-// Ruling out up to this many candidates one at a time is quick, even if a table hides them all.
-const max_few_candidates = 256
 
 // What a rule says about a layover. These are the effects of the entries that aren't cancellations.
 pub type Demand = requires(minutes: Int) | forbids
@@ -69,7 +67,7 @@ fn RuleSet.can_govern(self, at: Size, region: Region, candidates: [Size]) -> Boo
   claim result == @governs_some_of(at, region)
 
   own = @rules[at].area.within(region) else return false
-  covers = own.holes.map(hole => Area { region: hole }) + @rivals(at, own.region, candidates)
+  covers = @rivals(at, own.region, candidates) + own.holes.map(hole => Area { region: hole })
   gaps.find_gap(own.region, covers) is not none
 }
 
@@ -100,22 +98,21 @@ spec fn RuleSet.are_candidates(self, positions: [Size], region: Region) -> Bool 
     }
 }
 
-// Returns the positions of the rules that overlap the region, up to the first rule or table that
-// fills it.
+// Returns the positions of the rules that overlap the region, up to the first rule or tiling that
+// fills it. They're in order of precedence, which is also the fastest order to read the rules in.
 fn RuleSet.candidates(self, region: Region) -> List<Size> {
-  claim @are_candidates(result, region)
+  claim @are_candidates(result, region) and result.is_sorted()
 
   var nearby = @index.overlapping(region)
   if nearby.filter(at => @rules[at].area.fills(region)).min() is some(last) {
     nearby.retain(at => at <= last)
   }
 
-  if nearby.size <= max_few_candidates { return nearby }
-
-  nearby.sort_by_int(at => at)  // Reading many rules is much faster in their own order.
-  end = @table_end(nearby, region)
+  nearby.sort_by_int(at => at)
+  end = tilings.first_hidden(@rules, nearby, region)
   proof hidden_rules_can_go(self, nearby, end, region)
-  nearby.filter(at => at < end)
+  nearby.retain(at => at < end)
+  nearby
 }
 
 proof fn hidden_rules_can_go(set: RuleSet, candidates: [Size], end: Size, region: Region) {
@@ -124,44 +121,6 @@ proof fn hidden_rules_can_go(set: RuleSet, candidates: [Size], end: Size, region
 
   spec kept = candidates.filter(at => at < end)
   claim set.are_candidates(kept, region)
-}
-
-// Returns the position after the first full table among the candidates, or else after all the
-// rules.
-fn RuleSet.table_end(self, candidates: [Size], region: Region) -> Size {
-  proved require every at in candidates { at < @rules.size }
-  claim every at in result..@rules.size { not @governs_some_of(at, region) }
-
-  var end: Size = @rules.size
-  for _, peers in candidates.group_by(at => @rules[at].rank) {
-    // A large table isn't worth checking if it could hide only a few rules.
-    if peers.max() is some(last)
-        and peers.size / 100 < end - (last + 1)
-        and @is_full_table(peers, region) {
-      end = last + 1
-    }
-  }
-
-  end
-}
-
-// Whether these rules divide the region among them, as a time for each pair of terminals does.
-fn RuleSet.is_full_table(self, peers: [Size], region: Region) -> Bool {
-  proved require every at in peers { at < @rules.size }
-  claim every point: Point {
-    if result and region.has(point) {
-      any at in peers { @rules[at].area.has(point) }
-    }
-  }
-
-  // Rules that overlap much could be slow to search, and the answer may not need that search.
-  var volume = 0.0
-  for at in peers {
-    volume += @rules[at].area.region.intersection(region)?.volume() else 0.0
-  }
-
-  0.99 < volume / region.volume() < 2.0
-    and gaps.find_gap(region, peers.map(at => @rules[at].area)) is none
 }
 
 // A rule's position, and its minutes.
@@ -218,10 +177,17 @@ spec fn RuleSet.is_possible(self, timed: Timed, region: Region) -> Bool {
 }
 
 fn RuleSet.extremes(self, region: Region, candidates: [Size]) -> Extremes? {
-  proved require @are_candidates(candidates, region)
+  proved require @are_candidates(candidates, region), candidates.is_sorted()
   claim @are_extremes(result, region)
 
   timed = @by_minutes(candidates)
+
+  // Each rule that has to be within the bounds is somewhere in the list.
+  prove every at, rule in @rules {
+    if @governs_some_of(at, region) and rule.demand is :requires(minutes) {
+      any place in 0..timed.size { timed[place].at == at and timed[place].minutes == minutes }
+    }
+  }
 
   // Searching from each end usually stops long before every candidate has been tried.
   first = try timed.find_where(each => @can_govern(each.at, region, candidates))
@@ -234,6 +200,11 @@ fn RuleSet.extremes(self, region: Region, candidates: [Size]) -> Extremes? {
 
     longest = timed[place]
     if longest.at != shortest.at and @can_govern(longest.at, region, candidates) {
+      // A rule that governs is between these two in the list, and so its time is between theirs.
+      prove every each in timed {
+        if @governs_some_of(each.at, region) { shortest.minutes <= each.minutes <= longest.minutes }
+      }
+
       return Extremes { shortest, longest }
     }
   }
@@ -241,9 +212,10 @@ fn RuleSet.extremes(self, region: Region, candidates: [Size]) -> Extremes? {
   Extremes { shortest, longest: shortest }
 }
 
-// Returns the candidates that have minutes, with the shortest time first.
+// Returns the candidates that have minutes, with the shortest time first. Those with the same time
+// stay in order of precedence, which settles the one that a bound names.
 fn RuleSet.by_minutes(self, candidates: [Size]) -> List<Timed> {
-  proved require every at in candidates { at < @rules.size }
+  proved require candidates.is_sorted(), every at in candidates { at < @rules.size }
   claim every each in result {
     candidates.has(each.at) and @rules[each.at].demand == :requires(each.minutes)
   }
@@ -257,7 +229,7 @@ fn RuleSet.by_minutes(self, candidates: [Size]) -> List<Timed> {
   }
 
   var timed = candidates.filter_map(at => Timed { at, minutes: try @rules[at].minutes() })
-  timed.sort_by(each => (each.minutes, each.at))
+  timed.sort_by_int(each => each.minutes)
   timed
 }
 
@@ -280,19 +252,10 @@ pub spec fn RuleSet.is_first_forbidding(
 }
 
 fn RuleSet.first_forbidding(self, start: Int, region: Region, candidates: [Size]) -> Size? {
-  proved require @are_candidates(candidates, region)
+  proved require @are_candidates(candidates, region), candidates.is_sorted()
   claim @is_first_forbidding(result, start, region)
 
-  var positions = candidates.filter(at => start <= at and @rules[at].demand == :forbids)
-  positions.sort()
-  prove every at, rule in @rules {
-    if start <= at and @governs_some_of(at, region) and rule.demand == :forbids {
-      positions.has(at)
-    }
-  }
-
-  first = try positions.find_where(at => @can_govern(at, region, candidates))
-  prove every earlier in 0..first { not @governs_some_of(positions[earlier], region) }
-  prove every later in first..positions.size { positions[first] <= positions[later] }
-  positions[first]
+  try candidates.first_where(at => {
+    start <= at and @rules[at].demand == :forbids and @can_govern(at, region, candidates)
+  })
 }

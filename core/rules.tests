@@ -86,16 +86,16 @@ test "a hidden rule is ruled out, whether the candidates are scanned or the inde
   expect set.extreme_ids(rectangle((0, count), (0, 3))) == ("base", "{count - 1}")
 }
 
-test "a table hides what comes after it, unless a row is missing or canceled" {
-  size = max_few_candidates + each(-6, 0)
+test "a tiling hides what comes after it, unless a tile is missing or canceled" {
+  size = tilings.max_few_candidates + each(-6, 0)
   world = rectangle((0, size - 1), (0, 3))
-  rows = List.filled_by(size, x => strip("{x.zero_pad(3)}", 30 + x, 1, (x, x)))
+  tiles = List.filled_by(size, x => strip("{x.zero_pad(3)}", 30 + x, 1, (x, x)))
   lower = List.filled_by(4, x => strip("low", 500, 0, (x, x)))
   others = lower + [strip("top", 20, 2, (0, 0)), strip("base", 999, -1, (0, size))]
-  expect RuleSet.new(rows + others).extreme_ids(world) == ("top", "{size - 1}")
-  expect RuleSet.new(rows[..size - 1] + others).extreme_ids(world) == ("top", "base")
+  expect RuleSet.new(tiles + others).extreme_ids(world) == ("top", "{size - 1}")
+  expect RuleSet.new(tiles[..size - 1] + others).extreme_ids(world) == ("top", "base")
 
-  var pierced = rows
+  var pierced = tiles
   pierced[7].area.holes.push(rectangle((7, 7), (3, 3)))
   expect RuleSet.new(pierced + others).extreme_ids(world) == ("top", "base")
 }

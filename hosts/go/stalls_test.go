@@ -6,6 +6,7 @@ import (
 	"fmt"
 	"maps"
 	"math/rand"
+	"slices"
 	"testing"
 	"time"
 )
@@ -15,8 +16,8 @@ var hubOrder = []Field{
 	Origin, Destination, OriginCountry, DestinationCountry, InboundStatus, OutboundStatus, ArrivalDate,
 }
 
-// fullTable has a time for each pair of terminals and statuses.
-func fullTable() (rows []row) {
+// tiling has a time for each pair of terminals and statuses, so its rows cover every connection between them.
+func tiling() (rows []row) {
 	statuses := []string{"domestic", "international"}
 	for i := range 144 {
 		rows = append(rows, row{
@@ -62,21 +63,22 @@ func expectPromptly(t *testing.T, book *Book, connection Connection, layover tim
 	expectWithin(t, 2*time.Second, func() { expectDecision(t, book, connection, layover, want) })
 }
 
-func TestNoStallUnderAFullTable(t *testing.T) {
+func TestNoStallUnderATiling(t *testing.T) {
 	skipIfShort(t)
-	table, exceptions := fullTable(), twentyThousandExceptions()
+	tiles, exceptions := tiling(), twentyThousandExceptions()
 	hub, shortest := Connection{Airport: "HUB"}, Ruling{"e12012", 35}
 	approved := Decision{Approved, between(shortest, Ruling{"t59", 99})}
 
-	book := hubOf(hubOrder, continent, baseOf(120), table, exceptions).load(t)
+	book := hubOf(hubOrder, continent, baseOf(120), tiles, exceptions).load(t)
 	expectPromptly(t, book, hub, 99*time.Minute, approved)
 	expectPromptly(t, book, Connection{Airport: "HUB", Inbound: Flight{Carrier: "C1"}}, 99*time.Minute, approved)
 
-	book = hubOf(hubOrder, continent, baseOf(120), table[:143], exceptions).load(t)
+	allButOne := tiles[:len(tiles)-1]
+	book = hubOf(hubOrder, continent, baseOf(120), allButOne, exceptions).load(t)
 	expectPromptly(t, book, hub, 99*time.Minute, Decision{Depends, between(shortest, Ruling{"base", 120})})
 
 	abroad := []row{{"id": "abroad", "minutes": "never", "inbound_status": "international"}}
-	book = hubOf(hubOrder, continent, baseOf(60), abroad, table, exceptions).load(t)
+	book = hubOf(hubOrder, continent, baseOf(60), abroad, tiles, exceptions).load(t)
 	expectPromptly(t, book, hub, 99*time.Minute, approved)
 }
 
@@ -117,10 +119,10 @@ func drawExceptions(rng *rand.Rand) (rows []row) {
 	return rows
 }
 
-// twice repeats the full table, for two conditions that leave nothing out between them.
+// twice repeats the tiling, for two conditions that leave nothing out between them.
 func twice(first, second row) (rows []row) {
 	for at, more := range []row{first, second} {
-		for _, each := range fullTable() {
+		for _, each := range tiling() {
 			maps.Copy(each, more)
 			each["id"] = fmt.Sprint(each["id"], "-", at)
 			rows = append(rows, each)
@@ -129,8 +131,8 @@ func twice(first, second row) (rows []row) {
 	return rows
 }
 
-// Each table hides the default and every never, and governs somewhere with both 40 and 99 minutes.
-func TestNoStallWhateverATableHides(t *testing.T) {
+// Each tiling hides the default and every never, and governs somewhere with both 40 and 99 minutes.
+func TestNoStallWhateverATilingHides(t *testing.T) {
 	skipIfShort(t)
 	var forbidding []row
 	for n := range 2000 {
@@ -139,10 +141,10 @@ func TestNoStallWhateverATableHides(t *testing.T) {
 		})
 	}
 	terminalsFirst := source{order: hubOrder}.ledBy(OutboundTerminal).ledBy(InboundTerminal).order
-	merged := append(fullTable()[:120],
+	merged := append(slices.DeleteFunc(tiling(), func(each row) bool { return each["inbound_terminal"] == 6 }),
 		row{"id": "home", "minutes": 50, "inbound_terminal": 6, "inbound_status": "domestic"},
 		row{"id": "abroad", "minutes": 70, "inbound_terminal": 6, "inbound_status": "international"})
-	patched := append(fullTable(),
+	patched := append(tiling(),
 		row{"id": "works", "cancels": "t7", "first_date": "2027-07-01"},
 		row{"id": "detour", "minutes": 90, "inbound_terminal": 1, "outbound_status": "international"})
 
@@ -150,10 +152,10 @@ func TestNoStallWhateverATableHides(t *testing.T) {
 	for _, each := range []struct {
 		name          string
 		order         []Field
-		table, hidden []row
+		tiles, hidden []row
 	}{
-		{"plain", hubOrder, fullTable(), forbidding},
-		{"terminals first", terminalsFirst, fullTable(), forbidding},
+		{"plain", hubOrder, tiling(), forbidding},
+		{"terminals first", terminalsFirst, tiling(), forbidding},
 		{"revised", hubOrder, twice(row{"last_date": "2027-06-30"}, row{"first_date": "2027-07-01"}), forbidding},
 		{"by flight", hubOrder, twice(row{"inbound_flight": "1-4999"}, row{"inbound_flight": "5000-9999"}), forbidding},
 		{"merged rows", hubOrder, merged, forbidding[:2]},
@@ -161,7 +163,7 @@ func TestNoStallWhateverATableHides(t *testing.T) {
 	} {
 		t.Run(each.name, func(t *testing.T) {
 			for _, minutes := range []int{10, 120} {
-				book := hubOf(each.order, continent, baseOf(minutes), each.table, each.hidden, drawExceptions(rng)).load(t)
+				book := hubOf(each.order, continent, baseOf(minutes), each.tiles, each.hidden, drawExceptions(rng)).load(t)
 				for _, c := range []Connection{{Airport: "HUB"}, {Airport: "HUB", Date: Date{2026, time.July, 1}}} {
 					expectWithin(t, 2*time.Second, func() {
 						got, err := book.Check(c, 99*time.Minute)
