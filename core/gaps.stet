@@ -1,5 +1,20 @@
 // Searches a region for a point that none of some areas covers. Both of the library's hard
 // questions come down to this: whether an entry can govern, and whether two entries really tie.
+//
+// `find_gap` settles the easy cases, where one cover fills the region or none touches it. Otherwise
+// it looks at the most promising cover, and hands the work to one of three searches:
+// - `search_halves` splits the region in two, and calls `find_gap` on each half. It's used when
+//   that cover doesn't span the region, and there are few covers.
+// - `search_crowd` is used in its place when there are many. It tries two shortcuts, and then calls
+//   `search_halves`.
+// - `search_holes` is used when that cover spans the region, so any gap is in one of its holes. It
+//   calls `search_halves` for each group of them.
+//
+// Each `decreases` shows why this ends. A call has a smaller region, or else fewer covers, or else
+// goes to a function with a lower last number. That number only ranks the functions by who hands
+// work to whom: `find_gap`, `search_crowd`, `search_holes` and then `search_halves`. The last two
+// have 0 in place of a count, since `search_holes` adds covers and `search_halves` always goes on
+// to a smaller region.
 
 import ./axes { Axis }
 import ./regions { Area, Point, Region, Span }
@@ -7,7 +22,7 @@ import ./regions { Area, Point, Region, Span }
 // Cutting a region up around this many covers is faster than trying to do without some of them.
 const max_few_covers = 16
 
-// Each split halves the number of edges on one axis, so the recursion stays shallow.
+// Returns a point of the region that's in none of the covers, or none if they leave no gap.
 pub fn find_gap(region: Region, covers: [Area]) -> Point? {
   decreases (region.girth(), covers.size, 3)
   claim if result is some(gap) { is_gap(gap, region, covers) } else { has_no_gap(region, covers) }
@@ -82,6 +97,7 @@ fn busiest_axis(region: Region, covers: [Area], start: Axis) -> Axis {
   busiest
 }
 
+// Splitting at the median halves the number of edges on the axis, so the recursion stays shallow.
 fn search_halves(region: Region, covers: [Area], axis: Axis) -> Point? {
   decreases (region.girth(), 0, 0)
   proved require every cover in covers { cover.is_cut_to(region) }
