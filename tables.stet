@@ -7,10 +7,7 @@ import ./entries {
   FlightRange, Minutes, RouteConditions, Status, all_dates,
 }
 import ./problems { LoadError }
-
-// This is what `trim_cells` removes. A name that needed more trimming wouldn't be read as its
-// column.
-const padding = ascii_set(" \t")
+import ./tables/rows { BadRow, read_table }
 
 data AirportRow { airport: Code, terminals: Text, country: Code? }
 AirportRow is csv.Csv
@@ -72,9 +69,6 @@ data EntryRow {
 
 EntryRow is csv.Csv
 
-// What's wrong with a row, before its table and line are added.
-data BadRow { reason: Text }
-
 pub fn read_airports(file: [u8]) -> List<Airport> fails LoadError {
   read_table<AirportRow, Airport>("airports", file, ["country"], airport_of)
 }
@@ -82,98 +76,6 @@ pub fn read_airports(file: [u8]) -> List<Airport> fails LoadError {
 pub fn read_entries(file: [u8]) -> List<Entry> fails LoadError {
   optional = csv.column_names<EntryRow>().filter(name => name != "id" and name != "airport")
   read_table<EntryRow, Entry>("entries", file, optional.map(name => name[..]), entry_of)
-}
-
-fn read_table<Row: csv.Csv + Owned, Item: Owned>(
-  name: Str,
-  file: [u8],
-  optional: [Str],
-  convert: fn(Row) -> Item fails BadRow,
-) -> List<Item> fails LoadError {
-  text = file.utf8() else {
-    fault = file.find_invalid_utf8() else panic("text that isn't UTF-8 has a first fault")
-    good_lines = file[..fault].count(byte => byte == '\n')
-    fail :bad_table(name, good_lines + 1, "the text isn't UTF-8")
-  }
-
-  check_lines(name, text)
-
-  filled = without_empty_rows(text)
-  var reader = csv.named_reader(filled, ',') catch e {
-    fail :bad_table(name, e.line, e.kind.message().text())
-  }
-
-  if header_fault(reader.names, csv.column_names<Row>(), optional) is some(reason) {
-    fail :bad_table(name, reader.line, reason)
-  }
-
-  options = csv.RecordOptions { allow_missing: optional, trim_cells: true }
-  var items = List<Item>()
-  while (reader.next() catch e { fail :bad_table(name, e.line, e.kind.message().text()) }) {
-    row = reader.decode<Row>(options) catch e {
-      fail :bad_table(name, e.line, "{e.column} {e.message}")
-    }
-
-    items.push(convert(row) catch e { fail :bad_table(name, reader.line, e.reason) })
-  }
-
-  items
-}
-
-// Each row has to be one line. To CSV, the rows between two ditto marks are just a long note.
-fn check_lines(name: Str, text: Str) fails LoadError {
-  lines = text.lines()
-  for at, line in lines {
-    is_ended = at < lines.size - 1 or text.ends_with("\n")
-    cause: csv.ErrorKind = if line.has('\r') {
-      :bare_cr
-    } else if is_ended and leaves_a_quote_open(line) {
-      :unclosed_quote
-    } else {
-      continue
-    }
-
-    fail :bad_table(name, at + 1, "a cell runs over more than one line: {cause.message().text()}")
-  }
-}
-
-fn leaves_a_quote_open(line: Str) -> Bool {
-  if not line.has('"') { return false }
-  _ = csv.rows(line, ',') catch e { return e.kind == :unclosed_quote }
-  false
-}
-
-// Turns each empty row into a blank line, which the CSV reader skips but still counts.
-fn without_empty_rows(text: Str) -> Text {
-  lines = text.lines()
-  header = lines.first_where(line => not has_only_empty_cells(line)) else return text
-  commas = header.count(",")
-  lines
-    .map(line => if has_only_empty_cells(line) and line.count(",") == commas { "" } else { line })
-    .join("\n")
-}
-
-fn has_only_empty_cells(line: Str) -> Bool {
-  // This saves parsing most lines twice.
-  if not line.bytes.all(byte => byte is ',' | '"' or padding.has(byte)) { return false }
-
-  rows = csv.rows(line, ',') catch _ { return false }
-  rows.all(row => row.all(cell => cell.trim_chars(padding).is_empty()))
-}
-
-// Skipping a column that's repeated or isn't understood would drop a condition, and so widen its
-// entries. The CSV reader misses a repeat that differs only in the spaces around it.
-fn header_fault(header: [Text], known: [Text], optional: [Str]) -> Text? {
-  var seen = Set<Text>()
-  for cell in header {
-    column = cell.trim_chars(padding)
-    if column != "note" and not known.has(column) { return "unknown column \"{column}\"" }
-    if seen.has(column) { return "two columns have the same name" }
-    seen.add(column)
-  }
-
-  missing = try known.first_where(column => not seen.has(column) and not optional.has(column))
-  "missing column \"{missing}\""
 }
 
 fn airport_of(row: AirportRow) -> Airport fails BadRow {
