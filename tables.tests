@@ -1,3 +1,4 @@
+import ./entries { DateRange, FlightRange, all_dates }
 import ./samples {
   cancellation, default_of, exception, forbidding, from_flights, march, world, zza,
 }
