@@ -1,5 +1,5 @@
-// What the tables mean, written from SPEC.md and NOTES.md. The library's answers are proved against
-// these definitions, so they must not call any of the code that they judge.
+// What the tables mean, written from SPEC.md, NOTES.md and README.md. The library's answers are
+// proved against these definitions, so they must not call any of the code that they judge.
 
 import time { epoch_day }
 import ./entries {

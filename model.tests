@@ -1,5 +1,5 @@
 // Compares the library with a slow model that tries every connection in a small world. The model is
-// written from SPEC.md and NOTES.md, and calls none of the library's functions.
+// written from SPEC.md, NOTES.md and README.md, and calls none of the library's functions.
 
 import random
 import time { Date }

@@ -25,3 +25,10 @@ go mod init example.com/site
 go mod edit -require example.com/connections@v0.0.0 -replace "example.com/connections=$package"
 go mod vendor
 go test -mod=vendor .
+
+# So does README.md's example, which has to print what README.md shows.
+readme_block() { sed -n "/^\`\`\`$1\$/,/^\`\`\`\$/p" "$package/../../README.md" | sed '1d;$d'; }
+mkdir example
+readme_block go > example/main.go
+go run -mod=vendor ./example > printed
+readme_block text | diff - printed

@@ -1,7 +1,7 @@
 package connections
 
 // Compares random books with a slow model, by the way that a booking site uses: CSV in, Check out.
-// The model is written from SPEC.md and NOTES.md, and tries every kind of connection.
+// The model is written from SPEC.md, NOTES.md and README.md, and tries every kind of connection.
 
 import (
 	"cmp"

@@ -1,6 +1,6 @@
 package connections
 
-// That the largest books load and give honest bounds. `go test -v` shows the times that README.md quotes.
+// That the largest books load and give honest bounds. `go test -v` shows how long they take.
 
 import (
 	"fmt"
