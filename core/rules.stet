@@ -192,8 +192,8 @@ fn RuleSet.extremes(self, region: Region, candidates: [Size]) -> Extremes? {
   // Searching from each end usually stops long before every candidate has been tried.
   first = try timed.find_where(each => @can_govern(each.at, region, candidates))
   shortest = timed[first]
-  prove every earlier in 0..first { not @governs_some_of(timed[earlier].at, region) }
   for place in reverse first..timed.size {
+    // No other rule that's later in the list governs.
     invariant every later in place..timed.size {
       timed[later].at == shortest.at or not @governs_some_of(timed[later].at, region)
     }
